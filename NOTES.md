@@ -1,0 +1,21 @@
+# Notes
+
+## Open questions
+SPEC.md leaves these to the cooperative. Each has the answer that the program gives today.
+
+- **What holds before the first agreement?** Every kind of time weighs 1, the priorities are client work, internal duties, on-call time and leave, and the limit is 12 hours.
+- **May an agreement be backdated?** Yes, since an assembly's decision is often recorded late. It then changes the weights and priorities of past days. Every member can see who recorded it and when.
+- **Which chores are "unbilled"?** Internal duties. On-call time isn't counted as a chore.
+- **What is a year?** A calendar year in Buenos Aires. A year is never closed, so a late correction still moves its shares.
+- **Who gets a cent when remainders tie?** The member whose account is older.
+- **Does a stop that arrives late release a held timer?** Yes, if it was pressed within the limit, as on a phone that was offline. The service believes the times that a member's devices report.
+- **Does someone who has left keep their share?** Yes, for the time that they worked.
+
+## Rules that must always hold
+1. No minute of my time is credited twice. Where my timers overlap, the minute goes to the kind of time that we agreed comes first, and it isn't lost.
+2. Our shares add up to the surplus exactly, and leftover cents go to the largest remainders.
+3. A timer that I left running past the limit earns nothing until I confirm or correct it.
+4. Each of my minutes is weighed by the agreement in force on its date.
+5. Nobody else can read or change my timers. The treasurer sees only my yearly totals.
+6. Only the treasurer records agreements and the surplus, and an agreement that has begun stays on record.
+7. An event that the service has accepted is never lost, and sending it again changes nothing.
