@@ -1,0 +1,37 @@
+// The stored data, and the rules that every change to it follows.
+import server/saved_state { Tx }
+import server/store
+import ./terms { Agreement }
+
+// Every other member has role 0.
+pub const treasurer_role = 1
+
+pub type State {
+  // By an id from `tx.new_id`, so they're in the order that they were recorded.
+  pub agreements: store.Table<Text, Agreement> = store.Table(),
+}
+
+pub State is store.Tables
+
+pub const database = saved_state.Database<State>.new()
+
+pub State is saved_state.Stored {
+  keeps_members = true
+
+  fn rules(before: State, after: State, edit tx: Tx) {
+    State { agreements } = after
+    is_treasurer = tx.role >= treasurer_role
+
+    agreed_by_treasurer = agreements.all_changes(before.agreements, (_, _, _) => is_treasurer)
+    tx.guard_rule("only the treasurer records agreements", agreed_by_treasurer)
+
+    stays_on_record = agreements.all_old_rows(before.agreements, _ => false)
+    tx.guard_rule("an agreement stays on record", stays_on_record)
+
+    tx.guard_rule(
+      "there are at most 1,000 agreements",
+      agreements.size() <= 1_000,
+      message: "There are too many agreements.",
+    )
+  }
+}

@@ -1,0 +1,45 @@
+// These tests break each rule in `State.rules` on purpose. The routes never do, so nothing else
+// would notice if a rule were weakened or removed.
+import ./helpers { date }
+
+// Returns whether the rules let a member make this edit. Tere is the treasurer, and there's one
+// agreement to begin with.
+fn is_allowed(member: Str, make_edit: fn(edit State)) -> Bool {
+  var before = State {}
+  put_agreement(edit before, "past", "2026-01-01")
+  role = if member == "tere" { treasurer_role } else { 0 }
+  var after = copy before, tx = saved_state.fake_tx(member, Clock.now(), role)
+  make_edit(edit after)
+  saved_state.run_rules(before, after, edit tx)
+  tx.broken_rule is none
+}
+
+fn put_agreement(edit state: State, id: Str, from: Str) {
+  state.agreements.put(id, Agreement {
+    from: date(from),
+    terms: terms.founding_terms,
+    recorded_by: "tere",
+    recorded_at: Moment.epoch(),
+  })
+}
+
+test "only the treasurer records agreements" {
+  expect is_allowed("tere", state => put_agreement(edit state, "new", "2026-02-01"))
+  expect not is_allowed("ana", state => put_agreement(edit state, "new", "2026-02-01"))
+}
+
+test "an agreement stays on record" {
+  expect not is_allowed("tere", state => state.agreements.remove("past"))
+  expect not is_allowed("tere", state => put_agreement(edit state, "past", "2026-02-01"))
+}
+
+test "there are at most 1,000 agreements" {
+  expect is_allowed(
+    "tere",
+    state => for i in 1..1_000 { put_agreement(edit state, "{i}", "2026-02-01") },
+  )
+  expect not is_allowed(
+    "tere",
+    state => for i in 0..1_000 { put_agreement(edit state, "{i}", "2026-02-01") },
+  )
+}

@@ -1,0 +1,41 @@
+// What the cooperative has agreed about its members' time, and which agreement holds on a date.
+import json { Json }
+import time { Date }
+import ./kinds { Kind, PerKind }
+
+pub type Weight = Decimal(2) where 0 <= it <= 100
+
+// Where timers overlap, the kind that's earliest here gets the minute.
+pub type Priorities = List<Kind>
+  where it.size == 4
+      and it.has(:client)
+      and it.has(:internal)
+      and it.has(:on_call)
+      and it.has(:leave), "must list each kind of time once"
+
+pub type LimitMinutes = Int where 1 <= it <= 366 * 24 * 60
+
+pub data Terms { weights: PerKind<Weight>, priorities: Priorities, limit_minutes: LimitMinutes }
+pub Terms is Json
+
+// These hold on any date before the first agreement.
+pub const founding_terms: Terms = Terms {
+  weights: PerKind { client: 1, internal: 1, on_call: 1, leave: 1 },
+  priorities: [:client, :internal, :on_call, :leave],
+  limit_minutes: 12 * 60,
+}
+
+pub data Agreement { from: Date, terms: Terms, recorded_by: Text, recorded_at: Moment }
+
+// Returns the terms of the agreement that began most recently, on or before `date`. `agreements`
+// are in the order that they were recorded, and a later one replaces one that has the same date.
+pub fn in_force(agreements: [Agreement], date: Date) -> Terms {
+  var latest: Size? = none
+  for at, agreement in agreements {
+    if agreement.from > date { continue }
+    if latest is some(best) and agreements[best].from > agreement.from { continue }
+    latest = at
+  }
+
+  if latest is some(best) { agreements[best].terms } else { founding_terms }
+}
