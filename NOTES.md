@@ -10,6 +10,7 @@ SPEC.md leaves these to the cooperative. Each has the answer that the program gi
 - **Who gets a cent when remainders tie?** The member whose account is older.
 - **Does a stop that arrives late release a held timer?** Yes, if it was pressed within the limit, as on a phone that was offline. The service believes the times that a member's devices report.
 - **Does someone who has left keep their share?** Yes, for the time that they worked.
+- **What if a member forgets their password?** There's no way back in. The service sends no mail, and a reset by the treasurer would let them read anyone's timers.
 
 ## Rules that must always hold
 1. No minute of my time is credited twice. Where my timers overlap, the minute goes to the kind of time that we agreed comes first, and it isn't lost.

@@ -1,8 +1,9 @@
 // These tests run the real server on a simulated network, disk and clock. Each begins on Monday
 // 2027-03-01, just after 06:00 in Buenos Aires.
+import json
 import server/access_test { Customer }
 import server/request_search
-import server/scenarios { Reply, TestClient, anonymous, as_user, kill, start }
+import server/scenarios { Reply, TestClient, anonymous, as_user, day, kill, start, wait }
 
 // Tere is the treasurer.
 fn with_server(scene: fn()) {
@@ -15,8 +16,106 @@ fn log_in(name: Str) -> TestClient {
     .with_login(anonymous().post("/login", "name={name}&password={name}+password", :form))
 }
 
-fn new_member(name: Str) -> TestClient {
-  as_user(name).with_login(anonymous().post("/join", "name={name}&password={name}+password", :form))
+fn invite(treasurer: TestClient, name: Str) -> Reply {
+  treasurer.post("/members", json.object().put("name", name).finish())
+}
+
+fn join(code: Str, password: Str) -> Reply {
+  anonymous().post("/join", json.object().put("code", code).put("password", password).finish())
+}
+
+fn new_member(treasurer: TestClient, name: Str) -> TestClient {
+  expect join(invite(treasurer, name).text_at("code"), "{name} password").status() == 204
+  log_in(name)
+}
+
+// ## Members
+
+// Tere is at position 0, and the others follow in the order that they were invited.
+fn member_id(client: TestClient, position: Int) -> Text {
+  client.get("/members").text_at("members.{position}.id")
+}
+
+fn set_access(treasurer: TestClient, id: Str, allowed: Bool) -> Reply {
+  treasurer.put("/members/{id}/access", json.object().put("allowed", allowed).finish())
+}
+
+fn hand_over(treasurer: TestClient, id: Str) -> Reply {
+  treasurer.put("/treasurer", json.object().put("member", id).finish())
+}
+
+test "only the treasurer invites, and a code works once" with scenarios {
+  with_server(() => {
+    tere = log_in("tere")
+    code = invite(tere, "ana").text_at("code")
+    expect tere.get("/members").text_at("members.1.standing") == "invited"
+    expect join("a guess", "ana password").status() == 403
+    expect join(code, "ana password").status() == 204
+    expect join(code, "another password").status() == 403
+
+    // The treasurer can't get into Ana's account by inviting her again.
+    expect invite(tere, "ana").status() == 409
+    expect invite(log_in("ana"), "beto").status() == 403
+  })
+}
+
+test "someone whose code has expired can be invited again" with scenarios {
+  with_server(() => {
+    tere = log_in("tere")
+    code = invite(tere, "ana").text_at("code")
+    wait(8 * day)
+    expect join(code, "ana password").status() == 403
+    expect new_member(tere, "ana").get("/members").int_at("members.size") == 2
+  })
+}
+
+test "taking away an invitee's access withdraws their invitation" with scenarios {
+  with_server(() => {
+    tere = log_in("tere")
+    invited = invite(tere, "ana")
+    expect set_access(tere, invited.text_at("id"), false).status() == 204
+    expect join(invited.text_at("code"), "ana password").status() == 403
+  })
+}
+
+test "a member who has left is shut out until they're let back in" with scenarios {
+  with_server(() => {
+    tere = log_in("tere")
+    ana = new_member(tere, "ana")
+    expect set_access(tere, member_id(tere, 1), false).status() == 204
+    expect ana.get("/members").status() == 401
+    expect tere.get("/members").text_at("members.1.standing") == "left"
+    expect set_access(tere, member_id(tere, 1), true).status() == 204
+    expect log_in("ana").get("/members").status() == 200
+    expect set_access(tere, member_id(tere, 0), false).status() == 403
+  })
+}
+
+test "the treasurer hands the office over, but only to another active member" with scenarios {
+  with_server(() => {
+    tere = log_in("tere")
+    ana = new_member(tere, "ana")
+    expect hand_over(tere, invite(tere, "beto").text_at("id")).status() == 409
+    expect hand_over(tere, member_id(tere, 0)).status() == 403
+    expect hand_over(ana, member_id(tere, 1)).status() == 403
+    expect hand_over(tere, member_id(tere, 1)).status() == 204
+
+    // A restart doesn't give the office back to the treasurer in the settings.
+    kill()
+    start([])
+    expect invite(tere, "caro").status() == 403
+    expect invite(ana, "caro").status() == 201
+  })
+}
+
+test "changing a password ends the member's other sessions" with scenarios {
+  with_server(() => {
+    (phone, laptop) = (new_member(log_in("tere"), "ana"), log_in("ana"))
+    changed =
+      laptop.put("/password", `{"old_password":"ana password","new_password":"a newer one"}`)
+    expect phone.get("/members").status() == 401
+    expect as_user("ana").with_login(changed).get("/members").status() == 200
+  })
 }
 
 // ## Agreements
@@ -38,7 +137,8 @@ fn agree(
 
 test "the treasurer records an agreement, which every member sees after a crash" with scenarios {
   with_server(() => {
-    (tere, ana) = (log_in("tere"), new_member("ana"))
+    tere = log_in("tere")
+    ana = new_member(tere, "ana")
     expect agree(ana, "2027-01-01").status() == 403
     expect agree(tere, "2027-01-01").status() == 201
 
@@ -74,19 +174,25 @@ test "an agreement needs a weight and a priority for each kind of time, and a li
 
 // The library calls whatever a server keeps apart a customer, which here is one member.
 fn set_up_member(name: Str) -> Customer {
-  (tere, member, spare) = (log_in("tere"), new_member(name), log_in(name))
+  tere = log_in("tere")
+  (member, spare) = (new_member(tere, name), log_in(name))
   _ = agree(tere, "2027-01-01")
   Customer {
     people: [member],
     staff: [tere],
-    staff_only: ["POST /agreements"],
+    staff_only: ["POST /agreements", "POST /members", "PUT /members/:id/access"],
     leavers: [(spare, spare.new_request("POST", "/logout", ""))],
   }
 }
 
 test "each route keeps members apart" with scenarios {
   set_time_limit(5m)
-  access_test.run(with_server, set_up_member, [:shared("GET /agreements")])
+  access_test.run(with_server, set_up_member, [
+    :shared("GET /agreements"),
+    :shared("GET /members"),
+    :shared_input("POST /join", "code"),  // An invitation works for whoever holds its code.
+    :untested("PUT /treasurer"),  // It would unseat the test's treasurer, so it has its own scene.
+  ])
 }
 
 test "no sequence of requests breaks a rule" (seed: request_search.Seed) with scenarios {
