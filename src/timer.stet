@@ -1,0 +1,100 @@
+// One timer: the events that its owner's devices have sent, and what they add up to.
+//
+// Devices can be offline, so events arrive late, out of order and more than once. Each says when it
+// happened, and a timer's status goes by those times and not by the order of arrival.
+import ./kinds { Kind }
+import ./terms { LimitMinutes }
+
+pub type Device = Text where 1 <= it.size <= 64
+
+// A length of time that was spent on one kind of thing.
+pub data Work { kind: Kind, start: Moment, end: Moment } where start <= end
+
+pub type Action =
+  | start(Kind)
+  | stop
+  | confirm        // Vouches for the timer, and stops it if nothing else has.
+  | correct(Work)  // Replaces whatever the timer measured.
+  | discard
+
+pub data Event { action: Action, at: Moment, device: Device }
+
+pub const max_events = 50
+
+pub type Timer {
+  pub readonly events: List<Event> = [],  // in the order that they arrived
+
+  // The limit that was in force when the timer started. It's kept here so that a backdated
+  // agreement can't release a forgotten timer.
+  pub readonly limit_minutes: LimitMinutes = terms.founding_terms.limit_minutes,
+}
+
+pub type Refusal = already_started | too_many_events
+
+// Adds an event, unless it's a repeat. `limit_minutes` is the limit in force at the event's time.
+pub fn Timer.record(edit self, take event: Event, limit_minutes: LimitMinutes) {
+  if @events.has(event) { return }
+  if @events.size >= max_events { fail Refusal.too_many_events }
+
+  if event.action is :start(_) {
+    if @start() is not none { fail Refusal.already_started }
+    @limit_minutes = limit_minutes
+  }
+
+  @events.push(event)
+}
+
+pub data Start { kind: Kind, at: Moment }
+
+pub fn Timer.start(self) -> Start? {
+  for event in @events {
+    if event.action is :start(kind) { return Start { kind, at: event.at } }
+  }
+
+  none
+}
+
+// Several devices may stop a timer, and it ended when the first of them did.
+pub fn Timer.stopped_at(self) -> Moment? {
+  var earliest: Moment? = none
+  for event in @events {
+    if event.action is :stop | :confirm { earliest = min(earliest else event.at, event.at) }
+  }
+
+  earliest
+}
+
+// Returns the latest correction or discard. Of two that were made at the same time, that's the one
+// that arrived last.
+fn Timer.last_word(self) -> read Event? {
+  var latest: Size? = none
+  for at, event in @events {
+    if event.action is not :correct(_) | :discard { continue }
+    if latest is some(best) and @events[best].at > event.at { continue }
+    latest = at
+  }
+
+  @events[try latest]
+}
+
+// Why a timer waits for its owner to clarify it.
+pub type Doubt = past_limit | never_started | stopped_before_start
+
+// Only a counted timer earns anything.
+pub type Status = running | held(Doubt) | counted(Work) | discarded
+
+pub fn Timer.status(self, now: Moment) -> Status {
+  if @last_word() is some(event) {
+    return if event.action is :correct(work) { :counted(work) } else { :discarded }
+  }
+
+  start = @start() else return :held(:never_started)
+  limit = 1m * @limit_minutes
+  end = @stopped_at() else return if now - start.at > limit { :held(:past_limit) } else { :running }
+  if end < start.at { return :held(:stopped_before_start) }
+
+  is_confirmed = @events.any(event => event.action is :confirm)
+  if end - start.at > limit and not is_confirmed { return :held(:past_limit) }
+
+  :counted(Work { kind: start.kind, start: start.at, end })
+}

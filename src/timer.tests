@@ -1,0 +1,107 @@
+// Times here are hours since 1970, and the limit is ten hours.
+
+import random
+
+fn hour(n: Int) -> Moment { Moment.epoch() + 1h * n }
+
+fn event(action: Action, at: Int, device: Device = "phone") -> Event {
+  Event { action, at: hour(at), device }
+}
+
+fn work(kind: Kind, start: Int, end: Int) -> Work {
+  Work { kind, start: hour(start), end: hour(end) }
+}
+
+fn timer_of(events: [Event]) -> Timer {
+  var timer = Timer {}
+  for each_event in events { timer.record(each_event, 600) }
+  timer
+}
+
+fn status_of(events: [Event], now: Int = 100) -> Status { timer_of(events).status(hour(now)) }
+
+const started: Event = event(:start(:client), 1)
+
+test "a timer counts from its start to the earliest of its stops" {
+  stops = [event(:stop, 5), event(:stop, 3, "laptop"), event(:stop, 40, "tablet")]
+  expect status_of([started] + stops) == :counted(work(:client, 1, 3))
+}
+
+test "a timer runs up to the limit, and is held from then on" {
+  expect status_of([started], now: 11) == :running
+  expect timer_of([started]).status(hour(11) + 1ms) == :held(:past_limit)
+  expect status_of([started, event(:stop, 11)]) == :counted(work(:client, 1, 11))
+
+  just_late = Event { action: :stop, at: hour(11) + 1ms, device: "phone" }
+  expect status_of([started, just_late]) == :held(:past_limit)
+}
+
+test "a forgotten timer counts once it's confirmed or corrected" {
+  forgotten = [started, event(:stop, 30)]
+  expect status_of(forgotten) == :held(:past_limit)
+  expect status_of(forgotten + [event(:confirm, 50)]) == :counted(work(:client, 1, 30))
+
+  corrected = work(:internal, 2, 6)
+  expect status_of(forgotten + [event(:correct(corrected), 50)]) == :counted(corrected)
+}
+
+test "a confirmation doesn't cover the time after it" {
+  expect status_of([started, event(:confirm, 20)]) == :counted(work(:client, 1, 20))
+  expect status_of([started, event(:confirm, 2), event(:stop, 90)]) == :counted(work(:client, 1, 2))
+}
+
+test "a timer whose events don't make sense is held, even if it's confirmed" {
+  expect status_of([event(:stop, 3), event(:confirm, 4)]) == :held(:never_started)
+  expect status_of([started, event(:stop, 0), event(:confirm, 4)]) == :held(:stopped_before_start)
+}
+
+test "the latest correction or discard has the last word" {
+  (first, second) = (work(:client, 1, 2), work(:leave, 1, 3))
+  expect status_of([event(:correct(second), 9), event(:correct(first), 8)]) == :counted(second)
+  expect status_of([event(:correct(second), 8), event(:correct(first), 8)]) == :counted(first)
+  expect status_of([event(:correct(first), 8), started, event(:stop, 9)]) == :counted(first)
+  expect status_of([event(:correct(first), 8), event(:discard, 9), event(:confirm, 10)])
+    == :discarded
+  expect status_of([started, event(:discard, 7), event(:correct(first), 8)]) == :counted(first)
+}
+
+test "a timer starts only once, and keeps the limit that it started under" {
+  var timer = Timer {}
+  timer.record(event(:stop, 4), 900)
+  timer.record(started, 60)
+  timer.record(started, 900)
+  expect timer.record(event(:start(:client), 2), 900) fails :already_started
+  timer.record(event(:stop, 5), 900)
+  expect timer.status(hour(100)) == :held(:past_limit)
+}
+
+test "a full timer takes repeats but no new events" {
+  var timer = timer_of(List.filled_by(max_events, i => event(:stop, i)))
+  expect timer.record(event(:stop, 0), 600) succeeds
+  expect timer.record(event(:stop, 99), 600) fails :too_many_events
+}
+
+type Hour = Int where 0 <= it <= 30
+type Later = stop | confirm | correct(Kind) | discard
+
+test "neither the order of arrival nor repeats change a status" (
+  steps: List<(Later, Hour)>,
+  seed: u64,
+) {
+  var events: List<Event> = [started]
+  for (step, at) in steps.first_items(20) {
+    action: Action = match step {
+      :stop => :stop
+      :confirm => :confirm
+      :correct(kind) => :correct(work(kind, 0, at))
+      :discard => :discard
+    }
+
+    // Arrival does settle a tie, so each event gets a time of its own.
+    if not events.any(other => other.at == hour(at)) { events.push(event(action, at)) }
+  }
+
+  var shuffled = events + events, rng = random.new(seed)
+  rng.shuffle(edit shuffled)
+  expect status_of(shuffled) == status_of(events)
+}
