@@ -8,14 +8,21 @@ import server/auth
 import server/config
 import server/http
 import server/members
+import server/private_rows
 import server/saved_state
+import ./access
 import ./accounts
 import ./agreements
 import ./state { database, treasurer_role }
+import ./timers
+
+// A stored timer can only be read for its owner. That takes this claim and those in access.stet.
+claim never uses private_rows.read_as except [access.viewer_for, access.writer_for]
 
 fn add_routes(edit router: http.Router<Text>) {
   accounts.add_routes(edit router)
   agreements.add_routes(edit router)
+  timers.add_routes(edit router)
   router.health("/healthz", () => true)
 }
 

@@ -170,6 +170,108 @@ test "an agreement needs a weight and a priority for each kind of time, and a li
   })
 }
 
+// ## Timers
+
+// `time` is a day and a time in February 2027 in Buenos Aires, such as "01T09:30".
+fn february(time: Str) -> Text { "2027-02-{time}:00-03:00" }
+
+fn start_timer(member: TestClient, id: Str, kind: Str, at: Str) -> Reply {
+  body = json.object().put("device", "laptop").put("at", at).put("kind", kind)
+  member.post("/timers/{id}/start", body.finish())
+}
+
+// `event` is stop, confirm or discard.
+fn press(member: TestClient, id: Str, event: Str, at: Str, device: Str = "phone") -> Reply {
+  member.post("/timers/{id}/{event}", json.object().put("device", device).put("at", at).finish())
+}
+
+fn correct(member: TestClient, id: Str, kind: Str, from: Str, to: Str) -> Reply {
+  body = json.object().put("device", "laptop").put("at", Clock.now()).put("kind", kind)
+  member.post("/timers/{id}/correct", body.put("start", from).put("end", to).finish())
+}
+
+test "a stop from one device may arrive before the start from another" with scenarios {
+  with_server(() => {
+    ana = new_member(log_in("tere"), "ana")
+    expect press(ana, "t", "stop", "2027-02-01T15:00:00Z").text_at("reason") == "never_started"
+
+    for _ in 0..2 {
+      reply = start_timer(ana, "t", "client", february("01T09:00"))
+      expect reply.text_at("status") == "counted" and reply.text_at("end") == february("01T12:00")
+    }
+
+    expect start_timer(ana, "t", "leave", february("01T09:00")).text_at("error")
+      == "already_started"
+    history = ana.get("/timers/t")
+    expect history.int_at("events.size") == 2 and history.text_at("events.1.event") == "start"
+  })
+}
+
+test "a timer that's left running is held until its owner confirms it" with scenarios {
+  with_server(() => {
+    tere = log_in("tere")
+    ana = new_member(tere, "ana")
+    _ = agree(tere, "2027-03-01", limit_minutes: 600)
+    expect start_timer(ana, "t", "client", "{Clock.now()}").text_at("status") == "running"
+    wait(599m)
+    expect ana.get("/timers?status=held").int_at("timers.size") == 0
+    wait(2m)
+    expect ana.get("/timers?status=held").text_at("timers.0.reason") == "past_limit"
+    expect press(ana, "t", "stop", "{Clock.now()}").text_at("status") == "held"
+
+    // The treasurer can't release it, either directly or by raising the limit.
+    expect press(tere, "t", "confirm", "{Clock.now()}").status() == 404
+    _ = agree(tere, "2027-03-01", limit_minutes: 6_000)
+    expect press(ana, "t", "stop", "{Clock.now()}", "tablet").text_at("status") == "held"
+
+    expect press(ana, "t", "confirm", "{Clock.now()}").text_at("status") == "counted"
+  })
+}
+
+test "a timer's limit is the one in force on the local date that it started" with scenarios {
+  with_server(() => {
+    tere = log_in("tere")
+    _ = agree(tere, "2027-02-02", limit_minutes: 60)
+    _ = start_timer(tere, "before", "client", february("01T23:59"))
+    _ = start_timer(tere, "after", "client", february("02T00:00"))
+    expect press(tere, "before", "stop", february("02T03:00")).text_at("status") == "counted"
+    expect press(tere, "after", "stop", february("02T03:00")).text_at("status") == "held"
+  })
+}
+
+test "a correction enters time by hand, and a discard takes it back" with scenarios {
+  with_server(() => {
+    tere = log_in("tere")
+    entered = correct(tere, "t", "on_call", february("06T00:00"), february("08T00:00"))
+    expect entered.text_at("status") == "counted" and entered.text_at("kind") == "on_call"
+    expect press(tere, "t", "discard", "{Clock.now()}").text_at("status") == "discarded"
+    expect press(tere, "other", "discard", "{Clock.now()}").status() == 404
+  })
+}
+
+test "a time that can't be right is refused" with scenarios {
+  with_server(() => {
+    tere = log_in("tere")
+    (soon, later, past) = ("{Clock.now() + 4m}", "{Clock.now() + 6m}", february("01T09:00"))
+    expect start_timer(tere, "t", "client", later).text_at("error") == "in_the_future"
+    expect correct(tere, "t", "leave", past, later).text_at("error") == "in_the_future"
+    expect correct(tere, "t", "leave", past, past).text_at("error") == "ends_before_start"
+    expect press(tere, "t", "stop", "9999-12-31T23:59:59-12:00").status() == 400
+    expect press(tere, "t", "stop", "0000-01-01T00:00:00Z").status() == 400
+    expect tere.get("/timers").int_at("timers.size") == 0
+    expect start_timer(tere, "t", "client", soon).status() == 200
+  })
+}
+
+test "timers are listed a page at a time" with scenarios {
+  with_server(() => {
+    tere = log_in("tere")
+    for id in ["a", "b", "c"] { _ = press(tere, id, "stop", february("01T09:00")) }
+    cursor = tere.get("/timers?limit=2").text_at("next")
+    expect tere.get("/timers?limit=2&cursor={cursor}").text_at("timers.0.id") == "c"
+  })
+}
+
 // ## Every route
 
 // The library calls whatever a server keeps apart a customer, which here is one member.
@@ -177,6 +279,12 @@ fn set_up_member(name: Str) -> Customer {
   tere = log_in("tere")
   (member, spare) = (new_member(tere, name), log_in(name))
   _ = agree(tere, "2027-01-01")
+  _ = start_timer(member, "{name}-1", "client", february("01T09:00"))
+  _ = press(member, "{name}-1", "stop", february("01T23:00"), name)
+  _ = press(member, "{name}-1", "confirm", february("02T09:00"), name)
+  _ = correct(member, "{name}-2", "internal", february("01T08:00"), february("01T10:00"))
+  _ = start_timer(member, "{name}-3", "on_call", february("03T09:00"))
+  _ = press(member, "{name}-3", "discard", february("03T10:00"), name)
   Customer {
     people: [member],
     staff: [tere],

@@ -1,7 +1,9 @@
 // The stored data, and the rules that every change to it follows.
+import server/private_rows { Private }
 import server/saved_state { Tx }
 import server/store
 import ./terms { Agreement }
+import ./timer { Timer }
 
 // Every other member has role 0.
 pub const treasurer_role = 1
@@ -9,6 +11,9 @@ pub const treasurer_role = 1
 pub type State {
   // By an id from `tx.new_id`, so they're in the order that they were recorded.
   pub agreements: store.Table<Text, Agreement> = store.Table(),
+
+  // By member and timer id. Only access.stet can look inside one.
+  pub timers: store.Table<(Text, Text), Private<Timer>> = store.Table(),
 }
 
 pub State is store.Tables
@@ -19,7 +24,7 @@ pub State is saved_state.Stored {
   keeps_members = true
 
   fn rules(before: State, after: State, edit tx: Tx) {
-    State { agreements } = after
+    State { agreements, timers } = after
     is_treasurer = tx.role >= treasurer_role
 
     agreed_by_treasurer = agreements.all_changes(before.agreements, (_, _, _) => is_treasurer)
@@ -32,6 +37,19 @@ pub State is saved_state.Stored {
       "there are at most 1,000 agreements",
       agreements.size() <= 1_000,
       message: "There are too many agreements.",
+    )
+
+    only_own_timers = timers.all_changes(before.timers, ((member, _), _, _) => member == tx.user_id)
+      and timers.all_new_values(before.timers, row => row.owner, owner => owner == tx.user_id)
+    tx.guard_rule("only its owner changes a timer", only_own_timers)
+
+    none_removed = timers.all_changes(before.timers, (_, _, row) => row is not none)
+    tx.guard_rule("a timer is never removed", none_removed)
+
+    tx.guard_rule(
+      "a member has at most 100,000 timers",
+      timers.count_under(tx.user_id) <= 100_000,
+      message: "You have too many timers.",
     )
   }
 }

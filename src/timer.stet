@@ -2,6 +2,7 @@
 //
 // Devices can be offline, so events arrive late, out of order and more than once. Each says when it
 // happened, and a timer's status goes by those times and not by the order of arrival.
+import server/store
 import ./kinds { Kind }
 import ./terms { LimitMinutes }
 
@@ -28,6 +29,10 @@ pub type Timer {
   // agreement can't release a forgotten timer.
   pub readonly limit_minutes: LimitMinutes = terms.founding_terms.limit_minutes,
 }
+
+pub Timer is store.Row
+
+pub fn Timer.new() -> Timer { Timer {} }
 
 pub type Refusal = already_started | too_many_events
 

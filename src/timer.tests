@@ -13,7 +13,7 @@ fn work(kind: Kind, start: Int, end: Int) -> Work {
 }
 
 fn timer_of(events: [Event]) -> Timer {
-  var timer = Timer {}
+  var timer = Timer()
   for each_event in events { timer.record(each_event, 600) }
   timer
 }
@@ -66,7 +66,7 @@ test "the latest correction or discard has the last word" {
 }
 
 test "a timer starts only once, and keeps the limit that it started under" {
-  var timer = Timer {}
+  var timer = Timer()
   timer.record(event(:stop, 4), 900)
   timer.record(started, 60)
   timer.record(started, 900)
