@@ -16,3 +16,16 @@ pub fn PerKind.of<T: Plain>(self, kind: Kind) -> T {
     :leave => @leave
   }
 }
+
+pub fn PerKind.set<T: Plain>(edit self, kind: Kind, value: T) {
+  match kind {
+    :client => @client = value
+    :internal => @internal = value
+    :on_call => @on_call = value
+    :leave => @leave = value
+  }
+}
+
+pub fn each_being<T: Plain>(value: T) -> PerKind<T> {
+  PerKind { client: value, internal: value, on_call: value, leave: value }
+}
