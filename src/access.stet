@@ -33,3 +33,10 @@ pub fn read_timer(viewer: Viewer, stored: Private<Timer>) -> Timer? {
 pub fn own_timer(state: State, viewer: Viewer, id: Str) -> Timer? {
   read_timer(viewer, try state.timers.get((viewer.member_id(), id)))
 }
+
+// Returns each of the viewer's timers, with its id.
+pub fn own_timers(state: State, viewer: Viewer) -> List<(Text, Timer)> {
+  state.timers.all().under(viewer.member_id()).map(row => {
+    (row.key().1, read_timer(viewer, row.value()) else panic("a timer is stored under its owner"))
+  })
+}

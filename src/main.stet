@@ -14,6 +14,7 @@ import ./access
 import ./accounts
 import ./agreements
 import ./state { database, treasurer_role }
+import ./timeline
 import ./timers
 
 // A stored timer can only be read for its owner. That takes this claim and those in access.stet.
@@ -23,6 +24,7 @@ fn add_routes(edit router: http.Router<Text>) {
   accounts.add_routes(edit router)
   agreements.add_routes(edit router)
   timers.add_routes(edit router)
+  timeline.add_routes(edit router)
   router.health("/healthz", () => true)
 }
 

@@ -1,9 +1,7 @@
 // Untangles one member's overlapping timers, so that each minute goes to one kind of time.
+import ./calendar { Minute }
 import ./kinds { Kind, PerKind }
 import ./terms { Priorities }
-
-// A count of minutes since the start of 1970, in UTC. The range has room for every Moment.
-pub type Minute = Int where -(1 << 34) <= it <= 1 << 34
 
 // The minutes from `start` up to, but not including, `end`.
 pub data Span { kind: Kind, start: Minute, end: Minute } where start <= end

@@ -1,0 +1,56 @@
+// Turns a member's timers into credited time, day by day, under the terms in force on each day.
+import time { Date }
+import ./calendar { Minute }
+import ./kinds { Kind, PerKind }
+import ./overlaps { Span }
+import ./terms { Agreement, Terms, Weight }
+import ./timer { Timer }
+
+pub data Day { date: Date, start: Minute, end: Minute, terms: Terms }
+
+pub fn days_of(agreements: [Agreement], first: Date, last: Date) -> List<Day> {
+  first.through(last).map(date => Day {
+    date,
+    start: calendar.start_of(date),
+    end: calendar.end_of(date),
+    terms: terms.in_force(agreements, date),
+  })
+}
+
+// Returns the minutes that a timer covers, or none if it doesn't earn anything.
+fn span_of(counted: Timer, now: Moment) -> Span? {
+  :counted(work) = counted.status(now) else return none
+  Span { kind: work.kind, start: calendar.minute_of(work.start), end: calendar.minute_of(work.end) }
+}
+
+// Returns the spans that are credited on each of `days`, which follow one another.
+pub fn credit(timers: [Timer], days: [Day], now: Moment) -> List<List<Span>> {
+  var spans = timers.filter_map(it => span_of(it, now))
+
+  // Each day looks through the spans that began before it, so leave out those of earlier years.
+  if days.first() is some(first) { spans.retain(span => span.end > first.start) }
+  spans.sort_by_int(span => span.start)
+  days.map(day => overlaps.resolve(spans, day.terms.priorities, day.start, day.end))
+}
+
+// Minutes times their weights. It's exact, so nothing is rounded before the surplus is divided.
+pub type WeightedMinutes = Decimal(2)
+
+pub data Tally { minutes: PerKind<Int> = kinds.each_being(0), weighted: WeightedMinutes = 0 }
+
+pub fn Tally.add(edit self, credited: [Span], weights: PerKind<Weight>) {
+  for span in credited {
+    length = span.end - span.start
+    @minutes.set(span.kind, @minutes.of(span.kind) + length)
+    @weighted += WeightedMinutes.units(weights.of(span.kind).units * length)
+  }
+}
+
+// Adds up what `credit` returned for these days.
+pub fn tally(days: [Day], credited: [List<Span>]) -> Tally {
+  require credited.size == days.size
+
+  var total = Tally {}
+  for at, day in days { total.add(credited[at], day.terms.weights) }
+  total
+}
