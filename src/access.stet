@@ -1,8 +1,15 @@
-// Who may see whose timers. Handlers can look inside a stored timer only through these functions.
+// Who may see whose time. Handlers can look inside a stored timer only through these functions.
+//
+// A member sees their own timers and share, and the cooperative's total. The treasurer also sees
+// each member's totals for a year, but not their timers.
 import server/http
+import server/members { Member }
 import server/private_rows { Private, Reader }
 import server/saved_state { Tx }
+import ./calendar { Year }
+import ./hours { Tally, WeightedMinutes }
 import ./state { State }
+import ./surplus { Pesos, Surplus }
 import ./timer { Timer }
 
 // The member who is asking.
@@ -39,4 +46,66 @@ pub fn own_timers(state: State, viewer: Viewer) -> List<(Text, Timer)> {
   state.timers.all().under(viewer.member_id()).map(row => {
     (row.key().1, read_timer(viewer, row.value()) else panic("a timer is stored under its owner"))
   })
+}
+
+// ## Totals for a year
+
+// `held_timers` counts those of any year, since it isn't yet known when their work was done.
+pub data MemberTotals { id: Text, name: Text, tally: Tally, held_timers: Int }
+
+// This is the only function that reads other members' timers, and only totals come out of it.
+fn totals_for(state: State, everyone: [Member], year: Year, now: Moment) -> List<MemberTotals> {
+  (first, last) = calendar.first_and_last_of(year)
+  days = hours.days_of(state.agreements.all().values(), first, last)
+  everyone.filter(member => not member.invited).map(member => {
+    timers = own_timers(state, Viewer { reader: private_rows.read_as(member.id) }).map(it => it.1)
+    MemberTotals {
+      id: member.id,
+      name: member.name,
+      tally: hours.tally(days, hours.credit(timers, days, now)),
+      held_timers: timers.count(it => it.status(now) is :held(_)),
+    }
+  })
+}
+
+// `share` is none if there's no surplus to divide, or no weighted work to divide it by.
+pub data MemberShare { totals: MemberTotals, share: Pesos? }
+pub data Division { members: List<MemberShare>, total_weighted: WeightedMinutes }
+
+fn division_of(totals: [MemberTotals], amount: Surplus?) -> Division {
+  work = totals.map(it => it.tally.weighted)
+  shares = if amount is some(pesos) { surplus.divide(pesos, work) } else { none }
+  Division {
+    members: List.filled_by(totals.size, at => MemberShare {
+      totals: totals[at],
+      share: shares.map(it => it[at]),
+    }),
+    total_weighted: work.sum(),
+  }
+}
+
+pub fn all_shares(
+  state: State,
+  _treasurer: http.Staff<Text>,
+  everyone: [Member],
+  year: Year,
+  amount: Surplus?,
+  now: Moment,
+) -> Division {
+  division_of(totals_for(state, everyone, year, now), amount)
+}
+
+// Returns the viewer's share, and the whole cooperative's weighted minutes.
+pub fn own_share(
+  state: State,
+  viewer: Viewer,
+  everyone: [Member],
+  year: Year,
+  amount: Surplus?,
+  now: Moment,
+) -> (MemberShare, WeightedMinutes) {
+  division = division_of(totals_for(state, everyone, year, now), amount)
+  own = division.members.first_where(it => it.totals.id == viewer.member_id())
+    else panic("whoever has signed in is a member")
+  (own, division.total_weighted)
 }

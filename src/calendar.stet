@@ -17,6 +17,10 @@ pub fn moment_of(minute: Minute) -> Moment { Moment.from_seconds(minute * 60) }
 pub type Year = Int where 1970 <= it <= 9998
 pub type ReportDate = Date where 1970 <= it.year <= 9998, "must be in 1970 to 9998"
 
+pub fn first_and_last_of(year: Year) -> (Date, Date) {
+  (Date { year, month: 1, day: 1 }, Date { year, month: 12, day: 31 })
+}
+
 pub fn start_of(date: Date) -> Minute { minute_of(home.start_of_day(date)) }
 
 pub fn end_of(date: Date) -> Minute {

@@ -16,15 +16,22 @@ import ./agreements
 import ./state { database, treasurer_role }
 import ./timeline
 import ./timers
+import ./years
 
-// A stored timer can only be read for its owner. That takes this claim and those in access.stet.
-claim never uses private_rows.read_as except [access.viewer_for, access.writer_for]
+// A stored timer can only be read for its owner, or to be added into a year's totals. That takes
+// this claim and those in access.stet.
+claim never uses private_rows.read_as except [
+  access.viewer_for,
+  access.writer_for,
+  access.totals_for,
+]
 
 fn add_routes(edit router: http.Router<Text>) {
   accounts.add_routes(edit router)
   agreements.add_routes(edit router)
   timers.add_routes(edit router)
   timeline.add_routes(edit router)
+  years.add_routes(edit router)
   router.health("/healthz", () => true)
 }
 

@@ -263,6 +263,26 @@ test "a time that can't be right is refused" with scenarios {
   })
 }
 
+test "a timer's id never reaches another member's timer, even for the treasurer" with scenarios {
+  with_server(() => {
+    tere = log_in("tere")
+    ana = new_member(tere, "ana")
+    _ = start_timer(ana, "t", "client", february("01T09:00"))
+    before = ana.get("/timers/t").body
+
+    expect tere.get("/timers/t").status() == 404
+    for event in ["confirm", "discard"] {
+      expect press(tere, "t", event, february("01T10:00")).status() == 404
+    }
+
+    expect press(tere, "t", "stop", february("01T10:00")).text_at("reason") == "never_started"
+    expect start_timer(tere, "t", "leave", february("01T08:00")).text_at("kind") == "leave"
+    expect correct(tere, "t", "leave", february("01T07:00"), february("01T08:00")).status() == 200
+    expect press(tere, "t", "discard", "{Clock.now()}").status() == 200
+    expect ana.get("/timers/t").body == before
+  })
+}
+
 test "timers are listed a page at a time" with scenarios {
   with_server(() => {
     tere = log_in("tere")
@@ -314,6 +334,65 @@ test "a timeline covers from one day to a leap year" with scenarios {
   })
 }
 
+// ## Shares
+
+fn set_surplus(treasurer: TestClient, year: Int, amount: Str) -> Reply {
+  treasurer.put("/years/{year}/surplus", `{"amount":` + amount + "}")
+}
+
+test "the surplus divides by weighted time, and a held timer joins in once it's confirmed"
+    with scenarios {
+  with_server(() => {
+    tere = log_in("tere")
+    (ana, beto) = (new_member(tere, "ana"), new_member(tere, "beto"))
+    _ = invite(tere, "caro")
+    _ = agree(tere, "2027-01-01")
+    _ = correct(ana, "t", "client", february("01T09:00"), february("01T12:00"))
+    _ = correct(beto, "t", "on_call", february("01T09:00"), february("01T15:00"))
+    _ = start_timer(beto, "long", "on_call", february("02T00:00"))
+    _ = press(beto, "long", "stop", february("02T18:00"))
+    expect set_surplus(ana, 2027, "1000").status() == 403
+    expect set_surplus(tere, 2027, "1000").status() == 204
+
+    all = tere.get("/years/2027/shares")
+    expect all.int_at("members.size") == 3 and all.json_at("total_weighted_minutes") == "270.00"
+    expect all.json_at("members.0.share") == "0.00" and all.json_at("members.1.share") == "666.67"
+    expect all.json_at("members.2.share") == "333.33" and all.int_at("members.2.held_timers") == 1
+
+    _ = press(beto, "long", "confirm", "{Clock.now()}")
+    own = beto.get("/years/2027/share")
+    expect own.json_at("member.share") == "666.67" and own.int_at("member.held_timers") == 0
+    expect not own.contains("ana") and beto.get("/years/2027/shares").status() == 403
+
+    // Beto keeps what he's earned when he leaves.
+    _ = set_access(tere, member_id(tere, 2), false)
+    expect tere.get("/years/2027/shares").json_at("members.2.share") == "666.67"
+  })
+}
+
+test "a share needs a surplus and some work, and a member can try out any surplus" with scenarios {
+  with_server(() => {
+    tere = log_in("tere")
+    ana = new_member(tere, "ana")
+    expect ana.get("/years/2027/share?surplus=5").json_at("member.share") == "null"
+
+    for member in [ana, tere] {
+      _ = correct(member, "t", "client", february("01T09:00"), february("01T10:00"))
+    }
+
+    expect ana.get("/years/2027/share").json_at("member.share") == "null"
+
+    // Tere's account is older, so she gets the odd cent.
+    expect ana.get("/years/2027/share?surplus=10.01").json_at("member.share") == "5.00"
+    expect tere.get("/years/2027/share?surplus=10.01").json_at("member.share") == "5.01"
+    expect ana.get("/years/2026/share?surplus=10.01").json_at("member.share") == "null"
+    for amount in ["-1", "0.001", "10000000000000"] {
+      expect set_surplus(tere, 2027, amount).status() == 400
+      expect ana.get("/years/2027/share?surplus={amount}").status() == 400
+    }
+  })
+}
+
 // ## Every route
 
 // The library calls whatever a server keeps apart a customer, which here is one member.
@@ -327,11 +406,20 @@ fn set_up_member(name: Str) -> Customer {
   _ = correct(member, "{name}-2", "internal", february("01T08:00"), february("01T10:00"))
   _ = start_timer(member, "{name}-3", "on_call", february("03T09:00"))
   _ = press(member, "{name}-3", "discard", february("03T10:00"), name)
+  _ = set_surplus(tere, 2027, "1000")
+  _ = member.get("/years/2027/share")
+  _ = tere.get("/years/2027/shares")
   _ = member.get("/timeline?from=2027-02-01&to=2027-02-03")
   Customer {
     people: [member],
     staff: [tere],
-    staff_only: ["POST /agreements", "POST /members", "PUT /members/:id/access"],
+    staff_only: [
+      "POST /agreements",
+      "POST /members",
+      "PUT /members/:id/access",
+      "PUT /years/:year/surplus",
+      "GET /years/:year/shares",
+    ],
     leavers: [(spare, spare.new_request("POST", "/logout", ""))],
   }
 }
@@ -341,6 +429,8 @@ test "each route keeps members apart" with scenarios {
   access_test.run(with_server, set_up_member, [
     :shared("GET /agreements"),
     :shared("GET /members"),
+    :shared_reply("GET /years/:year/share"),  // A share depends on everyone's total.
+    :shared_input("POST /timers/*", "id"),  // Anyone may start their own timer under any id.
     :shared_input("POST /join", "code"),  // An invitation works for whoever holds its code.
     :untested("PUT /treasurer"),  // It would unseat the test's treasurer, so it has its own scene.
   ])

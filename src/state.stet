@@ -2,6 +2,7 @@
 import server/private_rows { Private }
 import server/saved_state { Tx }
 import server/store
+import ./surplus { Surplus }
 import ./terms { Agreement }
 import ./timer { Timer }
 
@@ -14,6 +15,8 @@ pub type State {
 
   // By member and timer id. Only access.stet can look inside one.
   pub timers: store.Table<(Text, Text), Private<Timer>> = store.Table(),
+
+  pub surpluses: store.Table<Int, Surplus> = store.Table(),  // by year
 }
 
 pub State is store.Tables
@@ -24,7 +27,7 @@ pub State is saved_state.Stored {
   keeps_members = true
 
   fn rules(before: State, after: State, edit tx: Tx) {
-    State { agreements, timers } = after
+    State { agreements, timers, surpluses } = after
     is_treasurer = tx.role >= treasurer_role
 
     agreed_by_treasurer = agreements.all_changes(before.agreements, (_, _, _) => is_treasurer)
@@ -38,6 +41,9 @@ pub State is saved_state.Stored {
       agreements.size() <= 1_000,
       message: "There are too many agreements.",
     )
+
+    set_by_treasurer = surpluses.all_changes(before.surpluses, (_, _, _) => is_treasurer)
+    tx.guard_rule("only the treasurer records a surplus", set_by_treasurer)
 
     only_own_timers = timers.all_changes(before.timers, ((member, _), _, _) => member == tx.user_id)
       and timers.all_new_values(before.timers, row => row.owner, owner => owner == tx.user_id)

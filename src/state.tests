@@ -49,6 +49,11 @@ test "there are at most 1,000 agreements" {
   )
 }
 
+test "only the treasurer records a surplus" {
+  expect is_allowed("tere", state => state.surpluses.put(2026, 100))
+  expect not is_allowed("ana", state => state.surpluses.put(2026, 100))
+}
+
 test "only its owner changes a timer" {
   expect is_allowed("ana", state => put_timer(edit state, "ana", 1))
   expect not is_allowed("tere", state => put_timer(edit state, "ana", 1))

@@ -1,0 +1,97 @@
+// The routes for a year's surplus, and for the shares that it would divide into.
+import json { Json }
+import server/http { Request, Response, SignedIn, Staff }
+import server/verbs { Verbs }
+import ./access { MemberShare }
+import ./calendar { Year }
+import ./hours { WeightedMinutes }
+import ./state { database, State }
+import ./surplus { Pesos, Surplus }
+import ./timeline { TallyReply }
+
+pub fn add_routes(edit router: http.Router<Text>) {
+  router.write("PUT /years/:year/surplus", set_surplus)
+  router.read("GET /years/:year/share", show_own_share)
+  router.read("GET /years/:year/shares", show_all_shares)
+}
+
+data NewSurplus is Json { amount: Surplus }
+
+fn set_surplus(treasurer: Staff<Text>, request: Request, year: Year, new: NewSurplus) -> Response {
+  database.write(request, treasurer, (state, _) => {
+    state.surpluses.put(year, new.amount)
+    http.empty(204)
+  })
+}
+
+// An amount to divide in place of the one that the treasurer has recorded.
+data WhatIf is http.Query { surplus: Surplus? }
+
+fn surplus_for(state: State, year: Year, what_if: WhatIf) -> Surplus? {
+  what_if.surplus else state.surpluses.get(year)
+}
+
+data ShareReply { id: Text, name: Text, time: TallyReply, held_timers: Int, share: Pesos? }
+ShareReply is Json { writes_null = true }
+
+fn reply_for(member: MemberShare) -> ShareReply {
+  ShareReply {
+    id: member.totals.id,
+    name: member.totals.name,
+    time: timeline.tally_reply(member.totals.tally),
+    held_timers: member.totals.held_timers,
+    share: member.share,
+  }
+}
+
+data SharesReply {
+  year: Year,
+  surplus: Surplus?,
+  total_weighted_minutes: WeightedMinutes,
+  members: List<ShareReply>,
+}
+
+SharesReply is Json { writes_null = true }
+
+fn show_all_shares(
+  treasurer: Staff<Text>,
+  request: Request,
+  year: Year,
+  what_if: WhatIf,
+) -> SharesReply {
+  (everyone, now) = (database.members().list().items, Clock.now())
+  database.read(request, state => {
+    amount = surplus_for(state, year, what_if)
+    division = access.all_shares(state, treasurer, everyone, year, amount, now)
+    SharesReply {
+      year,
+      surplus: amount,
+      total_weighted_minutes: division.total_weighted,
+      members: division.members.map(reply_for),
+    }
+  })
+}
+
+data OwnShareReply {
+  year: Year,
+  surplus: Surplus?,
+  total_weighted_minutes: WeightedMinutes,
+  member: ShareReply,
+}
+
+OwnShareReply is Json { writes_null = true }
+
+fn show_own_share(
+  caller: SignedIn<Text>,
+  request: Request,
+  year: Year,
+  what_if: WhatIf,
+) -> OwnShareReply {
+  (everyone, now) = (database.members().list().items, Clock.now())
+  database.read(request, state => {
+    amount = surplus_for(state, year, what_if)
+    (own, total_weighted_minutes) =
+      access.own_share(state, access.viewer_for(caller), everyone, year, amount, now)
+    OwnShareReply { year, surplus: amount, total_weighted_minutes, member: reply_for(own) }
+  })
+}
