@@ -68,6 +68,16 @@ fn totals_for(state: State, everyone: [Member], year: Year, now: Moment) -> List
   })
 }
 
+pub fn all_totals(
+  state: State,
+  _treasurer: http.Staff<Text>,
+  everyone: [Member],
+  year: Year,
+  now: Moment,
+) -> List<MemberTotals> {
+  totals_for(state, everyone, year, now)
+}
+
 // `share` is none if there's no surplus to divide, or no weighted work to divide it by.
 pub data MemberShare { totals: MemberTotals, share: Pesos? }
 pub data Division { members: List<MemberShare>, total_weighted: WeightedMinutes }

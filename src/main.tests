@@ -393,6 +393,26 @@ test "a share needs a surplus and some work, and a member can try out any surplu
   })
 }
 
+// ## Chores
+
+test "the treasurer sees how the credited chores are spread" with scenarios {
+  with_server(() => {
+    tere = log_in("tere")
+    (ana, beto) = (new_member(tere, "ana"), new_member(tere, "beto"))
+    _ = correct(ana, "books", "internal", february("01T09:00"), february("01T11:00"))
+    _ = correct(ana, "call", "client", february("01T10:00"), february("01T11:00"))
+    _ = correct(beto, "servers", "internal", february("01T09:00"), february("01T12:00"))
+
+    spread = tere.get("/years/2027/chores")
+    expect spread.int_at("chore_minutes") == 240 and spread.json_at("gini") == "0.250"
+    expect spread.text_at("members.0.name") == "beto"
+    expect spread.json_at("members.0.percent_of_all_chores") == "75.0"
+    expect spread.json_at("members.1.percent_of_own_work") == "50.0"
+    expect tere.get("/years/2026/chores").json_at("gini") == "null"
+    expect ana.get("/years/2027/chores").status() == 403
+  })
+}
+
 // ## Every route
 
 // The library calls whatever a server keeps apart a customer, which here is one member.
@@ -409,6 +429,7 @@ fn set_up_member(name: Str) -> Customer {
   _ = set_surplus(tere, 2027, "1000")
   _ = member.get("/years/2027/share")
   _ = tere.get("/years/2027/shares")
+  _ = tere.get("/years/2027/chores")
   _ = member.get("/timeline?from=2027-02-01&to=2027-02-03")
   Customer {
     people: [member],
@@ -419,6 +440,7 @@ fn set_up_member(name: Str) -> Customer {
       "PUT /members/:id/access",
       "PUT /years/:year/surplus",
       "GET /years/:year/shares",
+      "GET /years/:year/chores",
     ],
     leavers: [(spare, spare.new_request("POST", "/logout", ""))],
   }

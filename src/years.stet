@@ -1,9 +1,10 @@
-// The routes for a year's surplus, and for the shares that it would divide into.
+// The routes for a year: its surplus, the shares that it would divide into, and its chores.
 import json { Json }
 import server/http { Request, Response, SignedIn, Staff }
 import server/verbs { Verbs }
 import ./access { MemberShare }
 import ./calendar { Year }
+import ./chores { Spread }
 import ./hours { WeightedMinutes }
 import ./state { database, State }
 import ./surplus { Pesos, Surplus }
@@ -13,6 +14,7 @@ pub fn add_routes(edit router: http.Router<Text>) {
   router.write("PUT /years/:year/surplus", set_surplus)
   router.read("GET /years/:year/share", show_own_share)
   router.read("GET /years/:year/shares", show_all_shares)
+  router.read("GET /years/:year/chores", show_chores)
 }
 
 data NewSurplus is Json { amount: Surplus }
@@ -94,4 +96,12 @@ fn show_own_share(
       access.own_share(state, access.viewer_for(caller), everyone, year, amount, now)
     OwnShareReply { year, surplus: amount, total_weighted_minutes, member: reply_for(own) }
   })
+}
+
+fn show_chores(treasurer: Staff<Text>, request: Request, year: Year) -> Spread {
+  (everyone, now) = (database.members().list().items, Clock.now())
+  database.read(
+    request,
+    state => chores.spread_of(access.all_totals(state, treasurer, everyone, year, now)),
+  )
 }
