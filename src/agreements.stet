@@ -1,4 +1,5 @@
 // The routes for the cooperative's agreements, which the treasurer records and every member sees.
+import error
 import json { Json }
 import time { Date }
 import server/http { Created, Reply, Request, Response, SignedIn, Staff }
@@ -9,6 +10,7 @@ import ./terms { Agreement, Terms }
 pub fn add_routes(edit router: http.Router<Text>) {
   router.read("GET /agreements", list)
   router.write("POST /agreements", record)
+  router.write("DELETE /agreements/:id", withdraw)
 }
 
 data AgreementReply is Json {
@@ -47,5 +49,19 @@ fn record(treasurer: Staff<Text>, request: Request, new: NewAgreement) -> Respon
 
     state.agreements.insert(id, agreement)
     Created(reply_for(id, agreement)).respond()
+  })
+}
+
+fn withdraw(treasurer: Staff<Text>, request: Request, id: Str) -> Response {
+  database.write(request, treasurer, (state, tx) => {
+    if error.found(state.agreements.get(id)).has_begun(tx.now) {
+      fail error.conflict(
+        "that agreement has begun, so record another in its place",
+        code: "has_begun",
+      )
+    }
+
+    state.agreements.remove(id)
+    http.empty(204)
   })
 }

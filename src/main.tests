@@ -170,6 +170,19 @@ test "an agreement needs a weight and a priority for each kind of time, and a li
   })
 }
 
+test "an agreement can be withdrawn until its date comes in Buenos Aires" with scenarios {
+  with_server(() => {
+    tere = log_in("tere")
+    ids = [agree(tere, "2027-03-02").text_at("id"), agree(tere, "2027-03-02").text_at("id")]
+    wait(17h)
+    expect tere.delete("/agreements/{ids[0]}").status() == 204
+    expect tere.delete("/agreements/{ids[0]}").status() == 404
+    wait(1h)
+    expect tere.delete("/agreements/{ids[1]}").text_at("error") == "has_begun"
+    expect tere.get("/agreements").int_at("agreements.size") == 1
+  })
+}
+
 // ## Timers
 
 // `time` is a day and a time in February 2027 in Buenos Aires, such as "01T09:30".
@@ -420,6 +433,7 @@ fn set_up_member(name: Str) -> Customer {
   tere = log_in("tere")
   (member, spare) = (new_member(tere, name), log_in(name))
   _ = agree(tere, "2027-01-01")
+  _ = tere.delete("/agreements/{agree(tere, "2028-01-01").text_at("id")}")
   _ = start_timer(member, "{name}-1", "client", february("01T09:00"))
   _ = press(member, "{name}-1", "stop", february("01T23:00"), name)
   _ = press(member, "{name}-1", "confirm", february("02T09:00"), name)
@@ -436,6 +450,7 @@ fn set_up_member(name: Str) -> Customer {
     staff: [tere],
     staff_only: [
       "POST /agreements",
+      "DELETE /agreements/:id",
       "POST /members",
       "PUT /members/:id/access",
       "PUT /years/:year/surplus",

@@ -33,8 +33,9 @@ pub State is saved_state.Stored {
     agreed_by_treasurer = agreements.all_changes(before.agreements, (_, _, _) => is_treasurer)
     tx.guard_rule("only the treasurer records agreements", agreed_by_treasurer)
 
-    stays_on_record = agreements.all_old_rows(before.agreements, _ => false)
-    tx.guard_rule("an agreement stays on record", stays_on_record)
+    stays_on_record =
+      agreements.all_old_rows(before.agreements, agreement => not agreement.has_begun(tx.now))
+    tx.guard_rule("an agreement that has begun stays on record", stays_on_record)
 
     tx.guard_rule(
       "there are at most 1,000 agreements",

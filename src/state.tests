@@ -3,10 +3,11 @@
 import ./helpers { date }
 
 // Returns whether the rules let a member make this edit. Tere is the treasurer. To begin with,
-// there's one agreement, and Ana has one timer.
+// there's an agreement that has begun and one that hasn't, and Ana has one timer.
 fn is_allowed(member: Str, make_edit: fn(edit State)) -> Bool {
   var before = State {}
   put_agreement(edit before, "past", "2026-01-01")
+  put_agreement(edit before, "future", "2099-01-01")
   put_timer(edit before, "ana", 0)
   role = if member == "tere" { treasurer_role } else { 0 }
   var after = copy before, tx = saved_state.fake_tx(member, Clock.now(), role)
@@ -33,7 +34,9 @@ test "only the treasurer records agreements" {
   expect not is_allowed("ana", state => put_agreement(edit state, "new", "2026-02-01"))
 }
 
-test "an agreement stays on record" {
+test "an agreement that has begun stays on record" {
+  expect is_allowed("tere", state => state.agreements.remove("future"))
+  expect not is_allowed("ana", state => state.agreements.remove("future"))
   expect not is_allowed("tere", state => state.agreements.remove("past"))
   expect not is_allowed("tere", state => put_agreement(edit state, "past", "2026-02-01"))
 }
@@ -41,11 +44,11 @@ test "an agreement stays on record" {
 test "there are at most 1,000 agreements" {
   expect is_allowed(
     "tere",
-    state => for i in 1..1_000 { put_agreement(edit state, "{i}", "2026-02-01") },
+    state => for i in 2..1_000 { put_agreement(edit state, "{i}", "2026-02-01") },
   )
   expect not is_allowed(
     "tere",
-    state => for i in 0..1_000 { put_agreement(edit state, "{i}", "2026-02-01") },
+    state => for i in 2..=1_000 { put_agreement(edit state, "{i}", "2026-02-01") },
   )
 }
 

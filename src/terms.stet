@@ -1,6 +1,7 @@
 // What the cooperative has agreed about its members' time, and which agreement holds on a date.
 import json { Json }
 import time { Date }
+import ./calendar
 import ./kinds { Kind, PerKind }
 
 pub type Weight = Decimal(2) where 0 <= it <= 100
@@ -26,6 +27,8 @@ pub const founding_terms: Terms = Terms {
 }
 
 pub data Agreement { from: Date, terms: Terms, recorded_by: Text, recorded_at: Moment }
+
+pub fn Agreement.has_begun(self, now: Moment) -> Bool { @from <= calendar.date_of(now) }
 
 // Returns the terms of the agreement that began most recently, on or before `date`. `agreements`
 // are in the order that they were recorded, and a later one replaces one that has the same date.
