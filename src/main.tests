@@ -1,6 +1,7 @@
 // These tests run the real server on a simulated network, disk and clock. Each begins on Monday
 // 2027-03-01, just after 06:00 in Buenos Aires.
 import json
+import tasks
 import server/access_test { Customer }
 import server/request_search
 import server/scenarios { Reply, TestClient, anonymous, as_user, day, kill, start, wait }
@@ -423,6 +424,244 @@ test "the treasurer sees how the credited chores are spread" with scenarios {
     expect spread.json_at("members.1.percent_of_own_work") == "50.0"
     expect tere.get("/years/2026/chores").json_at("gini") == "null"
     expect ana.get("/years/2027/chores").status() == 403
+  })
+}
+
+// ## Several devices, and failures
+
+// Three devices each send one event for the same timer.
+fn send_event(member: TestClient, device: Int) -> Reply {
+  match device {
+    0 => start_timer(member, "t", "client", february("01T09:00"))
+    1 => press(member, "t", "stop", february("01T12:00"), "phone")
+    else => press(member, "t", "stop", february("01T11:00"), "tablet")
+  }
+}
+
+fn client_minutes(member: TestClient) -> Int {
+  member.get("/years/2027/share").int_at("member.time.minutes.client")
+}
+
+test "devices that post at the same time, and twice, are each recorded once" with scenarios {
+  with_server(() => {
+    tere = log_in("tere")
+    replies = simulate(only: [], () => tasks.map_index(6, i => send_event(tere, i % 3)))
+    expect replies.all(reply => reply.status() == 200)
+    expect tere.get("/timers/t").int_at("events.size") == 3 and client_minutes(tere) == 120
+  })
+}
+
+test "of two different starts at the same time, only one is taken" with scenarios {
+  with_server(() => {
+    (tere, kinds) = (log_in("tere"), ["client", "leave"])
+    statuses = simulate(only: [], () => {
+      tasks.map_index(2, i => start_timer(tere, "t", kinds[i], february("01T09:00")).status())
+    })
+
+    expect statuses.sorted() == [200, 409]
+    expect tere.get("/timers/t").text_at("timer.kind")
+      == kinds[if statuses[0] == 200 { 0 } else { 1 }]
+  })
+}
+
+test "two handovers at the same time leave one treasurer" with scenarios {
+  with_server(() => {
+    tere = log_in("tere")
+    for name in ["ana", "beto"] { _ = new_member(tere, name) }
+    ids = [member_id(tere, 1), member_id(tere, 2)]
+    statuses = simulate(only: [], () => tasks.map_index(2, i => hand_over(tere, ids[i]).status()))
+    expect statuses.sorted() == [204, 403]
+    expect tere.get("/members").body.count(`"is_treasurer":true`) == 1
+  })
+}
+
+test "whatever fails, an accepted event is kept and a retry doesn't add it again" with scenarios {
+  with_server(() => {
+    tere = log_in("tere")
+    replies = simulate(() => tasks.map_index(3, i => send_event(tere, i)))
+
+    // A call that was cut off has no status, so this matches on how it ended.
+    saved = tere.get("/timers/t")
+    for at, device in ["laptop", "phone", "tablet"] {
+      if replies[at].end is :status(200) { expect saved.contains(device) }
+    }
+
+    for device in 0..3 { expect send_event(tere, device).status() == 200 }
+    expect tere.get("/timers/t").int_at("events.size") == 3 and client_minutes(tere) == 120
+  })
+}
+
+// ## A plain model
+// It's written from README.md, and shares no code with the server. Two members post events over
+// three days, on the hour, and it decides each hour by itself.
+
+type Hour = Int where 0 <= it < 72
+type Length = Int where 1 <= it <= 16
+type Slot = Int where 0 <= it < 6  // One of three timers, of one of two members.
+type KindIndex = Int where 0 <= it < 4
+type DayIndex = Int where 0 <= it < 3
+type Quarters = Int where 0 <= it <= 8
+
+data ModelWork { kind: KindIndex, from: Hour, length: Length }
+
+// The priorities are the kinds in their usual order, rotated to begin at `first`.
+data ModelTerms { day: DayIndex, quarters: [Quarters; 4], first: KindIndex, limit: Length }
+
+type Step =
+  | measure(Slot, ModelWork)
+  | begin(Slot, KindIndex, Hour)
+  | end(Slot, Hour)
+  | vouch(Slot, Hour)
+  | replace(Slot, ModelWork)
+  | drop(Slot)
+  | adopt(ModelTerms)
+  | crash
+
+type Steps = List<Step> where it.size <= 24
+
+const kind_names = ["client", "internal", "on_call", "leave"]
+
+data ModelTimer {
+  exists: Bool = false,
+  start: (KindIndex, Int)? = none,
+  limit: Int = 0,
+  ends: List<Int> = [],
+  is_confirmed: Bool = false,
+  correction: ModelWork? = none,
+  is_discarded: Bool = false,
+}
+
+// Returns the kind that the timer earns in this hour, if any.
+fn ModelTimer.earns_at(self, hour: Int) -> KindIndex? {
+  if @is_discarded { return none }
+  if @correction is some(work) {
+    return if work.from <= hour < work.from + work.length { work.kind } else { none }
+  }
+
+  ((kind, from), to) = (try @start, try @ends.min())
+  if from <= hour < to and (to - from <= @limit or @is_confirmed) { kind } else { none }
+}
+
+data Model {
+  slots: List<ModelTimer> = List.filled(6, ModelTimer {}),
+  adopted: List<ModelTerms> = [],
+}
+
+fn Model.terms_at(self, hour: Int) -> ModelTerms {
+  for day_index in reverse 0..=hour / 24 {
+    if @adopted.last_where(it => it.day == day_index) is some(found) { return found }
+  }
+
+  ModelTerms { day: 0, quarters: [4; 4], first: 0, limit: 12 }
+}
+
+// Returns a member's minutes of each kind, and their weighted minutes.
+fn Model.totals(self, member: Int) -> ([Int; 4], Int) {
+  var minutes = [0; 4], weighted = 0
+  for hour in 0..96 {
+    agreed = @terms_at(hour)
+    earning = @slots[member * 3..member * 3 + 3].filter_map(it => it.earns_at(hour))
+    kind = earning.min_by(it => (it + 4 - agreed.first) % 4) else continue
+    minutes[kind] += 60
+    weighted += 15 * agreed.quarters[kind]
+  }
+
+  (minutes, weighted)
+}
+
+fn at_hour(hour: Int) -> Text {
+  february("{(1 + hour / 24).zero_pad(2)}T{(hour % 24).zero_pad(2)}:00")
+}
+
+// Takes a step in both the model and the server. `people` begins with the treasurer.
+fn Model.take_step(edit self, step: Step, people: [TestClient]) {
+  wait(1s)  // so that a later correction or discard has a later time
+  match step {
+    :measure(slot, work) => {
+      @take_step(:end(slot, min(work.from + work.length, 71)), people)
+      @take_step(:begin(slot, work.kind, work.from), people)
+    }
+    :begin(slot, kind, hour) => {
+      status =
+        start_timer(people[slot / 3], "t{slot % 3}", kind_names[kind], at_hour(hour)).status()
+      if @slots[slot].start is some(earlier) {
+        expect status == if earlier == (kind, hour) { 200 } else { 409 }
+      } else {
+        expect status == 200
+        limit = @terms_at(hour).limit
+        @slots[slot] = ModelTimer { ..@slots[slot], exists: true, start: (kind, hour), limit }
+      }
+    }
+    :end(slot, hour) => {
+      expect press(people[slot / 3], "t{slot % 3}", "stop", at_hour(hour)).status() == 200
+      @slots[slot].exists = true
+      @slots[slot].ends.push(hour)
+    }
+    :vouch(slot, hour) => {
+      status = press(people[slot / 3], "t{slot % 3}", "confirm", at_hour(hour)).status()
+      expect status == if @slots[slot].exists { 200 } else { 404 }
+      if status == 200 {
+        @slots[slot].is_confirmed = true
+        @slots[slot].ends.push(hour)
+      }
+    }
+    :replace(slot, work) => {
+      (from, to) = (at_hour(work.from), at_hour(work.from + work.length))
+      expect correct(people[slot / 3], "t{slot % 3}", kind_names[work.kind], from, to).status()
+        == 200
+      @slots[slot] = ModelTimer {
+        ..@slots[slot],
+        exists: true,
+        correction: work,
+        is_discarded: false,
+      }
+    }
+    :drop(slot) => {
+      status = press(people[slot / 3], "t{slot % 3}", "discard", "{Clock.now()}").status()
+      expect status == if @slots[slot].exists { 200 } else { 404 }
+      @slots[slot].is_discarded = status == 200
+    }
+    :adopt(agreed) => {
+      var weights = json.object()
+      for at, name in kind_names { weights = weights.put(name, F64(agreed.quarters[at]) / 4.0) }
+      priorities = List.filled_by(4, at => copy kind_names[(agreed.first + at) % 4])
+      from = "2027-02-0{1 + agreed.day}"
+      expect agree(people[0], from, weights.finish(), json.encode(priorities), agreed.limit * 60)
+          .status()
+        == 201
+      @adopted.push(agreed)
+    }
+    :crash => {
+      kill()
+      start([])
+    }
+  }
+}
+
+test "timelines and shares agree with the plain model" (steps: Steps, cents: u32) with scenarios {
+  set_time_limit(120s)
+  with_server(() => {
+    tere = log_in("tere")
+    people = [tere, new_member(tere, "ana")]
+    var model = Model {}
+    for step in steps { model.take_step(step, people) }
+    expect set_surplus(tere, 2027, "{cents / 100}.{(cents % 100).zero_pad(2)}").status() == 204
+
+    // Between two members, the largest remainder is whichever is at least half a cent.
+    (first, whole) = (model.totals(0).1, model.totals(0).1 + model.totals(1).1)
+    first_share = if whole == 0 { 0 } else { (2 * Int(cents) * first + whole) / (2 * whole) }
+    all = tere.get("/years/2027/shares")
+    for member, share in [first_share, Int(cents) - first_share] {
+      (minutes, weighted) = model.totals(member)
+      own = people[member].get("/years/2027/share")
+      shown = people[member].get("/timeline?from=2027-02-01&to=2027-02-04")
+      for at, name in kind_names { expect shown.int_at("total.minutes.{name}") == minutes[at] }
+      expect shown.json_at("total.weighted_minutes") == "{weighted}.00"
+      expect own.json_at("member.time") == shown.json_at("total")
+      expect own.json_at("member") == all.json_at("members.{member}")
+      expect own.json_at("member.share")
+        == if whole == 0 { "null" } else { "{share / 100}.{(share % 100).zero_pad(2)}" }
+    }
   })
 }
 
