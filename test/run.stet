@@ -1,19 +1,27 @@
-// Runs the built server, for what a simulation can't show: real sockets and files.
+// Runs the built server at its limits, on real sockets and files: 1,000 agreements, and a member
+// with 100,000 timers in one leap year.
+import error
 import exec
 import json { Json }
 import settings
+import tasks
+import time
 import web
 
-data Session is Json { token: Text }
+const login = `{"name":"tere","password":"a long password"}`
+const terms = `{"limit_minutes":600,"priorities":["leave","client","internal","on_call"],"weights":{"client":1,"internal":0.8,"on_call":0.25,"leave":0.5}}`
 
-const agreement = `{"from":"2025-01-01","terms":{"limit_minutes":600,"priorities":["leave","client","internal","on_call"],"weights":{"client":1,"internal":0.8,"on_call":0.25,"leave":0.5}}}`
+const year_minutes = 366 * 24 * 60
+const short_timers = 90_000
+const all_timers = 100_000
+const devices = 50
 
 // Starts the server, and waits until it says that it's ready.
 fn start() -> exec.Child {
   program = settings.program("PROGRAM") else panic("PROGRAM isn't set")
   options = exec.Start {
     output: :pipe,
-    error: :inherit,
+    error: :discard,  // It logs a line for each write.
     settings: [
       exec.EnvVar { name: "TREASURER_NAME", value: "tere" },
       exec.EnvVar { name: "TREASURER_PASSWORD", value: "a long password" },
@@ -26,17 +34,77 @@ fn start() -> exec.Child {
   server
 }
 
+fn minute(n: Int) -> Moment {
+  (time.parse("2024-01-01T00:00:00-03:00") else panic("that's a time")) + 1m * n
+}
+
+data Agreement is Json { from: time.Date, terms: json.RawJson }
+data Correction is Json { device: Text, at: Moment, kind: Text, start: Moment, end: Moment }
+
+// The short timers are each a minute of client work. The rest all overlap, and are on call for the
+// whole year.
+fn post_timer(tere: web.Client, n: Int) {
+  (kind, from, to) = if n < short_timers {
+    ("client", n * 5, n * 5 + 1)
+  } else {
+    ("on_call", 0, year_minutes)
+  }
+
+  body = Correction {
+    device: "d".repeat(64),
+    at: minute(to),
+    kind,
+    start: minute(from),
+    end: minute(to),
+  }
+
+  _ = tere.post("/timers/{n.zero_pad(64)}/correct", :json(json.encode(body)))
+}
+
+fn timed_get(tere: web.Client, path: Url) -> json.Doc {
+  began = Clock.monotonic()
+  reply = tere.request(path, web.Request { max_body: 100_000_000 })
+  Log.line("a reply of {reply.full_body().size} bytes took {(Clock.monotonic() - began).ms()} ms")
+  reply.json()
+}
+
+fn check(holds: Bool, what: Literal) {
+  if not holds { fail error.other("wrong: {what}") }
+}
+
 fn main() {
   url = settings.url("URL") else panic("URL isn't set")
   var tere = web.Client { site: web.site(url) }, server = start()
-  token = tere.post_json<Session>("/login", `{"name":"tere","password":"a long password"}`).token
+  token = tere.post("/login", :json(login)).json().at("token").text()
   tere.auth = web.bearer_from_secret(copy token, url)
-  _ = tere.post("/agreements", :json(agreement))
 
-  // The agreement is really on the disk.
+  _ = tasks.map_index(devices, device => {
+    for n in device..1_000 by devices {
+      from = time.date(minute((n - 634) * 24 * 60))
+      _ = tere.post("/agreements", :json(json.encode(Agreement {
+        from,
+        terms: json.decode<json.RawJson>(terms),
+      })))
+    }
+
+    for n in device..all_timers by devices { post_timer(tere, n) }
+  })
+
+  // It's all really on the disk.
   _ = exec.stop(server, :kill, 0s)
   server = start()
-  if not tere.get("/agreements").text().contains("2025-01-01") { panic("the agreement is lost") }
+  check(timed_get(tere, "/agreements").at("agreements").items().count() == 1_000, "the agreements")
 
-  if exec.stop(server, :term, 10s) is not :exited(0) { panic("the server didn't stop cleanly") }
+  timeline = timed_get(tere, "/timeline?from=2024-01-01&to=2024-12-31")
+  minutes = timeline.at("total").at("minutes")
+  check(minutes.at("client").int() == short_timers, "the client work")
+  check(minutes.at("on_call").int() == year_minutes - short_timers, "the time on call")
+  check(timeline.at("timers").items().count() == all_timers, "the timers")
+
+  own = timed_get(tere, "/years/2024/share?surplus=9999999999999.99").at("member")
+  check(own.at("share").json().text() == "9999999999999.99", "the share")
+  check(timed_get(tere, "/years/2024/shares").at("members").items().count() == 1, "the shares")
+  check(timed_get(tere, "/years/2024/chores").at("chore_minutes").int() == 0, "the chores")
+  check(timed_get(tere, "/timers?status=held").at("timers").items().count() == 0, "the held timers")
+  check(exec.stop(server, :term, 10s) is :exited(0), "how the server stopped")
 }
