@@ -41,10 +41,12 @@ pub fn own_timer(state: State, viewer: Viewer, id: Str) -> Timer? {
   read_timer(viewer, try state.timers.get((viewer.member_id(), id)))
 }
 
-// Returns each of the viewer's timers, with its id.
-pub fn own_timers(state: State, viewer: Viewer) -> List<(Text, Timer)> {
+// Calls `f` on each of the viewer's timers and its id, one at a time, since all of their events
+// together may not fit in a request's memory.
+pub fn map_own_timers<T: Owned>(state: State, viewer: Viewer, f: fn(Str, Timer) -> T) -> List<T> {
   state.timers.all().under(viewer.member_id()).map(row => {
-    (row.key().1, read_timer(viewer, row.value()) else panic("a timer is stored under its owner"))
+    own = read_timer(viewer, row.value()) else panic("a timer is stored under its owner")
+    f(row.key().1, own)
   })
 }
 
@@ -58,12 +60,13 @@ fn totals_for(state: State, everyone: [Member], year: Year, now: Moment) -> List
   (first, last) = calendar.first_and_last_of(year)
   days = hours.days_of(state.agreements.all().values(), first, last)
   everyone.filter(member => not member.invited).map(member => {
-    timers = own_timers(state, Viewer { reader: private_rows.read_as(member.id) }).map(it => it.1)
+    owner = Viewer { reader: private_rows.read_as(member.id) }
+    statuses = map_own_timers(state, owner, (_, it) => it.status(now))
     MemberTotals {
       id: member.id,
       name: member.name,
-      tally: hours.tally(days, hours.credit(timers, days, now)),
-      held_timers: timers.count(it => it.status(now) is :held(_)),
+      tally: hours.tally(days, hours.credit(statuses, days)),
+      held_timers: statuses.count(it => it is :held(_)),
     }
   })
 }

@@ -4,7 +4,7 @@ import ./calendar { Minute }
 import ./kinds { Kind, PerKind }
 import ./overlaps { Span }
 import ./terms { Agreement, Terms, Weight }
-import ./timer { Timer }
+import ./timer { Status }
 
 pub data Day { date: Date, start: Minute, end: Minute, terms: Terms }
 
@@ -18,14 +18,14 @@ pub fn days_of(agreements: [Agreement], first: Date, last: Date) -> List<Day> {
 }
 
 // Returns the minutes that a timer covers, or none if it doesn't earn anything.
-fn span_of(counted: Timer, now: Moment) -> Span? {
-  :counted(work) = counted.status(now) else return none
+fn span_of(status: Status) -> Span? {
+  :counted(work) = status else return none
   Span { kind: work.kind, start: calendar.minute_of(work.start), end: calendar.minute_of(work.end) }
 }
 
-// Returns the spans that are credited on each of `days`, which follow one another.
-pub fn credit(timers: [Timer], days: [Day], now: Moment) -> List<List<Span>> {
-  var spans = timers.filter_map(it => span_of(it, now))
+// Returns the spans that a member's timers earn on each of `days`, which follow one another.
+pub fn credit(statuses: [Status], days: [Day]) -> List<List<Span>> {
+  var spans = statuses.filter_map(span_of)
 
   // Each day looks through the spans that began before it, so leave out those of earlier years.
   if days.first() is some(first) { spans.retain(span => span.end > first.start) }

@@ -1,5 +1,5 @@
 import ./helpers { date }
-import ./timer { Event }
+import ./timer { Event, Timer }
 
 fn moment(text: Str) -> Moment { time.parse(text) else panic("that isn't a time") }
 
@@ -12,7 +12,7 @@ fn measured(kind: Kind, start: Str, end: Str) -> Timer {
 
 fn minutes_in(timers: [Timer], first: Str, last: Str) -> PerKind<Int> {
   days = days_of([], date(first), date(last))
-  tally(days, credit(timers, days, Clock.now())).minutes
+  tally(days, credit(timers.map(it => it.status(Clock.now())), days)).minutes
 }
 
 test "timers that meet partway through a minute don't both get it" {

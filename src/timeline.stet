@@ -4,12 +4,12 @@ import json { Json }
 import time { Date }
 import server/http { Request, SignedIn }
 import server/verbs { Verbs }
-import ./access
+import ./access { Viewer }
 import ./calendar { Minute, ReportDate }
 import ./hours { Day, Tally, WeightedMinutes }
 import ./kinds { Kind, PerKind }
 import ./overlaps { Span }
-import ./state { database }
+import ./state { database, State }
 import ./terms { Weight }
 import ./timer { Timer }
 import ./timers { TimerReply }
@@ -72,23 +72,23 @@ fn show(caller: SignedIn<Text>, request: Request, period: Period) -> TimelineRep
 
   now = Clock.now()
   database.read(request, state => {
-    own = access.own_timers(state, access.viewer_for(caller))
+    viewer = access.viewer_for(caller)
     days = hours.days_of(state.agreements.all().values(), period.from, period.to)
-    credited = hours.credit(own.map(it => it.1), days, now)
+    credited = hours.credit(access.map_own_timers(state, viewer, (_, it) => it.status(now)), days)
     TimelineReply {
       total: tally_reply(hours.tally(days, credited)),
       days: List.filled_by(days.size, at => day_reply(days[at], credited[at])),
-      timers: timers_during(own, period, now),
+      timers: timers_during(state, viewer, period, now),
     }
   })
 }
 
 // Returns the timers that touch the period, earliest first, so that a member can find the one to
 // confirm or correct.
-fn timers_during(own: [(Text, Timer)], period: Period, now: Moment) -> List<TimerReply> {
+fn timers_during(state: State, viewer: Viewer, period: Period, now: Moment) -> List<TimerReply> {
   from = calendar.moment_of(calendar.start_of(period.from))
   to = calendar.moment_of(calendar.end_of(period.to))
-  var touching = own.filter_map(((id, it)) => {
+  found = access.map_own_timers<(Moment, TimerReply)?>(state, viewer, (id, it) => {
     (start, end) = try extent(it, now)
     if start < to and (start >= from or end > from) {
       (start, timers.reply_for(id, it, now))
@@ -97,8 +97,7 @@ fn timers_during(own: [(Text, Timer)], period: Period, now: Moment) -> List<Time
     }
   })
 
-  touching.sort_by(it => it.0)
-  touching.map(it => it.1)
+  found.filter_map(it => it).sorted_by(it => it.0).map(it => it.1)
 }
 
 // Returns the first and last moments that a timer is about, or none if it's been discarded.
