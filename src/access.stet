@@ -86,6 +86,11 @@ pub data MemberShare { totals: MemberTotals, share: Pesos? }
 pub data Division { members: List<MemberShare>, total_weighted: WeightedMinutes }
 
 fn division_of(totals: [MemberTotals], amount: Surplus?) -> Division {
+  // The shares that are shown add up to the surplus.
+  claim if amount is some(pesos) and result.members.any(it => it.share is not none) {
+    result.members.sum(it => (it.share else 0).units) == pesos.units
+  }
+
   work = totals.map(it => it.tally.weighted)
   shares = if amount is some(pesos) { surplus.divide(pesos, work) } else { none }
   Division {

@@ -19,17 +19,47 @@ pub fn days_of(agreements: [Agreement], first: Date, last: Date) -> List<Day> {
 
 // Returns the minutes that a timer covers, or none if it doesn't earn anything.
 fn span_of(status: Status) -> Span? {
+  claim every minute: Int {
+    (result is some(span) and span.covers(minute)) == earns(status, minute)
+  }
+
   :counted(work) = status else return none
   Span { kind: work.kind, start: calendar.minute_of(work.start), end: calendar.minute_of(work.end) }
 }
 
-// Returns the spans that a member's timers earn on each of `days`, which follow one another.
+spec fn earns(status: Status, minute: Int) -> Bool {
+  status is :counted(work)
+    and work.start.seconds().floor_div(60) <= minute < work.end.seconds().floor_div(60)
+}
+
+// Returns the spans that a member's timers earn on each of `days`.
 pub fn credit(statuses: [Status], days: [Day]) -> List<List<Span>> {
+  claim result.size == days.size
+  claim every at, day in days {
+    overlaps.are_apart(result[at])
+      and every span in result[at] { day.start <= span.start < span.end <= day.end }
+  }
+
+  // Only a counted timer earns a minute, and each minute that one covers is credited.
+  claim every at, day in days {
+    every minute in day.start..day.end {
+      result[at].any(span => span.covers(minute)) == statuses.any(status => earns(status, minute))
+    }
+  }
+
   var spans = statuses.filter_map(span_of)
 
   // Each day looks through the spans that began before it, so leave out those of earlier years.
-  if days.first() is some(first) { spans.retain(span => span.end > first.start) }
+  first = days.min_by(day => day.start) else return []
+  spans.retain(span => span.end > first.start)
   spans.sort_by_int(span => span.start)
+  prove every span in spans { statuses.any(status => span_of(status) == span) }
+  prove every minute: Int {
+    if minute >= first.start {
+      spans.any(span => span.covers(minute)) == statuses.any(status => earns(status, minute))
+    }
+  }
+
   days.map(day => overlaps.resolve(spans, day.terms.priorities, day.start, day.end))
 }
 
@@ -39,6 +69,10 @@ pub type WeightedMinutes = Decimal(2)
 pub data Tally { minutes: PerKind<Int> = kinds.each_being(0), weighted: WeightedMinutes = 0 }
 
 pub fn Tally.add(edit self, credited: [Span], weights: PerKind<Weight>) {
+  claim @weighted.units
+    == old @weighted.units
+      + credited.sum(span => weights.of(span.kind).units * (span.end - span.start))
+
   for span in credited {
     length = span.end - span.start
     @minutes.set(span.kind, @minutes.of(span.kind) + length)

@@ -6,21 +6,80 @@ import ./terms { Priorities }
 // The minutes from `start` up to, but not including, `end`.
 pub data Span { kind: Kind, start: Minute, end: Minute } where start <= end
 
-// Returns the spans to credit between `from` and `to`, in order. `spans` have to be in the order of
-// their starts.
+pub spec fn Span.covers(self, minute: Int) -> Bool { @start <= minute < @end }
+
+// Whether each span ends before any later one starts.
+pub spec fn are_apart(spans: [Span]) -> Bool {
+  every j in 0..spans.size {
+    every i in 0..j { spans[i].end <= spans[j].start }
+  }
+}
+
+spec fn is_running(spans: [Span], kind: Kind, minute: Int) -> Bool {
+  any span in spans { span.kind == kind and span.covers(minute) }
+}
+
+// The kind that comes first among those that have a timer running in this minute.
+pub spec fn winner(spans: [Span], priorities: Priorities, minute: Int) -> Kind? {
+  if is_running(spans, priorities[0], minute) { return priorities[0] }
+  if is_running(spans, priorities[1], minute) { return priorities[1] }
+  if is_running(spans, priorities[2], minute) { return priorities[2] }
+  if is_running(spans, priorities[3], minute) { return priorities[3] }
+  none
+}
+
+// Returns the spans to credit between `from` and `to`, in order.
 pub fn resolve(spans: [Span], priorities: Priorities, from: Minute, to: Minute) -> List<Span> {
+  proved require every j in 0..spans.size {
+    every i in 0..j { spans[i].start <= spans[j].start }
+  }
+
+  // No minute is credited twice, and none from outside the period.
+  claim are_apart(result)
+  claim every span in result { from <= span.start < span.end <= to }
+
+  // Each minute in which a timer ran is credited, to the kind that comes first, and no other is.
+  claim every minute in from..to {
+    every kind: Kind {
+      is_running(result, kind, minute) == (winner(spans, priorities, minute) == kind)
+    }
+  }
+
+  claim every minute in from..to {
+    result.any(span => span.covers(minute)) == spans.any(span => span.covers(minute))
+  }
+
   var credited = List<Span>(), at = from, begun: Size = 0
 
   // For each kind, the latest end among the spans that have begun.
   var reach: PerKind<Minute> = kinds.each_being(from)
   while at < to {
+    invariant from <= at <= max(from, to) and begun <= spans.size
+    invariant are_apart(credited)
+    invariant every span in credited { from <= span.start < span.end <= at }
+    invariant every i in 0..begun { spans[i].start <= at }
+    invariant is_reach(reach, spans, begun, from)
+    invariant every minute in from..at {
+      every kind: Kind {
+        is_running(credited, kind, minute) == (winner(spans, priorities, minute) == kind)
+      }
+    }
+
     while begun < spans.size and spans[begun].start <= at {
+      invariant begun <= spans.size
+      invariant every i in 0..begun { spans[i].start <= at }
+      invariant is_reach(reach, spans, begun, from)
+
       span = spans[begun]
       reach.set(span.kind, max(reach.of(span.kind), span.end))
       begun += 1
     }
 
     next_start = if begun < spans.size { min(spans[begun].start, to) } else { to }
+    prove every minute in at..next_start {
+      every kind: Kind { is_running(spans, kind, minute) == (minute < reach.of(kind)) }
+    }
+
     if first_running(priorities, reach, at) is some(kind) {
       end = min(reach.of(kind), next_start)
       add_span(edit credited, Span { kind, start: at, end })
@@ -33,12 +92,26 @@ pub fn resolve(spans: [Span], priorities: Priorities, from: Minute, to: Minute) 
   credited
 }
 
+spec fn is_reach(reach: PerKind<Minute>, spans: [Span], begun: Int, from: Int) -> Bool {
+  (every i in 0..begun { spans[i].end <= reach.of(spans[i].kind) }) and every kind: Kind {
+    reach.of(kind) == from
+      or any i in 0..begun { spans[i].kind == kind and spans[i].end == reach.of(kind) }
+  }
+}
+
 fn first_running(priorities: Priorities, reach: PerKind<Minute>, at: Minute) -> Kind? {
   priorities[try priorities.find_where(kind => reach.of(kind) > at)]
 }
 
 // Joins `span` to the last one if it carries straight on from it.
 fn add_span(edit credited: List<Span>, span: Span) {
+  claim every minute: Int {
+    every kind: Kind {
+      is_running(credited, kind, minute)
+        == (is_running(old credited, kind, minute) or (span.kind == kind and span.covers(minute)))
+    }
+  }
+
   if credited.last() is some(last) and last.kind == span.kind and last.end == span.start {
     credited[credited.size - 1] = Span { ..last, end: span.end }
   } else {

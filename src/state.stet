@@ -31,11 +31,15 @@ pub State is saved_state.Stored {
     is_treasurer = tx.role >= treasurer_role
 
     agreed_by_treasurer = agreements.all_changes(before.agreements, (_, _, _) => is_treasurer)
-    tx.guard_rule("only the treasurer records agreements", agreed_by_treasurer)
+    kept_agreed_by_treasurer =
+      tx.keeps_rule("only the treasurer records agreements", agreed_by_treasurer)
+    proved require kept_agreed_by_treasurer
 
     stays_on_record =
       agreements.all_old_rows(before.agreements, agreement => not agreement.has_begun(tx.now))
-    tx.guard_rule("an agreement that has begun stays on record", stays_on_record)
+    kept_stays_on_record =
+      tx.keeps_rule("an agreement that has begun stays on record", stays_on_record)
+    proved require kept_stays_on_record
 
     tx.guard_rule(
       "there are at most 1,000 agreements",
@@ -44,14 +48,17 @@ pub State is saved_state.Stored {
     )
 
     set_by_treasurer = surpluses.all_changes(before.surpluses, (_, _, _) => is_treasurer)
-    tx.guard_rule("only the treasurer records a surplus", set_by_treasurer)
+    kept_set_by_treasurer = tx.keeps_rule("only the treasurer records a surplus", set_by_treasurer)
+    proved require kept_set_by_treasurer
 
     only_own_timers = timers.all_changes(before.timers, ((member, _), _, _) => member == tx.user_id)
       and timers.all_new_values(before.timers, row => row.owner, owner => owner == tx.user_id)
-    tx.guard_rule("only its owner changes a timer", only_own_timers)
+    kept_only_own_timers = tx.keeps_rule("only its owner changes a timer", only_own_timers)
+    proved require kept_only_own_timers
 
     none_removed = timers.all_changes(before.timers, (_, _, row) => row is not none)
-    tx.guard_rule("a timer is never removed", none_removed)
+    kept_none_removed = tx.keeps_rule("a timer is never removed", none_removed)
+    proved require kept_none_removed
 
     tx.guard_rule(
       "a member has at most 100,000 timers",

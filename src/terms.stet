@@ -33,12 +33,34 @@ pub fn Agreement.has_begun(self, now: Moment) -> Bool { @from <= calendar.date_o
 // Returns the terms of the agreement that began most recently, on or before `date`. `agreements`
 // are in the order that they were recorded, and a later one replaces one that has the same date.
 pub fn in_force(agreements: [Agreement], date: Date) -> Terms {
+  claim if agreements.all(agreement => agreement.from > date) {
+    result == founding_terms
+  } else {
+    any at in 0..agreements.size {
+      is_latest(agreements, at, date) and result == agreements[at].terms
+    }
+  }
+
   var latest: Size? = none
   for at, agreement in agreements {
+    invariant if latest is some(best) {
+      best < at and is_latest(agreements[..at], best, date)
+    } else {
+      agreements[..at].all(earlier => earlier.from > date)
+    }
+
     if agreement.from > date { continue }
     if latest is some(best) and agreements[best].from > agreement.from { continue }
     latest = at
   }
 
   if latest is some(best) { agreements[best].terms } else { founding_terms }
+}
+
+// Whether this agreement had begun by `date`, and no other had taken its place.
+spec fn is_latest(agreements: [Agreement], at: Int, date: Date) -> Bool {
+  from = agreements[at].from
+  from <= date and every i, other in agreements {
+    other.from > date or other.from < from or (other.from == from and i <= at)
+  }
 }

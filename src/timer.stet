@@ -38,6 +38,14 @@ pub type Refusal = already_started | too_many_events
 
 // Adds an event, unless it's a repeat. `limit_minutes` is the limit in force at the event's time.
 pub fn Timer.record(edit self, take event: Event, limit_minutes: LimitMinutes) {
+  // No event is lost, and a repeat changes nothing.
+  claim if (old @events).has(event) { succeeds and identical(self, old self) }
+  claim if fails { identical(self, old self) }
+  claim if succeeds and not (old @events).has(event) { @events == old @events + [event] }
+
+  // Once a timer has started, its limit stays as it is.
+  claim if (old @events).any(it => it.action is :start(_)) { @limit_minutes == old @limit_minutes }
+
   if @events.has(event) { return }
   if @events.size >= max_events { fail Refusal.too_many_events }
 
@@ -52,6 +60,12 @@ pub fn Timer.record(edit self, take event: Event, limit_minutes: LimitMinutes) {
 pub data Start { kind: Kind, at: Moment }
 
 pub fn Timer.start(self) -> Start? {
+  claim if result is some(found) {
+    @events.any(it => it.action == :start(found.kind) and it.at == found.at)
+  } else {
+    @events.all(it => it.action is not :start(_))
+  }
+
   for event in @events {
     if event.action is :start(kind) { return Start { kind, at: event.at } }
   }
@@ -61,12 +75,22 @@ pub fn Timer.start(self) -> Start? {
 
 // Several devices may stop a timer, and it ended when the first of them did.
 pub fn Timer.stopped_at(self) -> Moment? {
+  claim is_earliest_stop(@events, result)
+
   var earliest: Moment? = none
-  for event in @events {
+  for at, event in @events {
+    invariant is_earliest_stop(@events[..at], earliest)
+
     if event.action is :stop | :confirm { earliest = min(earliest else event.at, event.at) }
   }
 
   earliest
+}
+
+spec fn is_earliest_stop(events: [Event], stop: Moment?) -> Bool {
+  end = stop else return events.all(it => it.action is not :stop | :confirm)
+  events.any(it => it.action is :stop | :confirm and it.at == end)
+    and events.all(it => it.action is not :stop | :confirm or it.at >= end)
 }
 
 // Returns the latest correction or discard. Of two that were made at the same time, that's the one
@@ -89,6 +113,25 @@ pub type Doubt = past_limit | never_started | stopped_before_start
 pub type Status = running | held(Doubt) | counted(Work) | discarded
 
 pub fn Timer.status(self, now: Moment) -> Status {
+  // A timer earns only what its owner corrected it to, or the time from its start to a stop. Past
+  // the limit, that takes a confirmation, which can't cover any time after it was made.
+  claim if result is :counted(work) {
+    @events.any(it => it.action == :correct(work))
+      or (@events.any(it => it.action == :start(work.kind) and it.at == work.start)
+        and @events.any(it => it.action is :stop | :confirm and it.at == work.end)
+        and (work.end - work.start <= 1m * @limit_minutes
+          or @events.any(it => it.action is :confirm and it.at >= work.end)))
+  }
+
+  // And a timer that was stopped in time, or confirmed, does earn what it measured.
+  claim if @events.all(it => it.action is not :correct(_) | :discard)
+      and @start() is some(start)
+      and @stopped_at() is some(end)
+      and start.at <= end
+      and (end - start.at <= 1m * @limit_minutes or @events.any(it => it.action is :confirm)) {
+    result == :counted(Work { kind: start.kind, start: start.at, end })
+  }
+
   if @last_word() is some(event) {
     return if event.action is :correct(work) { :counted(work) } else { :discarded }
   }
