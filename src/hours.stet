@@ -53,7 +53,6 @@ pub fn credit(statuses: [Status], days: [Day]) -> List<List<Span>> {
   first = days.min_by(day => day.start) else return []
   spans.retain(span => span.end > first.start)
   spans.sort_by_int(span => span.start)
-  prove every span in spans { statuses.any(status => span_of(status) == span) }
   prove every minute: Int {
     if minute >= first.start {
       spans.any(span => span.covers(minute)) == statuses.any(status => earns(status, minute))

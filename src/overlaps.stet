@@ -54,6 +54,7 @@ pub fn resolve(spans: [Span], priorities: Priorities, from: Minute, to: Minute) 
   // For each kind, the latest end among the spans that have begun.
   var reach: PerKind<Minute> = kinds.each_being(from)
   while at < to {
+    // Every minute before `at` is settled, and `reach` sums up the spans that have begun.
     invariant from <= at <= max(from, to) and begun <= spans.size
     invariant are_apart(credited)
     invariant every span in credited { from <= span.start < span.end <= at }
@@ -76,6 +77,8 @@ pub fn resolve(spans: [Span], priorities: Priorities, from: Minute, to: Minute) 
     }
 
     next_start = if begun < spans.size { min(spans[begun].start, to) } else { to }
+
+    // Until another span starts, a kind is running just as far as it reaches.
     prove every minute in at..next_start {
       every kind: Kind { is_running(spans, kind, minute) == (minute < reach.of(kind)) }
     }
@@ -92,6 +95,7 @@ pub fn resolve(spans: [Span], priorities: Priorities, from: Minute, to: Minute) 
   credited
 }
 
+// Whether `reach` has each kind's latest end among the first `begun` spans, or else `from`.
 spec fn is_reach(reach: PerKind<Minute>, spans: [Span], begun: Int, from: Int) -> Bool {
   (every i in 0..begun { spans[i].end <= reach.of(spans[i].kind) }) and every kind: Kind {
     reach.of(kind) == from

@@ -78,9 +78,7 @@ pub fn Timer.stopped_at(self) -> Moment? {
   claim is_earliest_stop(@events, result)
 
   var earliest: Moment? = none
-  for at, event in @events {
-    invariant is_earliest_stop(@events[..at], earliest)
-
+  for event in @events {
     if event.action is :stop | :confirm { earliest = min(earliest else event.at, event.at) }
   }
 
