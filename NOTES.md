@@ -20,3 +20,19 @@ SPEC.md leaves these to the cooperative. Each has the answer that the program gi
 5. Nobody else can read or change my timers. The treasurer sees only my yearly totals.
 6. Only the treasurer records agreements and the surplus, and an agreement that has begun stays on record.
 7. An event that the service has accepted is never lost, and sending it again changes nothing.
+
+## Other rules
+- Seconds are dropped from a timer's start and end when its minutes are credited. The limit goes by the exact times, and a timer that ran for just the limit isn't held.
+- A timer's limit is fixed when its start arrives, so an agreement that's recorded later neither holds nor releases it.
+- A second, different start for a timer gets 409. Confirming or discarding an unknown timer gets 404.
+- Of two corrections or discards with the same `at`, the one that arrives later wins. Only a correction brings back a discarded timer.
+- A time can't be before 1970, or over five minutes ahead of the server's clock. So leave is entered after it's taken.
+- Leave and on-call time count minute by minute as they're recorded, nights included. A correction may be of any length.
+- Of two agreements with the same date, the one that was recorded later holds.
+- A weight is from 0 to 100 with two decimal places, and a limit is from a minute to 366 days. A surplus is from 0 to 9,999,999,999,999.99, so a loss isn't shared out.
+- `share` is null if there's no surplus, or if nobody has weighted time in that year.
+- `held_timers` in a yearly report counts the member's held timers of every year.
+- The chores report leaves out anyone who has no credited time in the year apart from leave.
+- An invitation's code works once, for seven days. Inviting the same name again gives a new one, until they've joined.
+- The treasurer is a member too, and can't shut themselves out.
+- A member may have 100,000 timers, each with 50 events, and the cooperative 1,000 agreements. More get 409. A timer's id and a device's name have 1 to 64 bytes.

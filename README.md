@@ -1,3 +1,94 @@
 # Cooperative Hours and Shares
 
-An HTTP service that resolves members' overlapping timer events into worked hours, and shows how a cooperative's surplus would divide under its agreed weights.
+An HTTP service that resolves members' overlapping timer events into worked hours, and shows how a cooperative's surplus would divide under its agreed weights. One server holds one cooperative. Dates are those of Buenos Aires, and money is in pesos.
+
+## Running it
+
+    stet build
+    TREASURER_NAME=tere TREASURER_PASSWORD='a long password' tmp/main
+
+It listens on `HOST` and `PORT` (127.0.0.1:8080), and saves its data in the folder `DATA` (data/). The two settings above create the first treasurer. With curl and Python, in another shell:
+
+```sh
+call() { curl -s "127.0.0.1:8080$2" -H "Authorization: Bearer $1" "${@:3}"; echo; }
+field() { python3 -c "import json, sys; print(json.load(sys.stdin)['$1'])"; }
+log_in() { curl -s 127.0.0.1:8080/login -d "name=$1&password=a+long+password" | field token; }
+
+# The treasurer records the agreement and the surplus, and invites Ana.
+tere=$(log_in tere)
+call $tere /agreements --json '{"from": "2026-01-01", "terms": {"limit_minutes": 600,
+  "weights": {"client": 1, "internal": 0.8, "on_call": 0.25, "leave": 0.5},
+  "priorities": ["leave", "client", "internal", "on_call"]}}'
+call $tere /years/2026/surplus -X PUT --json '{"amount": 1000000.00}'
+code=$(call $tere /members --json '{"name": "ana"}' | field code)
+curl -s 127.0.0.1:8080/join --json "{\"code\": \"$code\", \"password\": \"a long password\"}"
+ana=$(log_in ana)
+
+# Ana is on call for 16 hours, so that timer is held until she confirms it. Two hours of it were client work.
+call $ana /timers/t1/start --json '{"device": "laptop", "at": "2026-05-04T08:00:00-03:00", "kind": "on_call"}'
+call $ana /timers/t1/stop --json '{"device": "phone", "at": "2026-05-05T00:00:00-03:00"}'
+call $ana /timers/t1/confirm --json '{"device": "phone", "at": "2026-05-05T09:00:00-03:00"}'
+call $ana /timers/t2/correct --json '{"device": "laptop", "at": "2026-05-05T09:01:00-03:00",
+  "kind": "client", "start": "2026-05-04T10:00:00-03:00", "end": "2026-05-04T12:00:00-03:00"}'
+
+call $ana '/timeline?from=2026-05-04&to=2026-05-04'   # 120 * 1 + 840 * 0.25 = 330 weighted minutes
+call $ana /years/2026/share
+call $tere /years/2026/chores
+```
+
+## Routes
+Bodies and replies are JSON, times are RFC 3339, and a refusal is `{"error": CODE, "message": …}`. All but /join, /login and /healthz need `Authorization: Bearer TOKEN`. Those marked T are for the treasurer.
+
+| Route | | Body or query | What it does |
+|-|-|-|-|
+| `POST /timers/:id/start` | | device, at, kind | Starts a timer. The kinds are `client`, `internal`, `on_call` and `leave` |
+| `POST /timers/:id/stop` | | device, at | Stops it |
+| `POST /timers/:id/confirm` | | device, at | Vouches for it, and stops it if it's running |
+| `POST /timers/:id/correct` | | device, at, kind, start, end | Replaces what it measured, or under a new id enters time by hand |
+| `POST /timers/:id/discard` | | device, at | Makes it earn nothing |
+| `GET /timers/:id` | | | One of your timers, with its events |
+| `GET /timers` | | ?status, ?limit, ?cursor | Your timers by id. `next` is the next page's cursor |
+| `GET /timeline` | | ?from, ?to | Your credited time on each of up to 366 days, and the timers behind it |
+| `GET /years/:year/share` | | ?surplus | Your projected share, of the recorded surplus or of any amount |
+| `GET /years/:year/shares` | T | ?surplus | Everyone's totals and shares |
+| `GET /years/:year/chores` | T | | Each member's part of the internal duties, and their Gini coefficient, which is 0 if they're even |
+| `PUT /years/:year/surplus` | T | amount | Records the surplus, or an estimate of it |
+| `GET /agreements` | | | Every agreement, with who recorded it and when |
+| `POST /agreements` | T | from, terms | Records weights, priorities and a limit, from a date on |
+| `DELETE /agreements/:id` | T | | Withdraws one that hasn't begun |
+| `GET /members` | | | The members |
+| `POST /members` | T | name | Invites one, and returns a `code` to hand to them |
+| `PUT /members/:id/access` | T | allowed | Shuts out someone who has left, or lets them back in |
+| `PUT /treasurer` | T | member | Hands the office to the member with that id |
+| `POST /join` | | code, password | Accepts an invitation |
+| `POST /login`, `POST /logout` | | name, password | Begins a session and returns its `token`, or ends it |
+| `PUT /password` | | old_password, new_password | Changes your password |
+
+The device chooses a timer's id, such as a UUID, and `at` is when its owner pressed the button. So it can queue events while it's offline, and send any of them again.
+
+## How time is counted
+- A timer is `running`, `counted`, `held` or `discarded`, and only a counted one earns. It runs from its start to the earliest of its stops and confirmations. The latest correction or discard overrides all of those.
+- A timer is held if it's `past_limit` and unconfirmed, by the limit in force on the date that it started. It's also held if it was `never_started` or `stopped_before_start`, which a confirmation doesn't cure. `GET /timers?status=held` lists them.
+- Each minute goes to one kind of time: the first in that date's priorities that has a counted timer. It's then multiplied by that date's weight for the kind.
+- The surplus is divided in proportion to the year's weighted minutes. Each share is rounded down, and the leftover cents go to the largest remainders.
+
+NOTES.md has the open questions and the smaller rules.
+
+## What's proved, and what's tested
+**Proved,** for every input:
+- Within a day, no minute is credited twice. A minute is credited if and only if a counted timer covers it, and among overlapping spans it goes to the kind that comes first in the priorities.
+- A timer that ran past its limit isn't counted without a correction, or a confirmation that was made no earlier than its end. One that was stopped in time or confirmed, and never corrected or discarded, is counted in full.
+- The agreement chosen for a date is the latest that had begun by then, and a day's weighted minutes are its credited minutes times the weights that it's given.
+- The shares add up to the surplus exactly, and each is less than a cent from its exact part. Any surplus can be divided, as long as someone has weighted time.
+- Recording an event keeps the timer's earlier events and, once it has started, its limit. A repeat changes nothing.
+- No route can change another member's timer or remove a timer. Only the treasurer can change agreements or a surplus, and nobody can edit or remove an agreement that has begun. These are also checked at every write.
+- A stored timer can be opened only for its owner, or by the one function that adds up yearly totals.
+
+The proofs trust the library's store and sign-in.
+
+**Only tested:**
+- That the leftover cents go to the largest remainders, and how ties are settled.
+- Where days and years begin and end, and so that they don't overlap. Also which correction is the latest, and the chores report.
+- That the rest of the code passes the right timers, kinds, dates, terms and limits to the proved functions, and shows their answers to the right people. Timelines and shares are compared with a plain model that goes hour by hour, and each route is tried as each kind of caller.
+- That accepted events survive crashes, power failures and devices that post at the same time.
+- Size. test/run.stet gives the built server a member with 100,000 timers in one year. By hand, a projection for 50 members with a million timers took 0.3 s, and the server peaked at 185 MB.

@@ -492,7 +492,7 @@ test "whatever fails, an accepted event is kept and a retry doesn't add it again
 }
 
 // ## A plain model
-// It's written from README.md, and shares no code with the server. Two members post events over
+// It follows the rules in README.md, and shares no code with the server. Two members post events over
 // three days, on the hour, and it decides each hour by itself.
 
 type Hour = Int where 0 <= it < 72
