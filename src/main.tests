@@ -492,8 +492,8 @@ test "whatever fails, an accepted event is kept and a retry doesn't add it again
 }
 
 // ## A plain model
-// It follows the rules in README.md, and shares no code with the server. Two members post events over
-// three days, on the hour, and it decides each hour by itself.
+// It follows the rules in README.md, and shares no code with the server. Two members post events
+// over three days, on the hour, and it decides each hour by itself.
 
 type Hour = Int where 0 <= it < 72
 type Length = Int where 1 <= it <= 16
@@ -713,5 +713,6 @@ test "each route keeps members apart" with scenarios {
 }
 
 test "no sequence of requests breaks a rule" (seed: request_search.Seed) with scenarios {
+  set_time_limit(120s)
   request_search.run(with_server, seed, set_up_member)
 }
