@@ -94,14 +94,34 @@ spec fn is_earliest_stop(events: [Event], stop: Moment?) -> Bool {
 // Returns the latest correction or discard. Of two that were made at the same time, that's the one
 // that arrived last.
 fn Timer.last_word(self) -> read Event? {
+  claim if result is some(event) {
+    any at in 0..@events.size { is_last_word(@events, at) and event == @events[at] }
+  } else {
+    @events.all(it => it.action is not :correct(_) | :discard)
+  }
+
   var latest: Size? = none
   for at, event in @events {
+    invariant if latest is some(best) {
+      best < at and is_last_word(@events[..at], best)
+    } else {
+      @events[..at].all(it => it.action is not :correct(_) | :discard)
+    }
+
     if event.action is not :correct(_) | :discard { continue }
     if latest is some(best) and @events[best].at > event.at { continue }
     latest = at
   }
 
   @events[try latest]
+}
+
+// Whether this event is a correction or a discard, and no other has taken its place.
+spec fn is_last_word(events: [Event], at: Int) -> Bool {
+  made = events[at].at
+  events[at].action is :correct(_) | :discard and every i, other in events {
+    other.action is not :correct(_) | :discard or other.at < made or (other.at == made and i <= at)
+  }
 }
 
 // Why a timer waits for its owner to clarify it.
@@ -128,6 +148,31 @@ pub fn Timer.status(self, now: Moment) -> Status {
       and start.at <= end
       and (end - start.at <= 1m * @limit_minutes or @events.any(it => it.action is :confirm)) {
     result == :counted(Work { kind: start.kind, start: start.at, end })
+  }
+
+  // The latest correction or discard alone decides, so such a timer is never running or held.
+  claim if @events.any(it => it.action is :correct(_) | :discard) {
+    any at in 0..@events.size {
+      is_last_word(@events, at)
+        and result == if @events[at].action is :correct(work) { :counted(work) } else { :discarded }
+    }
+  } else {
+    result is not :discarded
+  }
+
+  // What its owner has thrown away or replaced earns nothing, unless they enter it again.
+  claim if result is :counted(work) {
+    every ruling in @events {
+      if ruling.action is :correct(_) | :discard {
+        @events.any(it => it.action == :correct(work) and it.at >= ruling.at)
+      }
+    }
+  }
+
+  // A forgotten timer is shown as held, so that its owner knows to clarify it.
+  claim if @events.all(it => it.action is not :correct(_) | :discard | :confirm)
+      and @start() is some(start) {
+    (result == :held(:past_limit)) == ((@stopped_at() else now) - start.at > 1m * @limit_minutes)
   }
 
   if @last_word() is some(event) {
