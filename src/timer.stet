@@ -43,8 +43,21 @@ pub fn Timer.record(edit self, take event: Event, limit_minutes: LimitMinutes) {
   claim if fails { identical(self, old self) }
   claim if succeeds and not (old @events).has(event) { @events == old @events + [event] }
 
-  // Once a timer has started, its limit stays as it is.
-  claim if (old @events).any(it => it.action is :start(_)) { @limit_minutes == old @limit_minutes }
+  // A new event is refused only if the timer already has 50, or if it's a second start.
+  spec is_first_start = (old event).action is :start(_) and not has_started(old @events)
+  claim if not (old @events).has(event) {
+    if (old @events).size >= 50 {
+      fails Refusal.too_many_events
+    } else if event.action is :start(_) and not is_first_start {
+      fails Refusal.already_started
+    } else {
+      succeeds
+    }
+  }
+
+  // A timer's start fixes its limit, and nothing else changes it.
+  claim @limit_minutes
+    == if succeeds and is_first_start { limit_minutes } else { old @limit_minutes }
 
   if @events.has(event) { return }
   if @events.size >= max_events { fail Refusal.too_many_events }
@@ -56,6 +69,8 @@ pub fn Timer.record(edit self, take event: Event, limit_minutes: LimitMinutes) {
 
   @events.push(event)
 }
+
+spec fn has_started(events: [Event]) -> Bool { events.any(it => it.action is :start(_)) }
 
 pub data Start { kind: Kind, at: Moment }
 
@@ -188,4 +203,42 @@ pub fn Timer.status(self, now: Moment) -> Status {
   if end - start.at > limit and not is_confirmed { return :held(:past_limit) }
 
   :counted(Work { kind: start.kind, start: start.at, end })
+}
+
+// ## Releasing a held timer
+// Nothing calls these two. They're proved for every timer that has room for another event.
+
+// A correction releases a timer, whyever it was held and whenever the correction was made.
+pub fn correction_releases(
+  edit held: Timer,
+  work: Work,
+  at: Moment,
+  device: Device,
+  limit_minutes: LimitMinutes,
+  now: Moment,
+) -> Bool {
+  claim succeeds and result
+
+  if held.status(now) is not :held(_) or held.events.size >= 50 { return true }
+  held.record(Event { action: :correct(work), at, device }, limit_minutes)
+  held.status(now) == :counted(work)
+}
+
+// A confirmation releases a timer that ran past its limit, up to that moment or an earlier stop.
+pub fn confirmation_releases(
+  edit held: Timer,
+  at: Moment,
+  device: Device,
+  limit_minutes: LimitMinutes,
+  now: Moment,
+) -> Bool {
+  claim succeeds and result
+
+  if held.status(now) != :held(:past_limit) or held.events.size >= 50 { return true }
+  start = held.start() else return false
+  if at < start.at { return true }
+
+  end = min(held.stopped_at() else at, at)
+  held.record(Event { action: :confirm, at, device }, limit_minutes)
+  held.status(now) == :counted(Work { kind: start.kind, start: start.at, end })
 }
