@@ -37,8 +37,21 @@ pub fn read_timer(viewer: Viewer, stored: Private<Timer>) -> Timer? {
   stored.read(viewer.reader)
 }
 
+pub fn to_stored(viewer: Viewer, take own: Timer) -> Private<Timer> {
+  claim identical(read_timer(viewer, result), some(own))
+
+  Private(viewer.member_id(), own)
+}
+
 pub fn own_timer(state: State, viewer: Viewer, id: Str) -> Timer? {
-  read_timer(viewer, try state.timers.get((viewer.member_id(), id)))
+  claim if state.timers.row((viewer.reader.owner, id)) is some(row) {
+    result is not none and identical(result, read_timer(viewer, row))
+  } else {
+    result is none
+  }
+
+  stored = try state.timers.get((viewer.member_id(), id))
+  read_timer(viewer, stored) else panic("a timer is stored under its owner")
 }
 
 // Calls `f` on each of the viewer's timers and its id, one at a time, since all of their events

@@ -2,6 +2,8 @@
 import server/private_rows { Private }
 import server/saved_state { Tx }
 import server/store
+import ./access
+import ./calendar
 import ./surplus { Surplus }
 import ./terms { Agreement }
 import ./timer { Timer }
@@ -59,6 +61,30 @@ pub State is saved_state.Stored {
     none_removed = timers.all_changes(before.timers, (_, _, row) => row is not none)
     kept_none_removed = tx.keeps_rule("a timer is never removed", none_removed)
     proved require kept_none_removed
+
+    // The rules above leave only the writer's own timers to look inside.
+    writer = access.writer_for(tx)
+    only_added_to = timers.all_changes(before.timers, (_, old_row, new_row) => {
+      was = access.read_timer(writer, old_row else return true) else return false
+      updated = access.read_timer(writer, new_row else return false) else return false
+      updated.follows_from(was)
+    })
+
+    kept_only_added_to = tx.keeps_rule("a timer keeps its events and its limit", only_added_to)
+    proved require kept_only_added_to
+
+    limit_as_agreed = timers.all_changes(before.timers, (_, old_row, new_row) => {
+      updated = access.read_timer(writer, new_row else return false) else return false
+      start = updated.start() else return true
+      had_started = old_row is some(row) and access.read_timer(writer, row)?.start() is not none
+      if had_started { return true }
+
+      agreed = terms.in_force(before.agreements.all().values(), calendar.date_of(start.at))
+      updated.limit_minutes == agreed.limit_minutes
+    })
+
+    kept_limit_as_agreed = tx.keeps_rule("a timer starts under the agreed limit", limit_as_agreed)
+    proved require kept_limit_as_agreed
 
     tx.guard_rule(
       "a member has at most 100,000 timers",

@@ -1,25 +1,34 @@
 // These tests break each rule in `State.rules` on purpose. The routes never do, so nothing else
 // would notice if a rule were weakened or removed.
 import ./helpers { date }
+import ./terms { LimitMinutes }
+import ./timer { Action, Event }
 
-// Returns whether the rules let a member make this edit. Tere is the treasurer. To begin with,
-// there's an agreement that has begun and one that hasn't, and Ana has one timer.
 fn is_allowed(member: Str, make_edit: fn(edit State)) -> Bool {
+  broken_rule(member, make_edit) is none
+}
+
+// Returns the first rule that a member breaks by this edit. Tere is the treasurer. To begin with,
+// there's an agreement that has begun and one that hasn't, and Ana has one timer, which has
+// stopped.
+fn broken_rule(member: Str, make_edit: fn(edit State)) -> Text? {
   var before = State {}
   put_agreement(edit before, "past", "2026-01-01")
   put_agreement(edit before, "future", "2099-01-01")
-  put_timer(edit before, "ana", 0)
+  put_events(edit before, "0", [started, stopped])
   role = if member == "tere" { treasurer_role } else { 0 }
   var after = copy before, tx = saved_state.fake_tx(member, Clock.now(), role)
   make_edit(edit after)
   saved_state.run_rules(before, after, edit tx)
-  tx.broken_rule is none
+  tx.broken_rule.map(it => "{it}")
 }
+
+const agreed_limit = 600
 
 fn put_agreement(edit state: State, id: Str, from: Str) {
   state.agreements.put(id, Agreement {
     from: date(from),
-    terms: terms.founding_terms,
+    terms: terms.Terms { ..terms.founding_terms, limit_minutes: agreed_limit },
     recorded_by: "tere",
     recorded_at: Moment.epoch(),
   })
@@ -27,6 +36,21 @@ fn put_agreement(edit state: State, id: Str, from: Str) {
 
 fn put_timer(edit state: State, owner: Str, number: Int) {
   state.timers.put((owner, "{number}"), Private(owner, Timer()))
+}
+
+fn event(action: Action, at: Str) -> Event {
+  Event { action, at: date(at).start_of_day(), device: "phone" }
+}
+
+const started: Event = event(:start(:client), "2026-05-04")
+const stopped: Event = event(:stop, "2026-05-05")
+const confirmed: Event = event(:confirm, "2026-05-06")
+
+// Gives Ana a timer that has just these events, in place of any with that id.
+fn put_events(edit state: State, id: Str, events: [Event], limit: LimitMinutes = agreed_limit) {
+  var made = Timer()
+  for each_event in events { made.record(each_event, limit) }
+  state.timers.put(("ana", id), Private("ana", made))
 }
 
 test "only the treasurer records agreements" {
@@ -59,12 +83,38 @@ test "only the treasurer records a surplus" {
 
 test "only its owner changes a timer" {
   expect is_allowed("ana", state => put_timer(edit state, "ana", 1))
-  expect not is_allowed("tere", state => put_timer(edit state, "ana", 1))
-  expect not is_allowed("ana", state => state.timers.put(("ana", "1"), Private("tere", Timer())))
+  rule = "only its owner changes a timer"
+  expect broken_rule("tere", state => put_timer(edit state, "ana", 1)) == rule
+  expect broken_rule("ana", state => state.timers.put(("ana", "1"), Private("tere", Timer())))
+    == rule
 }
 
 test "a timer is never removed" {
-  expect not is_allowed("ana", state => state.timers.remove(("ana", "0")))
+  expect broken_rule("ana", state => state.timers.remove(("ana", "0")))
+    == "a timer is never removed"
+}
+
+test "a timer keeps its events and its limit" {
+  expect is_allowed("ana", state => put_events(edit state, "0", [started, stopped, confirmed]))
+
+  rule = "a timer keeps its events and its limit"
+  damaged: List<List<Event>> = [[], [started], [stopped, started], [started, confirmed, stopped]]
+  for events in damaged {
+    expect broken_rule("ana", state => put_events(edit state, "0", events)) == rule
+  }
+
+  expect broken_rule("ana", state => put_events(edit state, "0", [started, stopped], 6_000)) == rule
+}
+
+test "a timer starts under the agreed limit" {
+  // In Buenos Aires, this is the evening before the first agreement.
+  early = event(:start(:client), "2026-01-01")
+  expect is_allowed("ana", state => put_events(edit state, "1", [stopped, started]))
+  expect is_allowed("ana", state => put_events(edit state, "1", [early], 720))
+
+  rule = "a timer starts under the agreed limit"
+  expect broken_rule("ana", state => put_events(edit state, "1", [stopped, started], 720)) == rule
+  expect broken_rule("ana", state => put_events(edit state, "1", [early])) == rule
 }
 
 test "a member has at most 100,000 timers" {

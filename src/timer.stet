@@ -58,6 +58,7 @@ pub fn Timer.record(edit self, take event: Event, limit_minutes: LimitMinutes) {
   // A timer's start fixes its limit, and nothing else changes it.
   claim @limit_minutes
     == if succeeds and is_first_start { limit_minutes } else { old @limit_minutes }
+  claim @follows_from(old self)
 
   if @events.has(event) { return }
   if @events.size >= max_events { fail Refusal.too_many_events }
@@ -68,6 +69,12 @@ pub fn Timer.record(edit self, take event: Event, limit_minutes: LimitMinutes) {
   }
 
   @events.push(event)
+}
+
+// Whether this timer has all of an earlier one's events, and its limit too if that had started.
+pub fn Timer.follows_from(self, earlier: Timer) -> Bool {
+  @events.first_items(earlier.events.size) == earlier.events
+    and (earlier.start() is none or @limit_minutes == earlier.limit_minutes)
 }
 
 spec fn has_started(events: [Event]) -> Bool { events.any(it => it.action is :start(_)) }

@@ -2,7 +2,6 @@
 import error
 import json { Json }
 import server/http { Request, Response, SignedIn }
-import server/private_rows { Private }
 import server/verbs { Verbs }
 import ./access
 import ./calendar { local_text }
@@ -86,13 +85,14 @@ fn record(caller: SignedIn<Text>, request: Request, id: Str, event: Event) -> Re
       fail error.bad_request("that time hasn't come yet", code: "in_the_future")
     }
 
-    found = access.own_timer(state, access.writer_for(tx), id)
+    writer = access.writer_for(tx)
+    found = access.own_timer(state, writer, id)
     if found is none and not can_open_timer(event.action) { fail error.not_found() }
 
     var updated = found else Timer()
     agreed = terms.in_force(state.agreements.all().values(), calendar.date_of(event.at))
     updated.record(event, agreed.limit_minutes) catch refusal { fail error_for(refusal) }
-    state.timers.put((tx.user_id, id), Private(tx.user_id, updated))
+    state.timers.put((tx.user_id, id), access.to_stored(writer, updated))
     http.json_of(200, reply_for(id, updated, tx.now))
   })
 }
