@@ -3,7 +3,7 @@ import time { Date }
 import ./calendar { Minute }
 import ./kinds { Kind, PerKind }
 import ./overlaps { Span }
-import ./terms { Agreement, Terms, Weight }
+import ./terms { Agreement, Priorities, Terms, Weight }
 import ./timer { Status }
 
 pub data Day { date: Date, start: Minute, end: Minute, terms: Terms }
@@ -23,6 +23,8 @@ fn span_of(status: Status) -> Span? {
     (result is some(span) and span.covers(minute)) == earns(status, minute)
   }
 
+  claim if result is some(span) { status is :counted(work) and span.kind == work.kind }
+
   :counted(work) = status else return none
   Span { kind: work.kind, start: calendar.minute_of(work.start), end: calendar.minute_of(work.end) }
 }
@@ -30,6 +32,21 @@ fn span_of(status: Status) -> Span? {
 spec fn earns(status: Status, minute: Int) -> Bool {
   status is :counted(work)
     and work.start.seconds().floor_div(60) <= minute < work.end.seconds().floor_div(60)
+}
+
+spec fn is_earned(statuses: [Status], kind: Kind, minute: Int) -> Bool {
+  any status in statuses {
+    status is :counted(work) and work.kind == kind and earns(status, minute)
+  }
+}
+
+// The kind that comes first among those that have a counted timer in this minute.
+pub spec fn kind_earned(statuses: [Status], priorities: Priorities, minute: Int) -> Kind? {
+  if is_earned(statuses, priorities[0], minute) { return priorities[0] }
+  if is_earned(statuses, priorities[1], minute) { return priorities[1] }
+  if is_earned(statuses, priorities[2], minute) { return priorities[2] }
+  if is_earned(statuses, priorities[3], minute) { return priorities[3] }
+  none
 }
 
 // Returns the spans that a member's timers earn on each of `days`.
@@ -47,6 +64,16 @@ pub fn credit(statuses: [Status], days: [Day]) -> List<List<Span>> {
     }
   }
 
+  // It's credited as the kind that comes first in that day's priorities.
+  claim every at, day in days {
+    every minute in day.start..day.end {
+      every kind: Kind {
+        overlaps.is_running(result[at], kind, minute)
+          == (kind_earned(statuses, day.terms.priorities, minute) == kind)
+      }
+    }
+  }
+
   var spans = statuses.filter_map(span_of)
 
   // Each day looks through the spans that began before it, so leave out those of earlier years.
@@ -56,6 +83,14 @@ pub fn credit(statuses: [Status], days: [Day]) -> List<List<Span>> {
   prove every minute: Int {
     if minute >= first.start {
       spans.any(span => span.covers(minute)) == statuses.any(status => earns(status, minute))
+    }
+  }
+
+  prove every minute: Int {
+    every kind: Kind {
+      if minute >= first.start {
+        overlaps.is_running(spans, kind, minute) == is_earned(statuses, kind, minute)
+      }
     }
   }
 

@@ -15,7 +15,7 @@ pub spec fn are_apart(spans: [Span]) -> Bool {
   }
 }
 
-spec fn is_running(spans: [Span], kind: Kind, minute: Int) -> Bool {
+pub spec fn is_running(spans: [Span], kind: Kind, minute: Int) -> Bool {
   any span in spans { span.kind == kind and span.covers(minute) }
 }
 
