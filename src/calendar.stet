@@ -17,17 +17,41 @@ pub fn moment_of(minute: Minute) -> Moment { Moment.from_seconds(minute * 60) }
 pub type Year = Int where 1970 <= it <= 9998
 pub type ReportDate = Date where 1970 <= it.year <= 9998, "must be in 1970 to 9998"
 
-pub fn first_and_last_of(year: Year) -> (Date, Date) {
+pub fn first_and_last_of(year: Year) -> (ReportDate, ReportDate) {
+  claim every date: Date {
+    (result.0.day_number() <= date.day_number() <= result.1.day_number()) == (date.year == year)
+  }
+
   (Date { year, month: 1, day: 1 }, Date { year, month: 12, day: 31 })
 }
 
 pub fn start_of(date: Date) -> Minute { minute_of(home.start_of_day(date)) }
 
-pub fn end_of(date: Date) -> Minute {
+pub fn end_of(date: ReportDate) -> Minute {
   start_of(date.plus_days(1) else panic("a report ends before the last possible date"))
 }
 
 pub fn date_of(moment: Moment) -> Date { home.to_local(moment).date }
+
+// A day ends just where the next one starts, and so does a year.
+pub proof fn days_meet(date: ReportDate, next: Date) {
+  require next.day_number() == date.day_number() + 1
+
+  claim end_of(date) == start_of(next)
+}
+
+pub proof fn years_meet(year: Year, next: Year) {
+  require next == year + 1
+
+  claim end_of(first_and_last_of(year).1) == start_of(first_and_last_of(next).0)
+}
+
+// No minute is in two days, however the clocks have changed, and so none is in two years.
+pub proof fn days_never_overlap(earlier: ReportDate, later: ReportDate) {
+  require earlier.day_number() < later.day_number()
+
+  claim end_of(earlier) <= start_of(later)
+}
 
 // Returns RFC 3339 text, in local time.
 pub fn local_text(moment: Moment) -> Text { home.format("%FT%T%:z", moment) }

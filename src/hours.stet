@@ -1,6 +1,6 @@
 // Turns a member's timers into credited time, day by day, under the terms in force on each day.
 import time { Date }
-import ./calendar { Minute }
+import ./calendar { Minute, ReportDate }
 import ./kinds { Kind, PerKind }
 import ./overlaps { Span }
 import ./terms { Agreement, Priorities, Terms, Weight }
@@ -8,7 +8,22 @@ import ./timer { Status }
 
 pub data Day { date: Date, start: Minute, end: Minute, terms: Terms }
 
-pub fn days_of(agreements: [Agreement], first: Date, last: Date) -> List<Day> {
+pub fn days_of(agreements: [Agreement], first: ReportDate, last: ReportDate) -> List<Day> {
+  // Each date comes once and in order, with its own minutes and the terms in force on it.
+  claim result.size == max(0, last.day_number() - first.day_number() + 1)
+  claim every at, day in result {
+    day.date.day_number() == first.day_number() + at
+      and day.start == calendar.start_of(day.date)
+      and day.end == calendar.end_of(day.date)
+      and day.terms == terms.in_force(agreements, day.date)
+  }
+
+  // No minute falls between two days, or in more than one.
+  claim every at in 1..result.size { result[at - 1].end == result[at].start }
+  claim every j in 0..result.size {
+    every i in 0..j { result[i].end <= result[j].start }
+  }
+
   first.through(last).map(date => Day {
     date,
     start: calendar.start_of(date),
