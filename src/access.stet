@@ -78,7 +78,7 @@ fn totals_for(state: State, everyone: [Member], year: Year, now: Moment) -> List
     MemberTotals {
       id: member.id,
       name: member.name,
-      tally: hours.tally(days, hours.credit(statuses, days)),
+      tally: hours.earned(statuses, days),
       held_timers: statuses.count(it => it is :held(_)),
     }
   })

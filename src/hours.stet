@@ -56,12 +56,17 @@ spec fn is_earned(statuses: [Status], kind: Kind, minute: Int) -> Bool {
 }
 
 // The kind that comes first among those that have a counted timer in this minute.
-pub spec fn kind_earned(statuses: [Status], priorities: Priorities, minute: Int) -> Kind? {
+spec fn kind_earned(statuses: [Status], priorities: Priorities, minute: Int) -> Kind? {
   if is_earned(statuses, priorities[0], minute) { return priorities[0] }
   if is_earned(statuses, priorities[1], minute) { return priorities[1] }
   if is_earned(statuses, priorities[2], minute) { return priorities[2] }
   if is_earned(statuses, priorities[3], minute) { return priorities[3] }
   none
+}
+
+spec fn minutes_earned(statuses: [Status], day: Day, kind: Kind) -> Int {
+  range_list(day.start, day.end)
+    .count(minute => kind_earned(statuses, day.terms.priorities, minute) == kind)
 }
 
 // Returns the spans that a member's timers earn on each of `days`.
@@ -118,9 +123,10 @@ pub type WeightedMinutes = Decimal(2)
 pub data Tally { minutes: PerKind<Int> = kinds.each_being(0), weighted: WeightedMinutes = 0 }
 
 pub fn Tally.add(edit self, credited: [Span], weights: PerKind<Weight>) {
-  claim @weighted.units
-    == old @weighted.units
-      + credited.sum(span => weights.of(span.kind).units * (span.end - span.start))
+  claim @weighted.units == old @weighted.units + weighed(credited, weights)
+  claim every kind: Kind {
+    @minutes.of(kind) == (old @minutes).of(kind) + overlaps.minutes_of(credited, kind)
+  }
 
   for span in credited {
     length = span.end - span.start
@@ -133,7 +139,82 @@ pub fn Tally.add(edit self, credited: [Span], weights: PerKind<Weight>) {
 pub fn tally(days: [Day], credited: [List<Span>]) -> Tally {
   require credited.size == days.size
 
+  // Each day is taken once, with its own weights.
+  claim every kind: Kind {
+    result.minutes.of(kind)
+      == range_list(0, days.size).sum(at => overlaps.minutes_of(credited[at], kind))
+  }
+
+  claim result.weighted.units
+    == range_list(0, days.size).sum(at => weighed(credited[at], days[at].terms.weights))
+
   var total = Tally {}
   for at, day in days { total.add(credited[at], day.terms.weights) }
   total
+}
+
+spec fn weighed(spans: [Span], weights: PerKind<Weight>) -> Int {
+  spans.sum(span => weights.of(span.kind).units * (span.end - span.start))
+}
+
+proof fn weighed_by_kind(spans: [Span], weights: PerKind<Weight>) {
+  claim weighed(spans, weights)
+    == weights.client.units * overlaps.minutes_of(spans, :client)
+      + weights.internal.units * overlaps.minutes_of(spans, :internal)
+      + weights.on_call.units * overlaps.minutes_of(spans, :on_call)
+      + weights.leave.units * overlaps.minutes_of(spans, :leave)
+
+  last = spans.last() else return
+  earlier = spans[..spans.size - 1]
+  weighed_by_kind(earlier, weights)
+  prove weighed(spans, weights)
+    == weighed(earlier, weights) + weights.of(last.kind).units * (last.end - last.start)
+  prove every kind: Kind {
+    weights.of(kind).units * overlaps.minutes_of(spans, kind)
+      == weights.of(kind).units * overlaps.minutes_of(earlier, kind)
+        + if last.kind == kind { weights.of(kind).units * (last.end - last.start) } else { 0 }
+  }
+}
+
+// Whether a tally is what going through these days minute by minute would give. Each minute counts
+// once, as one kind of time, and at the weight that its own day has for that kind.
+pub spec fn Tally.is_earned_by(self, statuses: [Status], days: [Day]) -> Bool {
+  (every kind: Kind {
+    @minutes.of(kind) == days.sum(day => minutes_earned(statuses, day, kind))
+  }) and @weighted.units == days.sum(day => weighted_earned(statuses, day))
+}
+
+spec fn weighted_earned(statuses: [Status], day: Day) -> Int {
+  weights = day.terms.weights
+  weights.client.units * minutes_earned(statuses, day, :client)
+    + weights.internal.units * minutes_earned(statuses, day, :internal)
+    + weights.on_call.units * minutes_earned(statuses, day, :on_call)
+    + weights.leave.units * minutes_earned(statuses, day, :leave)
+}
+
+// Returns what a member's timers earn over all of `days`.
+pub fn earned(statuses: [Status], days: [Day]) -> Tally {
+  claim result.is_earned_by(statuses, days)
+
+  credited = credit(statuses, days)
+  prove every at, day in days {
+    every kind: Kind {
+      overlaps.minutes_of(credited[at], kind) == minutes_earned(statuses, day, kind)
+    }
+  } by {
+    overlaps.lengths_count_minutes(credited[at], kind, day.start, day.end)
+    count_same(
+      range_list(day.start, day.end),
+      minute => overlaps.is_running(credited[at], kind, minute),
+      minute => kind_earned(statuses, day.terms.priorities, minute) == kind,
+    )
+  }
+
+  prove every at, day in days {
+    weighed(credited[at], day.terms.weights) == weighted_earned(statuses, day)
+  } by {
+    weighed_by_kind(credited[at], day.terms.weights)
+  }
+
+  tally(days, credited)
 }

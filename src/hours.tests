@@ -12,7 +12,7 @@ fn measured(kind: Kind, start: Str, end: Str) -> Timer {
 
 fn minutes_in(timers: [Timer], first: Str, last: Str) -> PerKind<Int> {
   days = days_of([], date(first), date(last))
-  tally(days, credit(timers.map(it => it.status(Clock.now())), days)).minutes
+  earned(timers.map(it => it.status(Clock.now())), days).minutes
 }
 
 test "timers that meet partway through a minute don't both get it" {

@@ -19,6 +19,31 @@ pub spec fn is_running(spans: [Span], kind: Kind, minute: Int) -> Bool {
   any span in spans { span.kind == kind and span.covers(minute) }
 }
 
+pub spec fn minutes_of(spans: [Span], kind: Kind) -> Int {
+  spans.sum(span => if span.kind == kind { span.end - span.start } else { 0 })
+}
+
+// Adding up the lengths of spans that are apart counts each of their minutes once.
+pub proof fn lengths_count_minutes(spans: [Span], kind: Kind, from: Int, to: Int) {
+  require are_apart(spans), every span in spans { from <= span.start < span.end <= to }
+
+  claim minutes_of(spans, kind)
+    == range_list(from, to).count(minute => is_running(spans, kind, minute))
+
+  last = spans.last() else return
+  earlier = spans[..spans.size - 1]
+  lengths_count_minutes(earlier, kind, from, last.start)
+  count_same(
+    range_list(from, last.start),
+    minute => is_running(spans, kind, minute),
+    minute => is_running(earlier, kind, minute),
+  )
+
+  prove range_list(last.start, last.end).count(minute => is_running(spans, kind, minute))
+    == if last.kind == kind { last.end - last.start } else { 0 }
+  prove range_list(last.end, to).count(minute => is_running(spans, kind, minute)) == 0
+}
+
 // The kind that comes first among those that have a timer running in this minute.
 pub spec fn winner(spans: [Span], priorities: Priorities, minute: Int) -> Kind? {
   if is_running(spans, priorities[0], minute) { return priorities[0] }
