@@ -46,3 +46,11 @@ test "it agrees with handing out the leftover cents one at a time" (
 
   expect shares == some(cents.map(it => Pesos.units(it)))
 }
+
+// Small amounts of work make for many ties.
+test "it agrees with the library's largest remainder method" (surplus: Surplus, work: List<u8>) {
+  amount: Pesos = surplus
+  weights = work.map(it => Int(it % 4))
+  expect divide(surplus, weights.map(it => WeightedMinutes.units(it)))
+    == amount.split_by_weights(weights)
+}
