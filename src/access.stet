@@ -104,6 +104,36 @@ fn division_of(totals: [MemberTotals], amount: Surplus?) -> Division {
     result.members.sum(it => (it.share else 0).units) == pesos.units
   }
 
+  // Everyone is listed once, with the share that their own weighted time earns. They all have one
+  // whenever there's a surplus and work to divide it by.
+  claim result.members.size == totals.size
+  claim result.total_weighted.units == totals.sum(it => it.tally.weighted.units)
+  claim every at, member in result.members {
+    member.totals == totals[at]
+      and member.share
+        == if amount is some(pesos)
+            and surplus.divide(pesos, totals.map(it => it.tally.weighted)) is some(shares) {
+              shares[at]
+            } else {
+              none
+            }
+  }
+
+  claim every member in result.members {
+    (member.share is not none)
+      == (amount is not none
+        and totals.all(it => it.tally.weighted >= 0)
+        and totals.any(it => it.tally.weighted > 0))
+  }
+
+  // Nobody is shown a share that's a cent or more from their own part.
+  claim every member in result.members {
+    if amount is some(pesos) and member.share is some(share) {
+      whole = result.total_weighted.units
+      -whole < share.units * whole - pesos.units * member.totals.tally.weighted.units < whole
+    }
+  }
+
   work = totals.map(it => it.tally.weighted)
   shares = if amount is some(pesos) { surplus.divide(pesos, work) } else { none }
   Division {
@@ -135,6 +165,13 @@ pub fn own_share(
   amount: Surplus?,
   now: Moment,
 ) -> (MemberShare, WeightedMinutes) {
+  // It's the viewer's own line of the division that the treasurer sees.
+  claim result.0.totals.id == viewer.reader.owner
+  claim {
+    whole = division_of(totals_for(state, everyone, year, now), amount)
+    whole.members.has(result.0) and result.1 == whole.total_weighted
+  }
+
   division = division_of(totals_for(state, everyone, year, now), amount)
   own = division.members.first_where(it => it.totals.id == viewer.member_id())
     else panic("whoever has signed in is a member")
