@@ -10,7 +10,7 @@ import ./calendar { Year }
 import ./hours { Tally, WeightedMinutes }
 import ./state { State }
 import ./surplus { Pesos, Surplus }
-import ./timer { Timer }
+import ./timer { Status, Timer }
 
 // The member who is asking.
 pub check Viewer { reader: Reader }
@@ -63,6 +63,40 @@ pub fn map_own_timers<T: Owned>(state: State, viewer: Viewer, f: fn(Str, Timer) 
   })
 }
 
+// Returns the status of each of the viewer's timers.
+pub fn own_statuses(state: State, viewer: Viewer, now: Moment) -> List<Status> {
+  // None is left out, and there are no others.
+  claim every id: Text {
+    if status_of(state, viewer, id, now) is some(status) { result.has(status) }
+  }
+
+  claim every status in result {
+    any id: Text { status_of(state, viewer, id, now) == status }
+  }
+
+  var statuses = List<Status>()
+  for row in state.timers.all().under(viewer.member_id()) {
+    invariant every id: Text {
+      is_done = _rest.rows_left().get((viewer.reader.owner, id)) is none
+      if is_done and status_of(state, viewer, id, now) is some(status) { statuses.has(status) }
+    }
+
+    invariant every status in statuses {
+      any id: Text { status_of(state, viewer, id, now) == status }
+    }
+
+    own = read_timer(viewer, row.value()) else panic("a timer is stored under its owner")
+    prove status_of(state, viewer, row.key().1, now) == own.status(now)
+    statuses.push(own.status(now))
+  }
+
+  statuses
+}
+
+spec fn status_of(state: State, viewer: Viewer, id: Text, now: Moment) -> Status? {
+  read_timer(viewer, try state.timers.row((viewer.reader.owner, id)))?.status(now)
+}
+
 // ## Totals for a year
 
 // `held_timers` counts those of any year, since it isn't yet known when their work was done.
@@ -70,11 +104,23 @@ pub data MemberTotals { id: Text, name: Text, tally: Tally, held_timers: Int }
 
 // This is the only function that reads other members' timers, and only totals come out of it.
 fn totals_for(state: State, everyone: [Member], year: Year, now: Moment) -> List<MemberTotals> {
+  // Each member who has joined gets what their own timers earn on the days of that year.
+  spec joined = everyone.filter(member => not member.invited)
+  claim result.size == joined.size
+  claim every at, totals in result {
+    (first, last) = calendar.first_and_last_of(year)
+    days = hours.days_of(state.agreements.all().values(), first, last)
+    statuses = own_statuses(state, Viewer { reader: private_rows.read_as(joined[at].id) }, now)
+    totals.id == joined[at].id
+      and totals.name == joined[at].name
+      and totals.tally.is_earned_by(statuses, days)
+  }
+
   (first, last) = calendar.first_and_last_of(year)
   days = hours.days_of(state.agreements.all().values(), first, last)
   everyone.filter(member => not member.invited).map(member => {
     owner = Viewer { reader: private_rows.read_as(member.id) }
-    statuses = map_own_timers(state, owner, (_, it) => it.status(now))
+    statuses = own_statuses(state, owner, now)
     MemberTotals {
       id: member.id,
       name: member.name,

@@ -74,7 +74,7 @@ fn show(caller: SignedIn<Text>, request: Request, period: Period) -> TimelineRep
   database.read(request, state => {
     viewer = access.viewer_for(caller)
     days = hours.days_of(state.agreements.all().values(), period.from, period.to)
-    credited = hours.credit(access.map_own_timers(state, viewer, (_, it) => it.status(now)), days)
+    credited = hours.credit(access.own_statuses(state, viewer, now), days)
     TimelineReply {
       total: tally_reply(hours.tally(days, credited)),
       days: List.filled_by(days.size, at => day_reply(days[at], credited[at])),
