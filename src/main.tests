@@ -407,6 +407,28 @@ test "a share needs a surplus and some work, and a member can try out any surplu
   })
 }
 
+test "leftover cents go to the largest remainders, and in a tie to whoever was invited first"
+    with scenarios {
+  with_server(() => {
+    tere = log_in("tere")
+    code = invite(tere, "zoe").text_at("code")
+    (beto, ana) = (new_member(tere, "beto"), new_member(tere, "ana"))
+    _ = join(code, "zoe password")
+    people = [tere, log_in("zoe"), beto, ana]
+    for at, end in ["01T07:00", "01T01:00", "01T01:00", "01T01:00"] {
+      _ = correct(people[at], "t", "client", february("01T00:00"), february(end))
+    }
+
+    // The exact parts are 4.2, 0.6, 0.6 and 0.6 cents, so rounding each would pay out 7.
+    all = tere.get("/years/2027/shares?surplus=0.06")
+    for at, share in ["0.04", "0.01", "0.01", "0.00"] {
+      own = people[at].get("/years/2027/share?surplus=0.06")
+      expect own.json_at("member.share") == share
+      expect own.json_at("member") == all.json_at("members.{at}")
+    }
+  })
+}
+
 // ## Chores
 
 test "the treasurer sees how the credited chores are spread" with scenarios {
@@ -492,12 +514,12 @@ test "whatever fails, an accepted event is kept and a retry doesn't add it again
 }
 
 // ## A plain model
-// It follows the rules in README.md, and shares no code with the server. Two members post events
+// It follows the rules in README.md, and shares no code with the server. Five members post events
 // over three days, on the hour, and it decides each hour by itself.
 
 type Hour = Int where 0 <= it < 72
 type Length = Int where 1 <= it <= 16
-type Slot = Int where 0 <= it < 6  // One of three timers, of one of two members.
+type Slot = Int where 0 <= it < 9  // A timer, whose member is in `owners`.
 type KindIndex = Int where 0 <= it < 4
 type DayIndex = Int where 0 <= it < 3
 type Quarters = Int where 0 <= it <= 8
@@ -517,7 +539,11 @@ type Step =
   | adopt(ModelTerms)
   | crash
 
-type Steps = List<Step> where it.size <= 24
+type Steps = List<Step> where it.size <= 36
+
+// Two members have timers enough to overlap. The other three are there for the leftover cents,
+// since between two the largest remainder method is just rounding.
+const owners = [0, 0, 0, 1, 1, 1, 2, 3, 4]
 
 const kind_names = ["client", "internal", "on_call", "leave"]
 
@@ -543,7 +569,7 @@ fn ModelTimer.earns_at(self, hour: Int) -> KindIndex? {
 }
 
 data Model {
-  slots: List<ModelTimer> = List.filled(6, ModelTimer {}),
+  slots: List<ModelTimer> = List.filled(owners.size, ModelTimer {}),
   adopted: List<ModelTerms> = [],
 }
 
@@ -560,13 +586,31 @@ fn Model.totals(self, member: Int) -> ([Int; 4], Int) {
   var minutes = [0; 4], weighted = 0
   for hour in 0..96 {
     agreed = @terms_at(hour)
-    earning = @slots[member * 3..member * 3 + 3].filter_map(it => it.earns_at(hour))
+    var earning = List<KindIndex>()
+    for slot, timer in @slots {
+      if owners[slot] == member and timer.earns_at(hour) is some(kind) { earning.push(kind) }
+    }
+
     kind = earning.min_by(it => (it + 4 - agreed.first) % 4) else continue
     minutes[kind] += 60
     weighted += 15 * agreed.quarters[kind]
   }
 
   (minutes, weighted)
+}
+
+// Returns a member's share as JSON. They get a leftover cent if too few are ahead of them to use
+// those up.
+fn model_share(cents: Int, weighted: [Int], member: Int) -> Text {
+  whole = weighted.sum()
+  if whole == 0 { return "null" }
+
+  leftover = cents - weighted.sum(it => cents * it / whole)
+  remainders = weighted.map(it => cents * it % whole)
+  ahead = remainders[..member].count(it => it >= remainders[member])
+    + remainders[member + 1..].count(it => it > remainders[member])
+  share = cents * weighted[member] / whole + if ahead < leftover { 1 } else { 0 }
+  "{share / 100}.{(share % 100).zero_pad(2)}"
 }
 
 fn at_hour(hour: Int) -> Text {
@@ -583,7 +627,7 @@ fn Model.take_step(edit self, step: Step, people: [TestClient]) {
     }
     :begin(slot, kind, hour) => {
       status =
-        start_timer(people[slot / 3], "t{slot % 3}", kind_names[kind], at_hour(hour)).status()
+        start_timer(people[owners[slot]], "t{slot % 3}", kind_names[kind], at_hour(hour)).status()
       if @slots[slot].start is some(earlier) {
         expect status == if earlier == (kind, hour) { 200 } else { 409 }
       } else {
@@ -593,12 +637,12 @@ fn Model.take_step(edit self, step: Step, people: [TestClient]) {
       }
     }
     :end(slot, hour) => {
-      expect press(people[slot / 3], "t{slot % 3}", "stop", at_hour(hour)).status() == 200
+      expect press(people[owners[slot]], "t{slot % 3}", "stop", at_hour(hour)).status() == 200
       @slots[slot].exists = true
       @slots[slot].ends.push(hour)
     }
     :vouch(slot, hour) => {
-      status = press(people[slot / 3], "t{slot % 3}", "confirm", at_hour(hour)).status()
+      status = press(people[owners[slot]], "t{slot % 3}", "confirm", at_hour(hour)).status()
       expect status == if @slots[slot].exists { 200 } else { 404 }
       if status == 200 {
         @slots[slot].is_confirmed = true
@@ -607,7 +651,7 @@ fn Model.take_step(edit self, step: Step, people: [TestClient]) {
     }
     :replace(slot, work) => {
       (from, to) = (at_hour(work.from), at_hour(work.from + work.length))
-      expect correct(people[slot / 3], "t{slot % 3}", kind_names[work.kind], from, to).status()
+      expect correct(people[owners[slot]], "t{slot % 3}", kind_names[work.kind], from, to).status()
         == 200
       @slots[slot] = ModelTimer {
         ..@slots[slot],
@@ -617,7 +661,7 @@ fn Model.take_step(edit self, step: Step, people: [TestClient]) {
       }
     }
     :drop(slot) => {
-      status = press(people[slot / 3], "t{slot % 3}", "discard", "{Clock.now()}").status()
+      status = press(people[owners[slot]], "t{slot % 3}", "discard", "{Clock.now()}").status()
       expect status == if @slots[slot].exists { 200 } else { 404 }
       @slots[slot].is_discarded = status == 200
     }
@@ -638,29 +682,30 @@ fn Model.take_step(edit self, step: Step, people: [TestClient]) {
   }
 }
 
-test "timelines and shares agree with the plain model" (steps: Steps, cents: u32) with scenarios {
+test "timelines and shares agree with the plain model" (
+  steps: Steps,
+  first_work: [ModelWork; 3],
+  cents: u32,
+) with scenarios {
   set_time_limit(120s)
   with_server(() => {
     tere = log_in("tere")
-    people = [tere, new_member(tere, "ana")]
+    people = [tere] + ["ana", "beto", "caro", "dani"].map(name => new_member(tere, name))
     var model = Model {}
+    for at, work in first_work { model.take_step(:measure(6 + at, work), people) }
     for step in steps { model.take_step(step, people) }
     expect set_surplus(tere, 2027, "{cents / 100}.{(cents % 100).zero_pad(2)}").status() == 204
 
-    // Between two members, the largest remainder is whichever is at least half a cent.
-    (first, whole) = (model.totals(0).1, model.totals(0).1 + model.totals(1).1)
-    first_share = if whole == 0 { 0 } else { (2 * Int(cents) * first + whole) / (2 * whole) }
+    totals = List.filled_by(people.size, member => model.totals(member))
     all = tere.get("/years/2027/shares")
-    for member, share in [first_share, Int(cents) - first_share] {
-      (minutes, weighted) = model.totals(member)
+    for member, (minutes, weighted) in totals {
       own = people[member].get("/years/2027/share")
       shown = people[member].get("/timeline?from=2027-02-01&to=2027-02-04")
       for at, name in kind_names { expect shown.int_at("total.minutes.{name}") == minutes[at] }
       expect shown.json_at("total.weighted_minutes") == "{weighted}.00"
       expect own.json_at("member.time") == shown.json_at("total")
       expect own.json_at("member") == all.json_at("members.{member}")
-      expect own.json_at("member.share")
-        == if whole == 0 { "null" } else { "{share / 100}.{(share % 100).zero_pad(2)}" }
+      expect own.json_at("member.share") == model_share(cents, totals.map(it => it.1), member)
     }
   })
 }
