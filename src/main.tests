@@ -5,6 +5,7 @@ import tasks
 import server/access_test { Customer }
 import server/request_search
 import server/scenarios { Reply, TestClient, anonymous, as_user, day, kill, start, wait }
+import server/two_worlds
 
 // Tere is the treasurer.
 fn with_server(scene: fn()) {
@@ -710,6 +711,77 @@ test "timelines and shares agree with the plain model" (
   })
 }
 
+// ## What others can learn
+// Each of these runs in two worlds where Ana's timers differ, and others have to be sent the same
+// bytes by every route. Keep the dates close together. The library asks for timelines between them,
+// and a test can only hold so many bytes of replies.
+
+const reports: List<Text> = [
+  "/years/2027/share?surplus=0.07",
+  "/years/2027/shares?surplus=0.07",
+  "/years/2027/chores",
+  "/years/2026/shares",
+  "/timeline?from=2027-02-01&to=2027-02-02",
+  "/timers?status=held&limit=1",
+]
+
+// Returns Tere, Ana and Beto, under an agreement and with a surplus. Tere and Beto have worked.
+fn cooperative_at_work() -> (TestClient, TestClient, TestClient) {
+  tere = log_in("tere")
+  (ana, beto) = (new_member(tere, "ana"), new_member(tere, "beto"))
+  _ = agree(tere, "2027-02-01")
+  _ = set_surplus(tere, 2027, "1000")
+  _ = correct(tere, "t", "internal", february("01T09:00"), february("01T10:00"))
+  _ = correct(beto, "t", "client", february("01T09:00"), february("01T16:00"))
+  (tere, ana, beto)
+}
+
+// This and the next each come to two hours of client work, one of chores and a held timer.
+fn work_one_morning(member: TestClient) -> Reply {
+  _ = correct(member, "t", "client", february("01T09:00"), february("01T11:00"))
+  _ = correct(member, "books", "internal", february("01T11:00"), february("01T12:00"))
+  start_timer(member, "forgotten", "client", february("01T12:00"))
+}
+
+fn work_one_night(member: TestClient) -> Reply {
+  _ = start_timer(member, "outage", "client", february("01T23:30"))
+  _ = press(member, "outage", "stop", february("02T01:00"), "tablet")
+  _ = correct(member, "servers", "internal", february("02T00:00"), february("02T02:00"))
+  _ = correct(member, "call", "client", february("02T03:00"), february("02T03:30"))
+  _ = correct(member, "doctor", "leave", february("02T09:00"), february("02T12:00"))
+  _ = press(member, "doctor", "discard", "{Clock.now()}")
+  press(member, "stray", "stop", february("02T09:00"))
+}
+
+test "the treasurer learns no more of a member's timers than their yearly totals" with scenarios {
+  set_time_limit(120s)
+  two_worlds.run(with_server, worlds => {
+    (tere, ana, beto) = cooperative_at_work()
+    _ = worlds.secretly_either(
+      owner: ana,
+      outsiders: [tere, beto],
+      () => work_one_morning(ana),
+      () => work_one_night(ana),
+    )
+    expect tere.delete("/agreements/{agree(tere, "2027-03-02").text_at("id")}").status() == 204
+    worlds.also_get(reports)
+  })
+}
+
+test "another member learns nothing of them but what they add to the weighted time" with scenarios {
+  set_time_limit(120s)
+  two_worlds.run(with_server, worlds => {
+    (_, ana, beto) = cooperative_at_work()
+    _ = worlds.secretly_either(
+      owner: ana,
+      outsiders: [beto],
+      () => work_one_night(ana),  // 120 * 1 + 60 * 0.8 = 336 * 0.5
+      () => correct(ana, "ill", "leave", february("02T09:00"), february("02T14:36")),
+    )
+    worlds.also_get(reports)
+  })
+}
+
 // ## Every route
 
 // The library calls whatever a server keeps apart a customer, which here is one member.
@@ -750,7 +822,7 @@ test "each route keeps members apart" with scenarios {
   access_test.run(with_server, set_up_member, [
     :shared("GET /agreements"),
     :shared("GET /members"),
-    :shared_reply("GET /years/:year/share"),  // A share depends on everyone's total.
+    :shared_reply("GET /years/:year/share"),  // It depends on others' totals, as tested above.
     :shared_input("POST /timers/*", "id"),  // Anyone may start their own timer under any id.
     :shared_input("POST /join", "code"),  // An invitation works for whoever holds its code.
     :untested("PUT /treasurer"),  // It would unseat the test's treasurer, so it has its own scene.
