@@ -114,6 +114,7 @@ fn totals_for(state: State, everyone: [Member], year: Year, now: Moment) -> List
     totals.id == joined[at].id
       and totals.name == joined[at].name
       and totals.tally.is_earned_by(statuses, days)
+      and totals.held_timers == statuses.count(it => it is :held(_))
   }
 
   (first, last) = calendar.first_and_last_of(year)

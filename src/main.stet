@@ -13,6 +13,7 @@ import server/saved_state
 import ./access
 import ./accounts
 import ./agreements
+import ./privacy
 import ./state { database, treasurer_role }
 import ./timeline
 import ./timers

@@ -1,6 +1,9 @@
 // The routes for a year: its surplus, the shares that it would divide into, and its chores.
+//
+// A report's handler only passes on its inputs, so the proofs in privacy.stet cover its reply.
 import json { Json }
 import server/http { Request, Response, SignedIn, Staff }
+import server/members { Member }
 import server/verbs { Verbs }
 import ./access { MemberShare }
 import ./calendar { Year }
@@ -27,13 +30,13 @@ fn set_surplus(treasurer: Staff<Text>, request: Request, year: Year, new: NewSur
 }
 
 // An amount to divide in place of the one that the treasurer has recorded.
-data WhatIf is http.Query { surplus: Surplus? }
+pub data WhatIf is http.Query { surplus: Surplus? }
 
 fn surplus_for(state: State, year: Year, what_if: WhatIf) -> Surplus? {
   what_if.surplus else state.surpluses.get(year)
 }
 
-data ShareReply { id: Text, name: Text, time: TallyReply, held_timers: Int, share: Pesos? }
+pub data ShareReply { id: Text, name: Text, time: TallyReply, held_timers: Int, share: Pesos? }
 ShareReply is Json { writes_null = true }
 
 fn reply_for(member: MemberShare) -> ShareReply {
@@ -46,7 +49,7 @@ fn reply_for(member: MemberShare) -> ShareReply {
   }
 }
 
-data SharesReply {
+pub data SharesReply {
   year: Year,
   surplus: Surplus?,
   total_weighted_minutes: WeightedMinutes,
@@ -62,19 +65,28 @@ fn show_all_shares(
   what_if: WhatIf,
 ) -> SharesReply {
   (everyone, now) = (database.members().list().items, Clock.now())
-  database.read(request, state => {
-    amount = surplus_for(state, year, what_if)
-    division = access.all_shares(state, treasurer, everyone, year, amount, now)
-    SharesReply {
-      year,
-      surplus: amount,
-      total_weighted_minutes: division.total_weighted,
-      members: division.members.map(reply_for),
-    }
-  })
+  database.read(request, state => shares_reply(state, treasurer, everyone, year, what_if, now))
 }
 
-data OwnShareReply {
+pub fn shares_reply(
+  state: State,
+  treasurer: Staff<Text>,
+  everyone: [Member],
+  year: Year,
+  what_if: WhatIf,
+  now: Moment,
+) -> SharesReply {
+  amount = surplus_for(state, year, what_if)
+  division = access.all_shares(state, treasurer, everyone, year, amount, now)
+  SharesReply {
+    year,
+    surplus: amount,
+    total_weighted_minutes: division.total_weighted,
+    members: division.members.map(reply_for),
+  }
+}
+
+pub data OwnShareReply {
   year: Year,
   surplus: Surplus?,
   total_weighted_minutes: WeightedMinutes,
@@ -90,18 +102,34 @@ fn show_own_share(
   what_if: WhatIf,
 ) -> OwnShareReply {
   (everyone, now) = (database.members().list().items, Clock.now())
-  database.read(request, state => {
-    amount = surplus_for(state, year, what_if)
-    (own, total_weighted_minutes) =
-      access.own_share(state, access.viewer_for(caller), everyone, year, amount, now)
-    OwnShareReply { year, surplus: amount, total_weighted_minutes, member: reply_for(own) }
-  })
+  database.read(request, state => own_share_reply(state, caller, everyone, year, what_if, now))
+}
+
+pub fn own_share_reply(
+  state: State,
+  caller: SignedIn<Text>,
+  everyone: [Member],
+  year: Year,
+  what_if: WhatIf,
+  now: Moment,
+) -> OwnShareReply {
+  amount = surplus_for(state, year, what_if)
+  (own, total_weighted_minutes) =
+    access.own_share(state, access.viewer_for(caller), everyone, year, amount, now)
+  OwnShareReply { year, surplus: amount, total_weighted_minutes, member: reply_for(own) }
 }
 
 fn show_chores(treasurer: Staff<Text>, request: Request, year: Year) -> Spread {
   (everyone, now) = (database.members().list().items, Clock.now())
-  database.read(
-    request,
-    state => chores.spread_of(access.all_totals(state, treasurer, everyone, year, now)),
-  )
+  database.read(request, state => chores_reply(state, treasurer, everyone, year, now))
+}
+
+pub fn chores_reply(
+  state: State,
+  treasurer: Staff<Text>,
+  everyone: [Member],
+  year: Year,
+  now: Moment,
+) -> Spread {
+  chores.spread_of(access.all_totals(state, treasurer, everyone, year, now))
 }
