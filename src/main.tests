@@ -298,6 +298,21 @@ test "a timer's id never reaches another member's timer, even for the treasurer"
   })
 }
 
+test "a timer takes 50 events, and after that only repeats" with scenarios {
+  with_server(() => {
+    (tere, noon) = (log_in("tere"), february("01T12:00"))
+    _ = start_timer(tere, "t", "client", february("01T09:00"))
+    for n in 1..50 {
+      expect press(tere, "t", "stop", noon, "phone {n}").status() == 200
+    }
+
+    refused = press(tere, "t", "stop", february("01T10:00"))
+    expect refused.status() == 409 and refused.text_at("error") == "too_many_events"
+    expect press(tere, "t", "stop", noon, "phone 49").text_at("end") == noon
+    expect tere.get("/timers/t").int_at("events.size") == 50
+  })
+}
+
 test "timers are listed a page at a time" with scenarios {
   with_server(() => {
     tere = log_in("tere")

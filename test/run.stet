@@ -1,5 +1,6 @@
 // Runs the built server at its limits, on real sockets and files: 1,000 agreements, and a member
-// with 100,000 timers in one leap year.
+// with 100,000 timers in one leap year. A thousand of them have all 50 events, or as many as the
+// setting FULL_TIMERS says. slow/run.sh fills every one.
 import error
 import exec
 import json { Json }
@@ -14,6 +15,7 @@ const terms = `{"limit_minutes":600,"priorities":["leave","client","internal","o
 const year_minutes = 366 * 24 * 60
 const short_timers = 90_000
 const all_timers = 100_000
+const max_events = 50
 const devices = 50
 
 // Starts the server, and waits until it says that it's ready.
@@ -43,22 +45,25 @@ data Correction is Json { device: Text, at: Moment, kind: Text, start: Moment, e
 
 // The short timers are each a minute of client work. The rest all overlap, and are on call for the
 // whole year.
-fn post_timer(tere: web.Client, n: Int) {
+fn post_timer(tere: web.Client, n: Int, events: Int) {
   (kind, from, to) = if n < short_timers {
     ("client", n * 5, n * 5 + 1)
   } else {
     ("on_call", 0, year_minutes)
   }
 
-  body = Correction {
-    device: "d".repeat(64),
-    at: minute(to),
-    kind,
-    start: minute(from),
-    end: minute(to),
-  }
+  // A correction is the largest event. The last one replaces the others, which are all leave.
+  for later in reverse 0..events {
+    body = Correction {
+      device: "d".repeat(64),
+      at: minute(to - later),
+      kind: if later == 0 { kind } else { "leave" },
+      start: minute(from),
+      end: minute(to),
+    }
 
-  _ = tere.post("/timers/{n.zero_pad(64)}/correct", :json(json.encode(body)))
+    _ = tere.post("/timers/{n.zero_pad(64)}/correct", :json(json.encode(body)))
+  }
 }
 
 fn timed_get(tere: web.Client, path: Url) -> json.Doc {
@@ -74,6 +79,7 @@ fn check(holds: Bool, what: Literal) {
 
 fn main() {
   url = settings.url("URL") else panic("URL isn't set")
+  full_timers = settings.int("FULL_TIMERS", min: 1, max: all_timers) else 1_000
   var tere = web.Client { site: web.site(url) }, server = start()
   token = tere.post("/login", :json(login)).json().at("token").text()
   tere.auth = web.bearer_from_secret(copy token, url)
@@ -87,13 +93,18 @@ fn main() {
       })))
     }
 
-    for n in device..all_timers by devices { post_timer(tere, n) }
+    for n in device..all_timers by devices {
+      post_timer(tere, n, if n < full_timers { max_events } else { 1 })
+    }
   })
 
   // It's all really on the disk.
   _ = exec.stop(server, :kill, 0s)
   server = start()
   check(timed_get(tere, "/agreements").at("agreements").items().count() == 1_000, "the agreements")
+
+  last_full = timed_get(tere, "/timers/{(full_timers - 1).zero_pad(64)}")
+  check(last_full.at("events").items().count() == max_events, "the events")
 
   timeline = timed_get(tere, "/timeline?from=2024-01-01&to=2024-12-31")
   minutes = timeline.at("total").at("minutes")
