@@ -81,10 +81,6 @@ pub fn own_statuses(state: State, viewer: Viewer, now: Moment) -> List<Status> {
       if is_done and status_of(state, viewer, id, now) is some(status) { statuses.has(status) }
     }
 
-    invariant every status in statuses {
-      any id: Text { status_of(state, viewer, id, now) == status }
-    }
-
     own = read_timer(viewer, row.value()) else panic("a timer is stored under its owner")
     prove status_of(state, viewer, row.key().1, now) == own.status(now)
     statuses.push(own.status(now))

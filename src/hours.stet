@@ -203,11 +203,6 @@ pub fn earned(statuses: [Status], days: [Day]) -> Tally {
     }
   } by {
     overlaps.lengths_count_minutes(credited[at], kind, day.start, day.end)
-    count_same(
-      range_list(day.start, day.end),
-      minute => overlaps.is_running(credited[at], kind, minute),
-      minute => kind_earned(statuses, day.terms.priorities, minute) == kind,
-    )
   }
 
   prove every at, day in days {

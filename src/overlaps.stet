@@ -79,12 +79,15 @@ pub fn resolve(spans: [Span], priorities: Priorities, from: Minute, to: Minute) 
   // For each kind, the latest end among the spans that have begun.
   var reach: PerKind<Minute> = kinds.each_being(from)
   while at < to {
-    // Every minute before `at` is settled, and `reach` sums up the spans that have begun.
+    // What's been credited lies before `at`.
     invariant from <= at <= max(from, to) and begun <= spans.size
     invariant are_apart(credited)
     invariant every span in credited { from <= span.start < span.end <= at }
-    invariant every i in 0..begun { spans[i].start <= at }
-    invariant is_reach(reach, spans, begun, from)
+
+    // `reach` sums up the spans that have begun.
+    invariant is_reach(reach, spans, begun, from) and every i in 0..begun { spans[i].start <= at }
+
+    // Every minute before `at` is settled.
     invariant every minute in from..at {
       every kind: Kind {
         is_running(credited, kind, minute) == (winner(spans, priorities, minute) == kind)
@@ -92,10 +95,6 @@ pub fn resolve(spans: [Span], priorities: Priorities, from: Minute, to: Minute) 
     }
 
     while begun < spans.size and spans[begun].start <= at {
-      invariant begun <= spans.size
-      invariant every i in 0..begun { spans[i].start <= at }
-      invariant is_reach(reach, spans, begun, from)
-
       span = spans[begun]
       reach.set(span.kind, max(reach.of(span.kind), span.end))
       begun += 1

@@ -36,7 +36,6 @@ pub fn treasurer_sees_only_totals(
   spec look_alike = identical(a.surpluses, b.surpluses)
     and every at in 0..in_a.size { have_same_totals(in_a[at], in_b[at]) }
 
-  prove if look_alike { identical(in_a, in_b) }
   proof_only(not look_alike or (shares_a == shares_b and chores_a == chores_b))
 }
 

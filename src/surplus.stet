@@ -94,7 +94,6 @@ fn extra_cents(remainders: [Int], leftover: Int) -> List<Int> {
   )
   var extra = List.filled(remainders.size, 0)
   for place in 0..leftover {
-    invariant extra.size == remainders.size and extra.sum() == place
     invariant every p in 0..order.size {
       extra[order[p]] == if p < place { 1 } else { 0 }
     }
@@ -102,7 +101,6 @@ fn extra_cents(remainders: [Int], leftover: Int) -> List<Int> {
     extra[order[place]] = 1
   }
 
-  prove every i in 0..remainders.size { order.has(i) }
   extra
 }
 
@@ -125,9 +123,9 @@ proof fn exact_shares_get_none(remainders: [Int], extra: [Int], whole: Int) {
     if remainders[i] == 0 { extra[i] == 0 }
   }
 
+  // If one did, only the shares that got a cent would have remainders, which would add up to too
+  // little.
   if any i in 0..extra.size { remainders[i] == 0 and extra[i] == 1 } {
-    prove every j in 0..extra.size { remainders[j] <= extra[j] * (whole - 1) }
     prove every n in 0..=extra.size { remainders[..n].sum() <= extra[..n].sum() * (whole - 1) }
-    prove extra.sum() >= 1
   }
 }

@@ -124,12 +124,6 @@ fn Timer.last_word(self) -> read Event? {
 
   var latest: Size? = none
   for at, event in @events {
-    invariant if latest is some(best) {
-      best < at and is_last_word(@events[..at], best)
-    } else {
-      @events[..at].all(it => it.action is not :correct(_) | :discard)
-    }
-
     if event.action is not :correct(_) | :discard { continue }
     if latest is some(best) and @events[best].at > event.at { continue }
     latest = at
