@@ -3,11 +3,14 @@
 ## Open questions
 SPEC.md leaves these to the cooperative. Each has the answer that the program gives today.
 
+- **May the treasurer work out on which days a member worked?** No reply shows more than yearly totals, but the treasurer can compare them from one day to the next, or before and after backdating an agreement that weighs one date differently. Every member can see such an agreement. Preventing this would take totals that are shown late, and no backdating.
+- **May a member work out the others' weighted time?** They see the cooperative's total, which in a cooperative of two gives away the other's. Trying many amounts as `?surplus` also shows when a leftover cent comes to them, which hints at the others' totals.
+- **Should a timer with 50 events still take a correction?** It takes no new event of any kind. If it's held, its time can be entered under a new id, but if it's counted it can't be taken back.
 - **What holds before the first agreement?** Every kind of time weighs 1, the priorities are client work, internal duties, on-call time and leave, and the limit is 12 hours.
 - **May an agreement be backdated?** Yes, since an assembly's decision is often recorded late. It then changes the weights and priorities of past days. Every member can see who recorded it and when.
 - **Which chores are "unbilled"?** Internal duties. On-call time isn't counted as a chore.
 - **What is a year?** A calendar year in Buenos Aires. A year is never closed, so a late correction still moves its shares.
-- **Who gets a cent when remainders tie?** The member whose account is older.
+- **Who gets a cent when remainders tie?** The member whose account is older, counting from their invitation.
 - **Does a stop that arrives late release a held timer?** Yes, if it was pressed within the limit, as on a phone that was offline. The service believes the times that a member's devices report.
 - **Does someone who has left keep their share?** Yes, for the time that they worked.
 - **What if a member forgets their password?** There's no way back in. The service sends no mail, and a reset by the treasurer would let them read anyone's timers.
@@ -20,10 +23,12 @@ SPEC.md leaves these to the cooperative. Each has the answer that the program gi
 5. Nobody else can read or change my timers. The treasurer sees only my yearly totals.
 6. Only the treasurer records agreements and the surplus, and an agreement that has begun stays on record.
 7. An event that the service has accepted is never lost, and sending it again changes nothing.
+8. My timer's limit is the one in force on the date that it started, and it's fixed once the start has arrived.
+9. Time that I've discarded or replaced by a later correction earns nothing.
 
 ## Other rules
 - Seconds are dropped from a timer's start and end when its minutes are credited. The limit goes by the exact times, and a timer that ran for just the limit isn't held.
-- A timer's limit is fixed when its start arrives, so an agreement that's recorded later neither holds nor releases it.
+- An agreement that's recorded after a timer's start has arrived neither holds nor releases it.
 - A second, different start for a timer gets 409. Confirming or discarding an unknown timer gets 404.
 - Of two corrections or discards with the same `at`, the one that arrives later wins. Only a correction brings back a discarded timer.
 - A time can't be before 1970, or over five minutes ahead of the server's clock. So leave is entered after it's taken.

@@ -76,19 +76,27 @@ NOTES.md has the open questions and the smaller rules.
 
 ## What's proved, and what's tested
 **Proved,** for every input:
-- Within a day, no minute is credited twice. A minute is credited if and only if a counted timer covers it, and among overlapping spans it goes to the kind that comes first in the priorities.
-- A timer that ran past its limit isn't counted without a correction, or a confirmation that was made no earlier than its end. One that was stopped in time or confirmed, and never corrected or discarded, is counted in full.
-- The agreement chosen for a date is the latest that had begun by then, and a day's weighted minutes are its credited minutes times the weights that it's given.
-- The shares add up to the surplus exactly, and each is less than a cent from its exact part. Any surplus can be divided, as long as someone has weighted time.
-- Recording an event keeps the timer's earlier events and, once it has started, its limit. A repeat changes nothing.
-- No route can change another member's timer or remove a timer. Only the treasurer can change agreements or a surplus, and nobody can edit or remove an agreement that has begun. These are also checked at every write.
-- A stored timer can be opened only for its owner, or by the one function that adds up yearly totals.
+- **No minute is credited twice.** Days and years meet without a gap or an overlap. A minute is credited if and only if a counted timer covers it, and it goes to the kind that comes first in that day's priorities.
+- **A member's yearly totals** come from all of their own timers and no others. They take each day of the year once, and each of its minutes once, at the weight in the latest agreement that had begun by that date.
+- **A forgotten timer** is held, and isn't counted without a correction, or a confirmation that was made no earlier than its end. Unless it already has 50 events, any correction releases it, and so does any confirmation that isn't dated before its start. A timer that was stopped in time or confirmed, and never corrected or discarded, is counted in full.
+- **The latest correction or discard** decides a timer's status, so what was discarded or replaced earns nothing.
+- **The shares** add up to the surplus exactly, and each is less than a cent from its member's exact part. Leftover cents go to the largest remainders, and in a tie to the member who is listed first. Everyone has a share whenever there's a surplus and someone has weighted time. A member is given their own line of the division that the treasurer gets.
+- **A timer takes each new event,** unless it has 50 or the event is a second start. A repeat changes nothing.
+- **No route can** change another member's timer, remove a timer, or drop or reorder its events. None can start one under any limit but the one in force on its date, or change that limit afterward. Only the treasurer can change agreements or a surplus, and nobody can edit or remove an agreement that has begun.
+- **A stored timer can be opened** only for its owner, or by the one function that adds up yearly totals.
+- **The yearly reports** depend on nothing in the timers but each member's minutes of each kind, weighted minutes and number of held timers. A member's own share depends only on their own totals and on the others' weighted minutes.
 
-The proofs trust the library's store and sign-in.
+**Where the proofs stop:**
+- They trust the library's store, sign-in and time zone, and they don't rule out a panic, which fails that request.
+- Those about time and shares end at the totals and the division, before a reply is made of them.
+- Those about the reports take one reply at a time, and leave out how long it takes. NOTES.md says what several replies together can give away.
+
+**Checked at every write:** the rules about what a route can change, again, and the quotas of timers and agreements, which aren't proved.
 
 **Only tested:**
-- That the leftover cents go to the largest remainders, and how ties are settled.
-- Where days and years begin and end, and so that they don't overlap. Also which correction is the latest, and the chores report.
-- That the rest of the code passes the right timers, kinds, dates, terms and limits to the proved functions, and shows their answers to the right people. Timelines and shares are compared with a plain model that goes hour by hour, and each route is tried as each kind of caller.
+- That days change at midnight in Buenos Aires, and so which date a moment has and when an agreement has begun.
+- The arithmetic of the chores report, and that members are listed oldest first.
+- That the handlers pass the right events, callers, members, dates and surplus to the proved functions, save each event that they accept, and show the answers to the right people. The timeline is put together in its handler. Timelines and shares are compared with a plain model of five members that goes hour by hour, and each route is tried as each kind of caller.
+- That no other route gives away a member's timers. The treasurer and another member call the routes in two worlds where only those timers differ, and have to get the same replies.
 - That accepted events survive crashes, power failures and devices that post at the same time.
-- Size. test/run.stet gives the built server a member with 100,000 timers in one year. By hand, a projection for 50 members with a million timers took 0.3 s, and the server peaked at 185 MB.
+- Size. test/run.stet gives the built server a member with 100,000 timers in one year, of which a thousand have all 50 events. slow/run.sh fills every one, and isn't part of the gate. By hand, with those five million events, a projection took 0.25 s and a year's timeline 0.75 s. The server took 680 MB, and 1.2 GB with 20 timelines at once. A projection for 50 members with a million timers, of one event each, took 0.3 s.
