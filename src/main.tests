@@ -313,6 +313,28 @@ test "a timer takes 50 events, and after that only repeats" with scenarios {
   })
 }
 
+test "a forgotten timer that has 50 events can still be confirmed, corrected and discarded"
+    with scenarios {
+  with_server(() => {
+    tere = log_in("tere")
+    _ = start_timer(tere, "t", "client", february("01T09:00"))
+
+    // The phone puts a new time on each retry.
+    for n in 0..49 {
+      _ = press(tere, "t", "stop", february("02T09:{n.zero_pad(2)}"))
+    }
+
+    expect client_minutes(tere) == 0
+
+    expect press(tere, "t", "confirm", february("02T10:00")).status() == 200
+    expect client_minutes(tere) == 24 * 60
+    expect correct(tere, "t", "client", february("01T09:00"), february("01T17:00")).status() == 200
+    expect client_minutes(tere) == 8 * 60
+    expect press(tere, "t", "discard", "{Clock.now()}").status() == 200
+    expect client_minutes(tere) == 0
+  })
+}
+
 test "timers are listed a page at a time" with scenarios {
   with_server(() => {
     tere = log_in("tere")
