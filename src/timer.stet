@@ -206,8 +206,8 @@ pub fn Timer.status(self, now: Moment) -> Status {
   :counted(Work { kind: start.kind, start: start.at, end })
 }
 
-// ## Releasing a held timer
-// Nothing calls these two. They're proved for every timer that has room for another event.
+// ## What an owner can always do
+// Nothing calls these three. They're proved for every timer, however many events it has.
 
 // A correction releases a timer, whyever it was held and whenever the correction was made.
 pub fn correction_releases(
@@ -220,7 +220,7 @@ pub fn correction_releases(
 ) -> Bool {
   claim succeeds and result
 
-  if held.status(now) is not :held(_) or held.events.size >= 50 { return true }
+  if held.status(now) is not :held(_) { return true }
   held.record(Event { action: :correct(work), at, device }, limit_minutes)
   held.status(now) == :counted(work)
 }
@@ -235,11 +235,28 @@ pub fn confirmation_releases(
 ) -> Bool {
   claim succeeds and result
 
-  if held.status(now) != :held(:past_limit) or held.events.size >= 50 { return true }
+  if held.status(now) != :held(:past_limit) { return true }
   start = held.start() else return false
   if at < start.at { return true }
 
   end = min(held.stopped_at() else at, at)
   held.record(Event { action: :confirm, at, device }, limit_minutes)
   held.status(now) == :counted(Work { kind: start.kind, start: start.at, end })
+}
+
+// A discard takes back whatever a timer earned before it was made.
+pub fn discard_takes_back(
+  edit unwanted: Timer,
+  at: Moment,
+  device: Device,
+  limit_minutes: LimitMinutes,
+  now: Moment,
+) -> Bool {
+  claim succeeds and result
+
+  if unwanted.status(now) is :discarded { return true }
+  if unwanted.events.any(it => it.action is :correct(_) and it.at >= at) { return true }
+
+  unwanted.record(Event { action: :discard, at, device }, limit_minutes)
+  unwanted.status(now) is :discarded
 }
