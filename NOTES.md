@@ -5,7 +5,6 @@ SPEC.md leaves these to the cooperative. Each has the answer that the program gi
 
 - **May the treasurer work out on which days a member worked?** No reply shows more than yearly totals, but the treasurer can compare them from one day to the next, or before and after backdating an agreement that weighs one date differently. Every member can see such an agreement. Preventing this would take totals that are shown late, and no backdating.
 - **May a member work out the others' weighted time?** They see the cooperative's total, which in a cooperative of two gives away the other's. Trying many amounts as `?surplus` also shows when a leftover cent comes to them, which hints at the others' totals.
-- **Should a timer with 50 events still take a correction?** It takes no new event of any kind. If it's held, its time can be entered under a new id, but if it's counted it can't be taken back.
 - **What holds before the first agreement?** Every kind of time weighs 1, the priorities are client work, internal duties, on-call time and leave, and the limit is 12 hours.
 - **May an agreement be backdated?** Yes, since an assembly's decision is often recorded late. It then changes the weights and priorities of past days. Every member can see who recorded it and when.
 - **Which chores are "unbilled"?** Internal duties. On-call time isn't counted as a chore.
@@ -40,4 +39,5 @@ SPEC.md leaves these to the cooperative. Each has the answer that the program gi
 - The chores report leaves out anyone who has no credited time in the year apart from leave.
 - An invitation's code works once, for seven days. Inviting the same name again gives a new one, until they've joined.
 - The treasurer is a member too, and can't shut themselves out.
-- A member may have 100,000 timers, each with 50 events, and the cooperative 1,000 agreements. More get 409. A timer's id and a device's name have 1 to 64 bytes.
+- A timer that has 50 events takes a new one only if that releases it, is its first correction or discards it, and none once it's discarded. Others get 409. To correct it again, discard it and enter the time under a new id.
+- A member may have 100,000 timers, and the cooperative 1,000 agreements. More get 409. A timer's id and a device's name have 1 to 64 bytes.

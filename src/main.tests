@@ -298,7 +298,7 @@ test "a timer's id never reaches another member's timer, even for the treasurer"
   })
 }
 
-test "a timer takes 50 events, and after that only repeats" with scenarios {
+test "a counted timer that has 50 events takes a stop only if it's a repeat" with scenarios {
   with_server(() => {
     (tere, noon) = (log_in("tere"), february("01T12:00"))
     _ = start_timer(tere, "t", "client", february("01T09:00"))

@@ -20,6 +20,7 @@ pub type Action =
 
 pub data Event { action: Action, at: Moment, device: Device }
 
+// A timer that has this many events is full, and takes only those that move it to a later stage.
 pub const max_events = 50
 
 pub type Timer {
@@ -43,17 +44,18 @@ pub fn Timer.record(edit self, take event: Event, limit_minutes: LimitMinutes) {
   claim if fails { identical(self, old self) }
   claim if succeeds and not (old @events).has(event) { @events == old @events + [event] }
 
-  // A new event is refused only if the timer already has 50, or if it's a second start.
+  // A new event is refused only if it's a second start, or if the timer already has 50.
   spec is_first_start = (old event).action is :start(_) and not has_started(old @events)
   claim if not (old @events).has(event) {
-    if (old @events).size >= 50 {
-      fails Refusal.too_many_events
-    } else if event.action is :start(_) and not is_first_start {
+    if event.action is :start(_) and not is_first_start {
       fails Refusal.already_started
     } else {
-      succeeds
+      succeeds or ((old @events).size >= 50 and fails Refusal.too_many_events)
     }
   }
+
+  // Beyond those 50 it takes at most one for each stage, so it never has more than 53.
+  claim if (old @events).size <= 50 + (old self).stage() { @events.size <= 50 + @stage() }
 
   // A timer's start fixes its limit, and nothing else changes it.
   claim @limit_minutes
@@ -61,14 +63,29 @@ pub fn Timer.record(edit self, take event: Event, limit_minutes: LimitMinutes) {
   claim @follows_from(old self)
 
   if @events.has(event) { return }
-  if @events.size >= max_events { fail Refusal.too_many_events }
 
+  var next = self
+  next.events.push(event)
   if event.action is :start(_) {
     if @start() is not none { fail Refusal.already_started }
-    @limit_minutes = limit_minutes
+    next.limit_minutes = limit_minutes
   }
 
-  @events.push(event)
+  if @events.size >= max_events and next.stage() <= @stage() { fail Refusal.too_many_events }
+  self = next
+}
+
+// How far its owner has settled a timer: not yet, as it was measured, by a correction, or by a
+// discard.
+fn Timer.stage(self) -> Int {
+  claim 0 <= result <= 3
+
+  // Any time will do, since it only tells a running timer from a held one.
+  match @status(Moment.epoch()) {
+    :running | :held(_) => 0
+    :counted(_) => if @last_word() is none { 1 } else { 2 }
+    :discarded => 3
+  }
 }
 
 // Whether this timer has all of an earlier one's events, and its limit too if that had started.

@@ -75,10 +75,23 @@ test "a timer starts only once, and keeps the limit that it started under" {
   expect timer.status(hour(100)) == :held(:past_limit)
 }
 
-test "a full timer takes repeats but no new events" {
+test "a full timer takes repeats, but no new event that leaves it held" {
   var timer = timer_of(List.filled_by(max_events, i => event(:stop, i)))
   expect timer.record(event(:stop, 0), 600) succeeds
   expect timer.record(event(:stop, 99), 600) fails :too_many_events
+}
+
+test "a full timer takes one event for each stage, and one that would do nothing uses none up" {
+  var timer = timer_of([started] + List.filled_by(49, i => event(:stop, 30 + i)))
+  expect timer.record(event(:confirm, 0), 600) fails :too_many_events
+  expect timer.record(event(:confirm, 80), 600) succeeds
+  expect timer.record(event(:confirm, 81), 600) fails :too_many_events
+  expect timer.record(event(:correct(work(:client, 1, 2)), 82), 600) succeeds
+  expect timer.record(event(:correct(work(:client, 1, 3)), 83), 600) fails :too_many_events
+  expect timer.record(event(:discard, 81), 600) fails :too_many_events
+  expect timer.record(event(:discard, 84), 600) succeeds
+  expect timer.record(event(:correct(work(:client, 1, 3)), 85), 600) fails :too_many_events
+  expect timer.events.size == 53 and timer.status(hour(100)) == :discarded
 }
 
 type Hour = Int where 0 <= it <= 30
