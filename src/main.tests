@@ -110,6 +110,22 @@ test "the treasurer hands the office over, but only to another active member" wi
   })
 }
 
+// Restarts the server with this treasurer in its settings.
+fn start_with_treasurer(name: Str) {
+  start(["TREASURER_NAME={name}", "TREASURER_PASSWORD={name} password"])
+}
+
+test "a new treasurer in the settings takes the office from the old one" with scenarios {
+  with_server(() => {
+    tere = log_in("tere")
+    start_with_treasurer("nora")
+    expect invite(tere, "ana").status() == 403
+
+    nora = log_in("nora")
+    expect set_access(nora, member_id(nora, 0), false).status() == 204
+  })
+}
+
 test "changing a password ends the member's other sessions" with scenarios {
   with_server(() => {
     (phone, laptop) = (new_member(log_in("tere"), "ana"), log_in("ana"))
