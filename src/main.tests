@@ -126,6 +126,42 @@ test "a new treasurer in the settings takes the office from the old one" with sc
   })
 }
 
+type Person = tere | ana | beto | nora | olga
+type OfficeStep = start_with(Person) | hand_to(Person)
+type OfficeSteps = List<OfficeStep> where it.size <= 6
+
+test "however the office changes hands, just one member has it" (steps: OfficeSteps)
+    with scenarios {
+  set_time_limit(120s)
+  with_server(() => {
+    tere = log_in("tere")
+    var people: List<Person> = [:tere, :ana, :beto], holder = 0
+    var clients: List<TestClient> = [tere, new_member(tere, "ana"), new_member(tere, "beto")]
+    for step in steps {
+      match step {
+        :start_with(person) => {
+          start_with_treasurer(person.name)
+          if not people.has(person) {
+            holder = people.size
+            people.push(person)
+            clients.push(log_in(person.name))
+          }
+        }
+        :hand_to(person) => {
+          successor = people.find(person) else continue
+          status = hand_over(clients[holder], member_id(tere, successor)).status()
+          expect status == if successor == holder { 403 } else { 204 }
+          holder = successor
+        }
+      }
+
+      for at, client in clients {
+        expect client.get("/years/2027/shares").status() == if at == holder { 200 } else { 403 }
+      }
+    }
+  })
+}
+
 test "changing a password ends the member's other sessions" with scenarios {
   with_server(() => {
     (phone, laptop) = (new_member(log_in("tere"), "ana"), log_in("ana"))
