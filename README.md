@@ -7,7 +7,9 @@ An HTTP service that resolves members' overlapping timer events into worked hour
     stet build
     TREASURER_NAME=tere TREASURER_PASSWORD='a long password' tmp/main
 
-It listens on `HOST` and `PORT` (127.0.0.1:8080), and saves its data in the folder `DATA` (data/). The two settings above create the first treasurer. With curl and Python, in another shell:
+It listens on `HOST` and `PORT` (127.0.0.1:8080), and saves its data in the folder `DATA` (data/). The two settings above create the first treasurer. To replace one who can't or won't hand the office over, restart it with a name that no member has, and that new account takes the office.
+
+With curl and Python, in another shell:
 
 ```sh
 call() { curl -s "127.0.0.1:8080$2" -H "Authorization: Bearer $1" "${@:3}"; echo; }
@@ -98,5 +100,6 @@ NOTES.md has the open questions and the smaller rules.
 - The arithmetic of the chores report, and that members are listed oldest first.
 - That the handlers pass the right events, callers, members, dates and surplus to the proved functions, save each event that they accept, and show the answers to the right people. The timeline is put together in its handler. Timelines and shares are compared with a plain model of five members that goes hour by hour, and each route is tried as each kind of caller.
 - That no other route gives away a member's timers. The treasurer and another member call the routes in two worlds where only those timers differ, and have to get the same replies.
+- That there's just one treasurer, through restarts and handovers.
 - That accepted events survive crashes, power failures and devices that post at the same time.
 - Size. test/run.stet gives the built server a member with 100,000 timers in one year, of which a thousand have all 50 events. slow/run.sh fills every one, and isn't part of the gate. By hand, with those five million events, a projection took 0.25 s and a year's timeline 0.75 s. The server took 680 MB, and 1.2 GB with 20 timelines at once. A projection for 50 members with a million timers, of one event each, took 0.3 s.

@@ -6,6 +6,7 @@ import server/auth
 import server/http { Anyone, Created, NoLimit, Reply, Request, Response, SignedIn, Staff }
 import server/members { Member }
 import server/password_reset
+import server/saved_state { Tx }
 import server/verbs { Verbs }
 import ./state { database, treasurer_role }
 
@@ -118,7 +119,27 @@ fn hand_over(treasurer: Staff<Text>, request: Request, successor: Successor) -> 
     }
 
     members.set_role(edit tx, member.id, treasurer_role, members.as_staff(treasurer), database)
-    members.set_role(edit tx, tx.user_id, 0, members.allowed_by_app(), database)
+    unseat_all_but(edit tx, member.id)
     http.empty(204)
   })
+}
+
+// A name in the settings that the cooperative hasn't had yet becomes a member, and its treasurer.
+pub fn add_treasurer_from_settings() {
+  members.add_admin_from_env_with(
+    "TREASURER_NAME",
+    "TREASURER_PASSWORD",
+    database,
+    treasurer_role,
+    (draft, added) => unseat_all_but(edit draft.tx, added.id),
+  )
+}
+
+// There has to be just one treasurer, since neither of two could unseat or shut out the other.
+fn unseat_all_but(edit tx: Tx, treasurer_id: Str) {
+  for member in tx.members.list().items {
+    if member.role >= treasurer_role and member.id != treasurer_id {
+      members.set_role(edit tx, member.id, 0, members.allowed_by_app(), database)
+    }
+  }
 }
