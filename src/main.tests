@@ -306,6 +306,17 @@ test "a timer's limit is the one in force on the local date that it started" wit
   })
 }
 
+test "an agreement stays on record once a device that's ahead has started a timer under it"
+    with scenarios {
+  with_server(() => {
+    tere = log_in("tere")
+    id = agree(tere, "2027-03-02", limit_minutes: 6_000).text_at("id")
+    wait(17h + 57m)
+    expect start_timer(tere, "t", "client", "2027-03-02T00:01:00-03:00").status() == 200
+    expect tere.delete("/agreements/{id}").status() == 409
+  })
+}
+
 test "a correction enters time by hand, and a discard takes it back" with scenarios {
   with_server(() => {
     tere = log_in("tere")
