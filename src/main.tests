@@ -317,6 +317,31 @@ test "an agreement stays on record once a device that's ahead has started a time
   })
 }
 
+test "around midnight, a timer is held just if it passes the limit that's on record for its date"
+    with scenarios {
+  set_time_limit(120s)
+  (before_midnight, clock_ahead, until_withdrawal) = (each(0..=6), each(0..=6), each(0, 1, 6))
+  with_server(() => {
+    tere = log_in("tere")
+    id = agree(tere, "2027-03-02", limit_minutes: 13 * 60).text_at("id")
+    wait(18h - 1m * before_midnight, jumps: 1)
+
+    began = Clock.now().round_down(1ms) + 1m * clock_ahead  // The store's clock has whole ms.
+    started = start_timer(tere, "t", "client", "{began}")
+    expect started.status() == if clock_ahead <= 5 { 200 } else { 400 }
+    if clock_ahead > 5 { return }
+
+    wait(1m * until_withdrawal)
+    _ = tere.delete("/agreements/{id}")
+    is_in_force = tere.get("/agreements").contains(id) and clock_ahead >= before_midnight
+    limit = if is_in_force { 13h } else { 12h }
+
+    wait(day, jumps: 1)
+    expect press(tere, "t", "stop", "{began + limit + 1s}").text_at("status") == "held"
+    expect press(tere, "t", "stop", "{began + limit}").text_at("status") == "counted"
+  })
+}
+
 test "a correction enters time by hand, and a discard takes it back" with scenarios {
   with_server(() => {
     tere = log_in("tere")
