@@ -33,6 +33,9 @@ pub fn end_of(date: ReportDate) -> Minute {
 
 pub fn date_of(moment: Moment) -> Date { home.to_local(moment).date }
 
+// A device's clock may be up to five minutes ahead of the server's.
+pub fn latest_device_time(now: Moment) -> Moment { now + 5m }
+
 // A day ends just where the next one starts, and so does a year.
 pub proof fn days_meet(date: ReportDate, next: Date) {
   require next.day_number() == date.day_number() + 1

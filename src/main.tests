@@ -224,15 +224,18 @@ test "an agreement needs a weight and a priority for each kind of time, and a li
   })
 }
 
-test "an agreement can be withdrawn until its date comes in Buenos Aires" with scenarios {
+test "an agreement can be withdrawn until 23:55 on its eve in Buenos Aires" with scenarios {
   with_server(() => {
     tere = log_in("tere")
     ids = [agree(tere, "2027-03-02").text_at("id"), agree(tere, "2027-03-02").text_at("id")]
-    wait(17h)
+    wait(17h + 54m)
     expect tere.delete("/agreements/{ids[0]}").status() == 204
     expect tere.delete("/agreements/{ids[0]}").status() == 404
-    wait(1h)
-    expect tere.delete("/agreements/{ids[1]}").text_at("error") == "has_begun"
+    for pause in [1m, 5m] {
+      wait(pause)
+      expect tere.delete("/agreements/{ids[1]}").text_at("error") == "has_begun"
+    }
+
     expect tere.get("/agreements").int_at("agreements.size") == 1
   })
 }

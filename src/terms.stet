@@ -28,7 +28,10 @@ pub const founding_terms: Terms = Terms {
 
 pub data Agreement { from: Date, terms: Terms, recorded_by: Text, recorded_at: Moment }
 
-pub fn Agreement.has_begun(self, now: Moment) -> Bool { @from <= calendar.date_of(now) }
+// Whether its date has come on any device's clock, since a timer may then have started under it.
+pub fn Agreement.has_begun(self, now: Moment) -> Bool {
+  @from <= calendar.date_of(calendar.latest_device_time(now))
+}
 
 // Returns the terms of the agreement that began most recently, on or before `date`. `agreements`
 // are in the order that they were recorded, and a later one replaces one that has the same date.

@@ -27,9 +27,6 @@ type TimerId = Text where 1 <= it.size <= 64
 
 type PostedTime = Moment where it >= Moment.epoch(), "can't be before 1970"
 
-// How far ahead of the server's clock a device's may be.
-const clock_tolerance = 5m
-
 data Press is Json { device: Device, at: PostedTime }
 data Starting is Json { device: Device, at: PostedTime, kind: Kind }
 
@@ -75,7 +72,7 @@ fn can_open_timer(action: Action) -> Bool {
 }
 
 fn is_in_future(event: Event, now: Moment) -> Bool {
-  latest = now + clock_tolerance
+  latest = calendar.latest_device_time(now)
   event.at > latest or (event.action is :correct(work) and work.end > latest)
 }
 
