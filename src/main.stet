@@ -20,12 +20,15 @@ import ./timers
 import ./years
 
 // A stored timer can only be read for its owner, or to be added into a year's totals. That takes
-// this claim and those in access.stet.
+// these claims and those in access.stet.
 claim never uses private_rows.read_as except [
   access.viewer_for,
   access.writer_for,
   access.totals_for,
 ]
+
+// Any code can search an index, so nothing from inside a timer may go in one.
+claim never uses private_rows.Private.read_for_index
 
 fn add_routes(edit router: http.Router<Text>) {
   accounts.add_routes(edit router)
