@@ -80,7 +80,7 @@ NOTES.md has the open questions and the smaller rules.
 **Proved,** for every input:
 - **No minute is credited twice.** Days and years meet without a gap or an overlap. A minute is credited if and only if a counted timer covers it, and it goes to the kind that comes first in that day's priorities.
 - **A member's yearly totals** come from all of their own timers and no others. They take each day of the year once, and each of its minutes once, at the weight in the latest agreement that had begun by that date.
-- **A forgotten timer** is held, and isn't counted without a correction, or a confirmation that was made no earlier than its end. Any correction releases it, and so does any confirmation that isn't dated before its start. A timer that was stopped in time or confirmed, and never corrected or discarded, is counted in full.
+- **A forgotten timer** is held, and isn't counted without a correction, or a confirmation that was made no earlier than its end. Any correction releases it, and so does any confirmation that isn't dated before its start. A timer that was stopped in time or confirmed, and never corrected or discarded, is counted in full, unless it has no start or was stopped before it. It's then held.
 - **The latest correction or discard** decides a timer's status, so what was discarded or replaced earns nothing. Any timer can be taken back, by a discard that's dated after its corrections.
 - **The shares** add up to the surplus exactly, and each is less than a cent from its member's exact part. Leftover cents go to the largest remainders, and in a tie to the member who is listed first. Everyone has a share whenever there's a surplus and someone has weighted time. A member is given their own line of the division that the treasurer gets.
 - **A timer takes each new event,** except a second start, until it has 50. It never has more than 53, and a repeat changes nothing.

@@ -208,6 +208,11 @@ pub fn Timer.status(self, now: Moment) -> Status {
     (result == :held(:past_limit)) == ((@stopped_at() else now) - start.at > 1m * @limit_minutes)
   }
 
+  // So is any other that earns nothing, unless it's discarded, or has started and not been stopped.
+  claim if result is :running {
+    has_started(@events) and @events.all(it => it.action is :start(_))
+  }
+
   if @last_word() is some(event) {
     return if event.action is :correct(work) { :counted(work) } else { :discarded }
   }
