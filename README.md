@@ -97,7 +97,7 @@ NOTES.md has the open questions and the smaller rules.
 
 **Only tested:**
 - That days change at midnight in Buenos Aires, and so which date a moment has and when an agreement has begun.
-- The arithmetic of the chores report, and that members are listed oldest first.
+- The arithmetic of the chores report, the count of held timers, and that members are listed oldest first.
 - That the handlers pass the right events, callers, members, dates and surplus to the proved functions, save each event that they accept, and show the answers to the right people. The timeline is put together in its handler. Timelines and shares are compared with a plain model of five members that goes hour by hour, and each route is tried as each kind of caller.
 - That no other route gives away a member's timers. The treasurer and another member call the routes in two worlds where only those timers differ, and have to get the same replies.
 - That there's just one treasurer, through restarts and handovers.

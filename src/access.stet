@@ -65,7 +65,8 @@ pub fn map_own_timers<T: Owned>(state: State, viewer: Viewer, f: fn(Str, Timer) 
 
 // Returns the status of each of the viewer's timers.
 pub fn own_statuses(state: State, viewer: Viewer, now: Moment) -> List<Status> {
-  // None is left out, and there are no others.
+  // There's one for each timer. None is left out, and there are no others.
+  claim result.size == state.timers.count_under(viewer.reader.owner)
   claim every id: Text {
     if status_of(state, viewer, id, now) is some(status) { result.has(status) }
   }
@@ -76,6 +77,8 @@ pub fn own_statuses(state: State, viewer: Viewer, now: Moment) -> List<Status> {
 
   var statuses = List<Status>()
   for row in state.timers.all().under(viewer.member_id()) {
+    invariant statuses.size + _rest.rows_left().size()
+      == state.timers.count_under(viewer.reader.owner)
     invariant every id: Text {
       is_done = _rest.rows_left().get((viewer.reader.owner, id)) is none
       if is_done and status_of(state, viewer, id, now) is some(status) { statuses.has(status) }

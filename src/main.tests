@@ -513,6 +513,20 @@ test "the surplus divides by weighted time, and a held timer joins in once it's 
   })
 }
 
+test "the reports count each held timer, of any year and whyever it's held" with scenarios {
+  with_server(() => {
+    tere = log_in("tere")
+    for id in ["forgotten", "twin"] { _ = start_timer(tere, id, "client", february("01T09:00")) }
+    _ = press(tere, "stray", "stop", "2025-05-05T12:00:00Z")
+    _ = start_timer(tere, "running", "client", "{Clock.now()}")
+    _ = correct(tere, "counted", "internal", february("01T09:00"), february("01T10:00"))
+
+    expect tere.get("/years/2027/share").int_at("member.held_timers") == 3
+    expect tere.get("/years/2027/shares").int_at("members.0.held_timers") == 3
+    expect tere.get("/years/2027/chores").int_at("members.0.held_timers") == 3
+  })
+}
+
 test "a share needs a surplus and some work, and a member can try out any surplus" with scenarios {
   with_server(() => {
     tere = log_in("tere")
