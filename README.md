@@ -82,7 +82,7 @@ NOTES.md has the open questions and the smaller rules.
 - **A member's yearly totals** come from all of their own timers and no others. They take each day of the year once, and each of its minutes once, at the weight in the latest agreement that had begun by that date.
 - **A forgotten timer** is held, and isn't counted without a correction, or a confirmation that was made no earlier than its end. Any correction releases it, and so does any confirmation that isn't dated before its start. A timer that was stopped in time or confirmed, and never corrected or discarded, is counted in full, unless it has no start or was stopped before it. It's then held.
 - **The latest correction or discard** decides a timer's status, so what was discarded or replaced earns nothing. Any timer can be taken back, by a discard that's dated after its corrections.
-- **The shares** add up to the surplus exactly, and each is less than a cent from its member's exact part. Leftover cents go to the largest remainders, and in a tie to the member who is listed first. Everyone has a share whenever there's a surplus and someone has weighted time. A member is given their own line of the division that the treasurer gets.
+- **The shares** in the treasurer's report add up to the surplus exactly, and each is less than a cent from its member's exact part. Leftover cents go to the largest remainders, and in a tie to the member who is listed first. Everyone has a share whenever there's a surplus and someone has weighted time. A member is given their own line of the division that the treasurer gets.
 - **A timer takes each new event,** except a second start, until it has 50. It never has more than 53, and a repeat changes nothing.
 - **No route can** change another member's timer, remove a timer, or drop or reorder its events. None can start one under any limit but the one in force on its date, or change that limit afterward. Only the treasurer can change agreements or a surplus, and nobody can edit or remove an agreement that has begun.
 - **A stored timer can be opened** only for its owner, or by the one function that adds up yearly totals.
@@ -90,7 +90,7 @@ NOTES.md has the open questions and the smaller rules.
 
 **Where the proofs stop:**
 - They trust the library's store, sign-in and time zone, and they don't rule out a panic, which fails that request.
-- Those about time and shares end at the totals and the division, before a reply is made of them.
+- Those about shares end at the reply's fields, before they're written as JSON. The timeline, the chores report and the rounded `hours` are made from proved totals by code that's only tested.
 - Those about the reports take one reply at a time, and leave out how long it takes. NOTES.md says what several replies together can give away.
 
 **Checked at every write:** the rules about what a route can change, again, and the quotas of timers and agreements, which aren't proved.
@@ -98,7 +98,7 @@ NOTES.md has the open questions and the smaller rules.
 **Only tested:**
 - That days change at midnight in Buenos Aires, and so which date a moment has and when an agreement has begun.
 - The arithmetic of the chores report, the count of held timers, and that members are listed oldest first.
-- That the handlers pass the right events, callers, members, dates and surplus to the proved functions, save each event that they accept, and show the answers to the right people. The timeline is put together in its handler. Timelines and shares are compared with a plain model of five members that goes hour by hour, and each route is tried as each kind of caller.
+- That the handlers pass the right events, callers, members and dates to the proved functions, save each event that they accept, and show the answers to the right people. The timeline is put together in its handler. Timelines and shares are compared with a plain model of five members that goes hour by hour, and each route is tried as each kind of caller.
 - That no other route gives away a member's timers. The treasurer and another member call the routes in two worlds where only those timers differ, and have to get the same replies.
 - That there's just one treasurer, through restarts and handovers.
 - That accepted events survive crashes, power failures and devices that post at the same time.

@@ -76,6 +76,29 @@ pub fn shares_reply(
   what_if: WhatIf,
   now: Moment,
 ) -> SharesReply {
+  // The shares add up to the amount that was asked about, or else to that year's recorded surplus.
+  claim result.surplus == (what_if.surplus else state.surpluses.row(year))
+  claim if result.surplus is some(pesos) and result.members.any(it => it.share is not none) {
+    result.members.sum(it => (it.share else 0).units) == pesos.units
+  }
+
+  // Each member is shown with their own totals, and with the share that those earn.
+  spec totals = access.all_totals(state, treasurer, everyone, year, now)
+  claim result.members.size == totals.size
+  claim every at, member in result.members {
+    member.id == totals[at].id
+      and member.name == totals[at].name
+      and member.time.minutes == totals[at].tally.minutes
+      and member.time.weighted_minutes == totals[at].tally.weighted
+  }
+
+  claim if result.surplus is some(pesos)
+      and surplus.divide(pesos, totals.map(it => it.tally.weighted)) is some(shares) {
+    every at, member in result.members { member.share == shares[at] }
+  } else {
+    result.members.all(it => it.share is none)
+  }
+
   amount = surplus_for(state, year, what_if)
   division = access.all_shares(state, treasurer, everyone, year, amount, now)
   SharesReply {
@@ -117,6 +140,26 @@ pub fn own_share_reply(
   (own, total_weighted_minutes) =
     access.own_share(state, access.viewer_for(caller), everyone, year, amount, now)
   OwnShareReply { year, surplus: amount, total_weighted_minutes, member: reply_for(own) }
+}
+
+// A member is sent their own line of the treasurer's report. Nothing calls this.
+pub fn both_see_same_share(
+  state: State,
+  caller: SignedIn<Text>,
+  treasurer: Staff<Text>,
+  everyone: [Member],
+  year: Year,
+  what_if: WhatIf,
+  now: Moment,
+) -> Bool {
+  claim result
+
+  own = own_share_reply(state, caller, everyone, year, what_if, now)
+  whole = shares_reply(state, treasurer, everyone, year, what_if, now)
+  own.member.id == caller.id
+    and whole.members.has(own.member)
+    and own.surplus == whole.surplus
+    and own.total_weighted_minutes == whole.total_weighted_minutes
 }
 
 fn show_chores(treasurer: Staff<Text>, request: Request, year: Year) -> Spread {
