@@ -100,13 +100,18 @@ test "the treasurer hands the office over, but only to another active member" wi
     expect hand_over(tere, invite(tere, "beto").text_at("id")).status() == 409
     expect hand_over(tere, member_id(tere, 0)).status() == 403
     expect hand_over(ana, member_id(tere, 1)).status() == 403
+    expect hand_over(anonymous(), member_id(tere, 1)).status() == 401
+    expect hand_over(tere, "nobody").status() == 404
+    _ = set_access(tere, member_id(tere, 1), false)
+    expect hand_over(tere, member_id(tere, 1)).status() == 409
+    _ = set_access(tere, member_id(tere, 1), true)
     expect hand_over(tere, member_id(tere, 1)).status() == 204
 
     // A restart doesn't give the office back to the treasurer in the settings.
     kill()
     start([])
     expect invite(tere, "caro").status() == 403
-    expect invite(ana, "caro").status() == 201
+    expect invite(log_in("ana"), "caro").status() == 201
   })
 }
 
@@ -690,6 +695,10 @@ const owners = [0, 0, 0, 1, 1, 1, 2, 3, 4]
 
 const kind_names = ["client", "internal", "on_call", "leave"]
 
+fn priorities_from(first: Int) -> Text {
+  json.encode(List.filled_by(4, at => copy kind_names[(first + at) % 4]))
+}
+
 data ModelTimer {
   exists: Bool = false,
   start: (KindIndex, Int)? = none,
@@ -811,11 +820,9 @@ fn Model.take_step(edit self, step: Step, people: [TestClient]) {
     :adopt(agreed) => {
       var weights = json.object()
       for at, name in kind_names { weights = weights.put(name, F64(agreed.quarters[at]) / 4.0) }
-      priorities = List.filled_by(4, at => copy kind_names[(agreed.first + at) % 4])
+      priorities = priorities_from(agreed.first)
       from = "2027-02-0{1 + agreed.day}"
-      expect agree(people[0], from, weights.finish(), json.encode(priorities), agreed.limit * 60)
-          .status()
-        == 201
+      expect agree(people[0], from, weights.finish(), priorities, agreed.limit * 60).status() == 201
       @adopted.push(agreed)
     }
     :crash => {
@@ -901,7 +908,7 @@ test "the treasurer learns no more of a member's timers than their yearly totals
     (tere, ana, beto) = cooperative_at_work()
     _ = worlds.secretly_either(
       owner: ana,
-      outsiders: [tere, beto],
+      outsiders: [tere, beto, anonymous()],
       () => work_one_morning(ana),
       () => work_one_night(ana),
     )
@@ -931,6 +938,12 @@ fn set_up_member(name: Str) -> Customer {
   tere = log_in("tere")
   (member, spare) = (new_member(tere, name), log_in(name))
   _ = agree(tere, "2027-01-01")
+  for first, kind in kind_names {
+    _ = agree(tere, "2026-01-01", priorities: priorities_from(first))
+    _ = start_timer(member, "{name}-{kind}", kind, february("02T09:00"))
+    _ = correct(member, "{name}-{kind}", kind, february("02T09:00"), february("02T10:00"))
+  }
+
   _ = tere.delete("/agreements/{agree(tere, "2028-01-01").text_at("id")}")
   _ = start_timer(member, "{name}-1", "client", february("01T09:00"))
   _ = press(member, "{name}-1", "stop", february("01T23:00"), name)
