@@ -1,27 +1,7 @@
 # Notes
 
-## Open questions
-SPEC.md leaves these to the cooperative. Each has the answer that the program gives today.
-
-- **May the treasurer work out on which days a member worked?** No reply shows more than yearly totals, but the treasurer can compare them from one day to the next, or before and after backdating an agreement that weighs one date differently, which gives that date's exact minutes. Every member can see such an agreement. Preventing this would take totals that are shown late, and no backdating.
-- **May a member work out the others' weighted time?** They see the cooperative's total, which in a cooperative of two gives away the other's. Trying many amounts as `?surplus` also shows when a leftover cent comes to them. In a cooperative of three, about 30 tries give both of the others' totals exactly. Preventing that would take keeping `?surplus` for the treasurer, or leaving the leftover cent out of what it shows a member.
-- **Should time that's entered by hand have a limit?** A correction counts at once, whatever its length and even from before its owner joined. So a mistyped year credits every minute between, and moves everyone's shares. One that's over the limit could be held until it's confirmed.
-- **How long is a day of leave?** Leave and on-call time count minute by minute, nights included. So a week of leave in one timer is 168 hours, and before the first agreement earns over four times what a 40-hour week does. An agreement could cap each day.
-- **Should a confirmation say what it vouches for?** It covers all of the timer up to that moment, even if the start only arrives afterward and is weeks earlier. It could instead have to name the start and the end.
-- **Whose clock orders corrections and discards?** Each device's own. So if one is four minutes ahead, another's discard in those four minutes is accepted but changes nothing, and its reply says `counted`. Going by arrival would let a device that was offline undo a later correction.
-- **May the treasurer be trusted with an invitation's code?** They can use it first, and so hold that account and earn a share with it. The invitee finds that the code is refused. Preventing this would take mail, or another member's approval.
-- **How much may one member store?** A full quota takes about 700 MB of memory, and timers are never removed. On a smaller server one member can fill it, and everyone's new timers then get 507 until it's given more. A lower quota would prevent that.
-- **What holds before the first agreement?** Every kind of time weighs 1, the priorities are client work, internal duties, on-call time and leave, and the limit is 12 hours.
-- **May an agreement be backdated?** Yes, since an assembly's decision is often recorded late. It then changes the weights and priorities of past days. Every member can see who recorded it and when.
-- **Which chores are "unbilled"?** Internal duties. On-call time isn't counted as a chore.
-- **What is a year?** A calendar year in Buenos Aires. A year is never closed, so a late correction still moves its shares.
-- **Who gets a cent when remainders tie?** The member whose account is older, counting from their invitation.
-- **Does a stop that arrives late release a held timer?** Yes, if it was pressed within the limit, as on a phone that was offline. The service believes the times that a member's devices report.
-- **Does someone who has left keep their share?** Yes, for the time that they worked.
-- **What if a member forgets their password?** There's no way back in. The service sends no mail, and a reset by the treasurer would let them read anyone's timers.
-
 ## Rules that must always hold
-1. No minute of my time is credited twice. Where my timers overlap, the minute goes to the kind of time that we agreed comes first, and it isn't lost.
+1. No minute of my time is credited twice. Where several of my timers cover a minute, it goes to the kind of time that we agreed comes first, and it isn't lost.
 2. Our shares add up to the surplus exactly, and leftover cents go to the largest remainders.
 3. A timer that I left running past the limit earns nothing until I confirm or correct it.
 4. Each of my minutes is weighed by the agreement in force on its date.
@@ -30,8 +10,18 @@ SPEC.md leaves these to the cooperative. Each has the answer that the program gi
 7. An event that the service has accepted is never lost, and sending it again changes nothing.
 8. My timer's limit is the one in force on the date that it started, and it's fixed once the start has arrived.
 9. Time that I've discarded or replaced by a later correction earns nothing.
+10. Leave earns only within the hours agreed for its date, and displaces nothing outside them. Any other minute that a counted timer of mine covers is credited exactly once.
+11. What an earlier version saved keeps its status, its minutes and its shares.
 
 ## Other rules
+- Before the first agreement, every kind of time weighs 1, the priorities are client work, internal duties, on-call time and leave, the limit is 12 hours, and leave counts around the clock.
+- An agreement may be backdated, and then changes the weights, priorities and leave hours of past days. Every member can see who recorded it and when.
+- The unbilled chores are the internal duties. On-call time isn't one.
+- A year is a calendar year in Buenos Aires. It's never closed, so a late correction still moves its shares.
+- When remainders tie, the cent goes to the member whose account is older, counting from their invitation.
+- Someone who has left keeps their share for the time that they worked.
+- The service believes the times that a member's devices report, even from before they joined. So a stop that arrives late releases a held timer, if it was pressed within the limit.
+- Each device's own clock orders its corrections and discards, and the reply's status says what counts. If one device is four minutes ahead, another's discard in those minutes is accepted, but its reply says `counted`.
 - Seconds are dropped from a timer's start and end when its minutes are credited. The limit goes by the exact times, and a timer that ran for just the limit isn't held. Replies show a timer's times without fractions of a second.
 - An agreement that's recorded after a timer's start has arrived neither holds nor releases it.
 - A second, different start for a timer gets 409. Confirming or discarding an unknown timer gets 404.
@@ -47,3 +37,7 @@ SPEC.md leaves these to the cooperative. Each has the answer that the program gi
 - The treasurer is a member too, and can't shut themselves out.
 - A timer that has 50 events takes a new one only if that releases it, is its first correction or discards it, and none once it's discarded. Others get 409. To correct it again, discard it and enter the time under a new id.
 - A member may have 100,000 timers, and the cooperative 1,000 agreements. More get 409. A timer's id and a device's name have 1 to 64 bytes. An id can't be `.` or `..`, or have a slash or a control character.
+- A full quota of timers takes about 700 MB of memory, and they're never removed. One member can fill a smaller server, and everyone's new timers then get 507 until it's given more.
+- There's no way to reset a forgotten password.
+- A member can work out the others' yearly weighted totals, from the cooperative's total and by trying amounts as `?surplus`. Those totals go before the assembly anyway.
+- The treasurer is trusted with invitation codes, which they could use themselves. They're also trusted with what comparing totals shows, such as a date's exact minutes before and after a backdated agreement.
