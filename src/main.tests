@@ -597,6 +597,21 @@ test "the treasurer sees how the credited chores are spread" with scenarios {
   })
 }
 
+// ## Time that nobody meant
+
+// `time` is a date and a time of 2026 in Buenos Aires, such as "03-02T09:30".
+fn in_2026(time: Str) -> Text { "2026-{time}:00-03:00" }
+
+test "a correction with a mistyped year is questioned, and saves nothing" with scenarios {
+  with_server(() => {
+    tere = log_in("tere")
+    refused = correct(tere, "t", "client", "2025-03-02T09:00:00-03:00", in_2026("03-02T17:00"))
+    expect client_minutes(tere, 2025) == 0 and client_minutes(tere, 2026) == 0
+    expect refused.status() == 409 and refused.text_at("error") == "past_limit"
+    expect tere.get("/timers/t").status() == 404
+  })
+}
+
 // ## Several devices, and failures
 
 // Three devices each send one event for the same timer.
@@ -608,8 +623,8 @@ fn send_event(member: TestClient, device: Int) -> Reply {
   }
 }
 
-fn client_minutes(member: TestClient) -> Int {
-  member.get("/years/2027/share").int_at("member.time.minutes.client")
+fn client_minutes(member: TestClient, year: Int = 2027) -> Int {
+  member.get("/years/{year}/share").int_at("member.time.minutes.client")
 }
 
 test "devices that post at the same time, and twice, are each recorded once" with scenarios {
