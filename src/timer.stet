@@ -282,3 +282,42 @@ pub fn discard_takes_back(
   unwanted.record(Event { action: :discard, at, device }, limit_minutes)
   unwanted.status(now) is :discarded
 }
+
+// ## What nobody earns by accident
+
+// An event as a device sent it, with the limit in force on the date that it's about.
+pub data Sent { event: Event, limit_minutes: LimitMinutes, is_confirmed: Bool }
+
+// Returns what becomes of a new timer, whatever it's sent. Nothing calls this.
+pub fn after_receiving(all_sent: [Sent], now: Moment) -> Timer {
+  // It earns for longer than its limit only if its owner vouched for that.
+  claim if result.status(now) is :counted(work) {
+    if result.events.any(it => it.action is :correct(_)) {
+      any at, event in result.events {
+        event.action == :correct(work) and was_meant(result, at, all_sent)
+      }
+    } else {
+      work.end - work.start <= 1m * result.limit_minutes
+        or result.events.any(it => it.action is :confirm)
+    }
+  }
+
+  var timer = Timer()
+  for sent in all_sent {
+    invariant every at in 0..timer.events.size { was_meant(timer, at, all_sent) }
+
+    timer.record(sent.event, sent.limit_minutes) catch _ {}
+  }
+
+  timer
+}
+
+// Whether the event at this position, if it's a correction, was confirmed or within the limit. That
+// is the timer's own limit, unless the correction arrived before the start.
+spec fn was_meant(timer: Timer, at: Int, all_sent: [Sent]) -> Bool {
+  :correct(work) = timer.events[at].action else return true
+  any sent in all_sent {
+    limit = if has_started(timer.events[..at]) { timer.limit_minutes } else { sent.limit_minutes }
+    sent.event == timer.events[at] and (sent.is_confirmed or work.end - work.start <= 1m * limit)
+  }
+}
