@@ -1,5 +1,10 @@
 # Notes
 
+## Open questions
+Each has the answer that the program gives today.
+
+- **Should a late start put an accepted correction in doubt?** A correction is measured once, as it arrives. If it comes before its timer's start, and that start then brings a lower limit, it still counts in full without having been confirmed. Holding it would take saving `confirmed` with each correction.
+
 ## Rules that must always hold
 1. No minute of my time is credited twice. Where several of my timers cover a minute, it goes to the kind of time that we agreed comes first, and it isn't lost.
 2. Our shares add up to the surplus exactly, and leftover cents go to the largest remainders.
@@ -12,6 +17,7 @@
 9. Time that I've discarded or replaced by a later correction earns nothing.
 10. Leave earns only within the hours agreed for its date, and displaces nothing outside them. Any other minute that a counted timer of mine covers is credited exactly once.
 11. What an earlier version saved keeps its status, its minutes and its shares.
+12. No new timer earns for longer than its limit unless I vouched for it, by a confirmation or in the correction itself. For a correction, that's the limit when it arrived.
 
 ## Other rules
 - Before the first agreement, every kind of time weighs 1, the priorities are client work, internal duties, on-call time and leave, the limit is 12 hours, and leave counts around the clock.
@@ -35,7 +41,7 @@
 - The chores report leaves out anyone who has no credited time in the year apart from leave.
 - An invitation's code works once, for seven days. Inviting the same name again gives a new one, until they've joined. An invitee who was shut out has to be let back in first.
 - The treasurer is a member too, and can't shut themselves out.
-- A timer that has 50 events takes a new one only if that releases it, is its first correction or discards it, and none once it's discarded. Others get 409. To correct it again, discard it and enter the time under a new id.
+- A timer that has 50 events takes a new one only if that releases it, is its first correction or discards it, and none once it's discarded. Others get 409 `too_many_events`, if nothing else is wrong with them. To correct it again, discard it and enter the time under a new id.
 - A member may have 100,000 timers, and the cooperative 1,000 agreements. More get 409. A timer's id and a device's name have 1 to 64 bytes. An id can't be `.` or `..`, or have a slash or a control character.
 - A full quota of timers takes about 700 MB of memory, and they're never removed. One member can fill a smaller server, and everyone's new timers then get 507 until it's given more.
 - There's no way to reset a forgotten password.

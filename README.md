@@ -46,7 +46,7 @@ Bodies and replies are JSON, times are RFC 3339, and a refusal is `{"error": COD
 | `POST /timers/:id/start` | | device, at, kind | Starts a timer. The kinds are `client`, `internal`, `on_call` and `leave` |
 | `POST /timers/:id/stop` | | device, at | Stops it |
 | `POST /timers/:id/confirm` | | device, at | Vouches for it, and stops it if it's running |
-| `POST /timers/:id/correct` | | device, at, kind, start, end | Replaces what it measured, or under a new id enters time by hand |
+| `POST /timers/:id/correct` | | device, at, kind, start, end, confirmed | Replaces what it measured, or under a new id enters time by hand. `confirmed` is false if it's left out |
 | `POST /timers/:id/discard` | | device, at | Makes it earn nothing |
 | `GET /timers/:id` | | | One of your timers, with its events |
 | `GET /timers` | | ?status, ?limit, ?cursor | Your timers by id. `next` is the next page's cursor |
@@ -71,6 +71,7 @@ The device chooses a timer's id, such as a UUID, and `at` is when its owner pres
 ## How time is counted
 - A timer is `running`, `counted`, `held` or `discarded`, and only a counted one earns. It runs from its start to the earliest of its stops and confirmations. The latest correction or discard overrides all of those.
 - A timer is held if it's `past_limit` and unconfirmed, by the limit in force on the date that it started. It's also held if it was `never_started` or `stopped_before_start`, which a confirmation doesn't cure. `GET /timers?status=held` lists them.
+- A correction that's longer than the limit gets 409 `past_limit`, unless it has `"confirmed": true`. The limit is the timer's own if its start has arrived, and otherwise the one in force on the date of the correction's `start`. A repeat of one that was accepted gets 200, with or without `confirmed`.
 - Each minute goes to one kind of time: the first in that date's priorities that has a counted timer. It's then multiplied by that date's weight for the kind.
 - The surplus is divided in proportion to the year's weighted minutes. Each share is rounded down, and the leftover cents go to the largest remainders.
 
@@ -80,10 +81,10 @@ NOTES.md has the open questions and the smaller rules.
 **Proved,** for every input:
 - **No minute is credited twice.** Days and years meet without a gap or an overlap. A minute is credited if and only if a counted timer covers it, and it goes to the kind that comes first in that day's priorities.
 - **A member's yearly totals** come from all of their own timers and no others. They take each day of the year once, and each of its minutes once, at the weight in the latest agreement that had begun by that date.
-- **A forgotten timer** is held, and isn't counted without a correction, or a confirmation that was made no earlier than its end. Any correction releases it, and so does any confirmation that isn't dated before its start. A timer that was stopped in time or confirmed, and never corrected or discarded, is counted in full, unless it has no start or was stopped before it. It's then held.
+- **A forgotten timer** is held, and isn't counted without a correction, or a confirmation that was made no earlier than its end. Any correction that's confirmed or within the limit releases it, and so does any confirmation that isn't dated before its start. A timer that was stopped in time or confirmed, and never corrected or discarded, is counted in full, unless it has no start or was stopped before it. It's then held.
 - **The latest correction or discard** decides a timer's status, so what was discarded or replaced earns nothing. Any timer can be taken back, by a discard that's dated after its corrections.
 - **The shares** in the treasurer's report add up to the surplus exactly, and each is less than a cent from its member's exact part. Leftover cents go to the largest remainders, and in a tie to the member who is listed first. Everyone has a share whenever there's a surplus and someone has weighted time. A member is given their own line of the division that the treasurer gets.
-- **A timer takes each new event,** except a second start, until it has 50. It never has more than 53, and a repeat changes nothing.
+- **A timer takes each new event,** except a second start or an unconfirmed correction that's past the limit, until it has 50. It never has more than 53, and a repeat changes nothing.
 - **No route can** change another member's timer, remove a timer, or drop or reorder its events. None can start one under any limit but the one in force on its date, or change that limit afterward. Only the treasurer can change agreements or a surplus, and nobody can edit or remove an agreement that has begun.
 - **A stored timer can be opened** only for its owner, or by the one function that adds up yearly totals.
 - **The yearly reports** depend on nothing in the timers but each member's minutes of each kind, weighted minutes and number of held timers. A member's own share depends only on their own totals and on the others' weighted minutes.

@@ -260,8 +260,17 @@ fn press(member: TestClient, id: Str, event: Str, at: Str, device: Str = "phone"
   member.post("/timers/{id}/{event}", json.object().put("device", device).put("at", at).finish())
 }
 
-fn correct(member: TestClient, id: Str, kind: Str, from: Str, to: Str) -> Reply {
-  body = json.object().put("device", "laptop").put("at", Clock.now()).put("kind", kind)
+fn correct(
+  member: TestClient,
+  id: Str,
+  kind: Str,
+  from: Str,
+  to: Str,
+  confirmed: Bool? = none,
+  at: Moment? = none,
+) -> Reply {
+  var body = json.object().put("device", "laptop").put("at", at else Clock.now()).put("kind", kind)
+  if confirmed is some(value) { body = body.put("confirmed", value) }
   member.post("/timers/{id}/correct", body.put("start", from).put("end", to).finish())
 }
 
@@ -353,7 +362,8 @@ test "around midnight, a timer is held just if it passes the limit that's on rec
 test "a correction enters time by hand, and a discard takes it back" with scenarios {
   with_server(() => {
     tere = log_in("tere")
-    entered = correct(tere, "t", "on_call", february("06T00:00"), february("08T00:00"))
+    entered =
+      correct(tere, "t", "on_call", february("06T00:00"), february("08T00:00"), confirmed: true)
     expect entered.text_at("status") == "counted" and entered.text_at("kind") == "on_call"
     expect press(tere, "t", "discard", "{Clock.now()}").text_at("status") == "discarded"
     expect press(tere, "other", "discard", "{Clock.now()}").status() == 404
@@ -608,7 +618,60 @@ test "a correction with a mistyped year is questioned, and saves nothing" with s
     refused = correct(tere, "t", "client", "2025-03-02T09:00:00-03:00", in_2026("03-02T17:00"))
     expect client_minutes(tere, 2025) == 0 and client_minutes(tere, 2026) == 0
     expect refused.status() == 409 and refused.text_at("error") == "past_limit"
+    expect refused.text_at("message")
+      == "that correction lasts 526080 minutes, and the limit is 720 minutes. "
+        + `If that's right, send it again with "confirmed": true`
     expect tere.get("/timers/t").status() == 404
+  })
+}
+
+test "a correction that's past the limit counts only if it's confirmed" with scenarios {
+  with_server(() => {
+    (tere, nine, late) = (log_in("tere"), in_2026("03-02T09:00"), in_2026("03-02T23:00"))
+    expect correct(tere, "t", "client", nine, in_2026("03-02T21:00")).status() == 200
+    refused = correct(tere, "t", "client", nine, "2026-03-02T21:00:01-03:00")
+    expect refused.status() == 409 and refused.text_at("error") == "past_limit"
+    expect refused.contains("lasts 720 minutes and 1s, and the limit is 720 minutes")
+    expect correct(tere, "t", "client", nine, late, confirmed: false).status() == 409
+    expect client_minutes(tere, 2026) == 720
+
+    at = Clock.now()
+    expect correct(tere, "t", "client", nine, late, confirmed: true, at: at).status() == 200
+    expect client_minutes(tere, 2026) == 840
+    expect correct(tere, "t", "client", nine, late, at: at).status() == 200
+    expect tere.get("/timers/t").int_at("events.size") == 2 and client_minutes(tere, 2026) == 840
+  })
+}
+
+test "a correction goes by its timer's limit, or with no start by that of the date it begins"
+    with scenarios {
+  with_server(() => {
+    (tere, eight, six) = (log_in("tere"), in_2026("04-01T08:00"), in_2026("04-01T18:00"))
+    _ = start_timer(tere, "t", "client", eight)
+    _ = agree(tere, "2026-01-01", limit_minutes: 480)
+    expect correct(tere, "t", "client", eight, six).status() == 200
+    expect client_minutes(tere, 2026) == 600
+    expect correct(tere, "new", "client", eight, six).text_at("error") == "past_limit"
+
+    // Neither the date of its end nor the date that it's made matters.
+    _ = agree(tere, "2026-04-02", limit_minutes: 6_000)
+    _ = press(tere, "stray", "stop", six)
+    end = in_2026("04-02T20:00")
+    expect correct(tere, "stray", "client", in_2026("04-01T23:59"), end).contains("limit is 480")
+    expect correct(tere, "stray", "client", in_2026("04-02T00:00"), end).status() == 200
+  })
+}
+
+test "a correction that was within the limit stays counted when a lower one arrives"
+    with scenarios {
+  with_server(() => {
+    (tere, eight, six) = (log_in("tere"), in_2026("04-01T08:00"), in_2026("04-01T18:00"))
+    at = Clock.now()
+    _ = correct(tere, "t", "client", eight, six, at: at)
+    _ = agree(tere, "2026-01-01", limit_minutes: 480)
+    expect correct(tere, "t", "client", eight, six, at: at).status() == 200
+    expect start_timer(tere, "t", "client", eight).text_at("status") == "counted"
+    expect client_minutes(tere, 2026) == 600
   })
 }
 
@@ -697,7 +760,7 @@ type Step =
   | begin(Slot, KindIndex, Hour)
   | end(Slot, Hour)
   | vouch(Slot, Hour)
-  | replace(Slot, ModelWork)
+  | replace(slot: Slot, work: ModelWork, is_confirmed: Bool)
   | drop(Slot)
   | adopt(ModelTerms)
   | crash
@@ -816,10 +879,22 @@ fn Model.take_step(edit self, step: Step, people: [TestClient]) {
         @slots[slot].ends.push(hour)
       }
     }
-    :replace(slot, work) => {
+    :replace(slot, work, is_confirmed) => {
       (from, to) = (at_hour(work.from), at_hour(work.from + work.length))
-      expect correct(people[owners[slot]], "t{slot % 3}", kind_names[work.kind], from, to).status()
-        == 200
+      reply =
+        correct(people[owners[slot]], "t{slot % 3}", kind_names[work.kind], from, to, is_confirmed)
+      limit = if @slots[slot].start is none {
+        @terms_at(work.from).limit
+      } else {
+        @slots[slot].limit
+      }
+
+      if work.length > limit and not is_confirmed {
+        expect reply.text_at("error") == "past_limit"
+        return
+      }
+
+      expect reply.status() == 200
       @slots[slot] = ModelTimer {
         ..@slots[slot],
         exists: true,

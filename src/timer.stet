@@ -35,20 +35,35 @@ pub Timer is store.Row
 
 pub fn Timer.new() -> Timer { Timer {} }
 
-pub type Refusal = already_started | too_many_events
+pub type Refusal =
+  | already_started
+  | past_limit(length: Duration, limit_minutes: LimitMinutes)
+  | too_many_events
 
-// Adds an event, unless it's a repeat. `limit_minutes` is the limit in force at the event's time.
-pub fn Timer.record(edit self, take event: Event, limit_minutes: LimitMinutes) {
+// Adds an event, unless it's a repeat. `limit_minutes` is the limit in force at the event's time,
+// or for a correction at its start. `is_confirmed` vouches for a correction's length. It isn't part
+// of the event, so a repeat needn't have it.
+pub fn Timer.record(
+  edit self,
+  take event: Event,
+  limit_minutes: LimitMinutes,
+  is_confirmed: Bool = false,
+) {
   // No event is lost, and a repeat changes nothing.
   claim if (old @events).has(event) { succeeds and identical(self, old self) }
   claim if fails { identical(self, old self) }
   claim if succeeds and not (old @events).has(event) { @events == old @events + [event] }
 
-  // A new event is refused only if it's a second start, or if the timer already has 50.
+  // A new event is refused only for these reasons, or if the timer already has 50.
   spec is_first_start = (old event).action is :start(_) and not has_started(old @events)
+  spec allowed = if has_started(old @events) { old @limit_minutes } else { limit_minutes }
   claim if not (old @events).has(event) {
     if event.action is :start(_) and not is_first_start {
       fails Refusal.already_started
+    } else if event.action is :correct(work)
+        and work.end - work.start > 1m * allowed
+        and not is_confirmed {
+      fails Refusal.past_limit(_, _)
     } else {
       succeeds or ((old @events).size >= 50 and fails Refusal.too_many_events)
     }
@@ -66,9 +81,17 @@ pub fn Timer.record(edit self, take event: Event, limit_minutes: LimitMinutes) {
 
   var next = self
   next.events.push(event)
-  if event.action is :start(_) {
-    if @start() is not none { fail Refusal.already_started }
-    next.limit_minutes = limit_minutes
+  match event.action {
+    :start(_) => {
+      if @start() is not none { fail Refusal.already_started }
+      next.limit_minutes = limit_minutes
+    }
+    :correct(work) => {
+      length = work.end - work.start
+      limit = if @start() is none { limit_minutes } else { @limit_minutes }
+      if length > 1m * limit and not is_confirmed { fail Refusal.past_limit(length, limit) }
+    }
+    :stop | :confirm | :discard => {}
   }
 
   if @events.size >= max_events and next.stage() <= @stage() { fail Refusal.too_many_events }
@@ -231,19 +254,24 @@ pub fn Timer.status(self, now: Moment) -> Status {
 // ## What an owner can always do
 // Nothing calls these three. They're proved for every timer, however many events it has.
 
-// A correction releases a timer, whyever it was held and whenever the correction was made.
+// A correction that's confirmed or within the limit releases a timer, whyever it was held and
+// whenever the correction was made.
 pub fn correction_releases(
   edit held: Timer,
   work: Work,
   at: Moment,
   device: Device,
   limit_minutes: LimitMinutes,
+  is_confirmed: Bool,
   now: Moment,
 ) -> Bool {
   claim succeeds and result
 
   if held.status(now) is not :held(_) { return true }
-  held.record(Event { action: :correct(work), at, device }, limit_minutes)
+  limit = if held.start() is none { limit_minutes } else { held.limit_minutes }
+  if work.end - work.start > 1m * limit and not is_confirmed { return true }
+
+  held.record(Event { action: :correct(work), at, device }, limit_minutes, is_confirmed)
   held.status(now) == :counted(work)
 }
 
@@ -306,7 +334,7 @@ pub fn after_receiving(all_sent: [Sent], now: Moment) -> Timer {
   for sent in all_sent {
     invariant every at in 0..timer.events.size { was_meant(timer, at, all_sent) }
 
-    timer.record(sent.event, sent.limit_minutes) catch _ {}
+    timer.record(sent.event, sent.limit_minutes, sent.is_confirmed) catch _ {}
   }
 
   timer

@@ -12,9 +12,10 @@ fn work(kind: Kind, start: Int, end: Int) -> Work {
   Work { kind, start: hour(start), end: hour(end) }
 }
 
+// Each correction is confirmed, so it may be of any length.
 fn timer_of(events: [Event]) -> Timer {
   var timer = Timer()
-  for each_event in events { timer.record(each_event, 600) }
+  for each_event in events { timer.record(each_event, 600, is_confirmed: true) }
   timer
 }
 
@@ -73,6 +74,20 @@ test "a timer starts only once, and keeps the limit that it started under" {
   expect timer.record(event(:start(:client), 2), 900) fails :already_started
   timer.record(event(:stop, 5), 900)
   expect timer.status(hour(100)) == :held(:past_limit)
+}
+
+test "a correction is measured exactly, and an earlier confirmation doesn't vouch for it" {
+  var timer = timer_of([started, event(:confirm, 30)])
+  just_over = event(:correct(Work { kind: :client, start: hour(1), end: hour(11) + 1us }), 40)
+  expect timer.record(just_over, 900) fails :past_limit(_, 600)
+  expect timer.record(just_over, 900, is_confirmed: true) succeeds
+}
+
+test "a long correction that an earlier version saved still counts" {
+  long = event(:correct(work(:client, 0, 90)), 95)
+  var saved = Timer { events: [long] }
+  expect saved.record(long, 600) succeeds
+  expect saved.status(hour(100)) == :counted(work(:client, 0, 90))
 }
 
 test "a full timer takes repeats, but no new event that leaves it held" {

@@ -1,5 +1,5 @@
 // The routes by which members' devices post timer events, and members look at their timers.
-import error
+import error { Sentence }
 import json { Json }
 import server/http { Request, Response, SignedIn }
 import server/verbs { Verbs }
@@ -36,6 +36,7 @@ data Correction is Json {
   kind: Kind,
   start: PostedTime,
   end: PostedTime,
+  confirmed: Bool = false,
 }
 
 fn start(caller: SignedIn<Text>, request: Request, id: TimerId, body: Starting) -> Response {
@@ -56,7 +57,8 @@ fn correct(caller: SignedIn<Text>, request: Request, id: TimerId, body: Correcti
   }
 
   work = Work { kind: body.kind, start: body.start, end: body.end }
-  record(caller, request, id, Event { action: :correct(work), at: body.at, device: body.device })
+  event = Event { action: :correct(work), at: body.at, device: body.device }
+  record(caller, request, id, event, is_confirmed: body.confirmed)
 }
 
 fn discard(caller: SignedIn<Text>, request: Request, id: TimerId, body: Press) -> Response {
@@ -76,7 +78,13 @@ fn is_in_future(event: Event, now: Moment) -> Bool {
   event.at > latest or (event.action is :correct(work) and work.end > latest)
 }
 
-fn record(caller: SignedIn<Text>, request: Request, id: Str, event: Event) -> Response {
+fn record(
+  caller: SignedIn<Text>,
+  request: Request,
+  id: Str,
+  event: Event,
+  is_confirmed: Bool = false,
+) -> Response {
   database.write(request, caller, (state, tx) => {
     if is_in_future(event, tx.now) {
       fail error.bad_request("that time hasn't come yet", code: "in_the_future")
@@ -87,8 +95,9 @@ fn record(caller: SignedIn<Text>, request: Request, id: Str, event: Event) -> Re
     if found is none and not can_open_timer(event.action) { fail error.not_found() }
 
     var updated = found else Timer()
-    agreed = terms.in_force(state.agreements.all().values(), calendar.date_of(event.at))
-    updated.record(event, agreed.limit_minutes) catch refusal { fail error_for(refusal) }
+    began = if event.action is :correct(work) { work.start } else { event.at }
+    limit = terms.in_force(state.agreements.all().values(), calendar.date_of(began)).limit_minutes
+    updated.record(event, limit, is_confirmed) catch refusal { fail error_for(refusal) }
     state.timers.put((tx.user_id, id), access.to_stored(writer, updated))
     http.json_of(200, reply_for(id, updated, tx.now))
   })
@@ -97,8 +106,19 @@ fn record(caller: SignedIn<Text>, request: Request, id: Str, event: Event) -> Re
 fn error_for(refusal: timer.Refusal) -> error.Error {
   match refusal {
     :already_started => error.conflict("that timer has already started", code: "already_started")
+    :past_limit(length, limit_minutes) => past_limit_error(length, limit_minutes)
     :too_many_events => error.conflict("that timer has too many events", code: "too_many_events")
   }
+}
+
+fn past_limit_error(length: Duration, limit_minutes: Int) -> error.Error {
+  (minutes, rest) = (length / 1m, length - length.round_down(1m))
+  lasts: Sentence = if rest == 0s { "{minutes} minutes" } else { "{minutes} minutes and {rest}" }
+  advice: Sentence = `If that's right, send it again with "confirmed": true`
+  error.conflict(
+    "that correction lasts {lasts}, and the limit is {limit_minutes} minutes. {advice}",
+    code: "past_limit",
+  )
 }
 
 // ## Showing timers

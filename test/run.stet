@@ -41,7 +41,15 @@ fn minute(n: Int) -> Moment {
 }
 
 data Agreement is Json { from: time.Date, terms: json.RawJson }
-data Correction is Json { device: Text, at: Moment, kind: Text, start: Moment, end: Moment }
+
+data Correction is Json {
+  device: Text,
+  at: Moment,
+  kind: Text,
+  start: Moment,
+  end: Moment,
+  confirmed: Bool,
+}
 
 // The short timers are each a minute of client work. The rest all overlap, and are on call for the
 // whole year.
@@ -60,6 +68,7 @@ fn post_timer(tere: web.Client, n: Int, events: Int) {
       kind: if later == 0 { kind } else { "leave" },
       start: minute(from),
       end: minute(to),
+      confirmed: n >= short_timers,
     }
 
     _ = tere.post("/timers/{n.zero_pad(64)}/correct", :json(json.encode(body)))
