@@ -675,6 +675,22 @@ test "a correction that was within the limit stays counted when a lower one arri
   })
 }
 
+test "a confirmation doesn't vouch for a start that arrives after it" with scenarios {
+  with_server(() => {
+    tere = log_in("tere")
+    _ = press(tere, "t", "stop", in_2026("04-20T17:00"))
+    refused = press(tere, "t", "confirm", in_2026("04-20T17:01"))
+    started = start_timer(tere, "t", "client", in_2026("03-17T09:00"))
+    expect client_minutes(tere, 2026) == 0
+    expect refused.status() == 409 and refused.text_at("error") == "never_started"
+    expect started.text_at("status") == "held" and started.text_at("reason") == "past_limit"
+    expect tere.get("/timers/t").int_at("events.size") == 2
+
+    expect press(tere, "t", "confirm", in_2026("04-21T09:00")).status() == 200
+    expect client_minutes(tere, 2026) == 49_440
+  })
+}
+
 // ## Several devices, and failures
 
 // Three devices each send one event for the same timer.
