@@ -318,15 +318,17 @@ pub data Sent { event: Event, limit_minutes: LimitMinutes, is_confirmed: Bool }
 
 // Returns what becomes of a new timer, whatever it's sent. Nothing calls this.
 pub fn after_receiving(all_sent: [Sent], now: Moment) -> Timer {
-  // It earns for longer than its limit only if its owner vouched for that.
+  // It earns for longer than its limit only if its owner vouched for that, in the correction itself
+  // or when its start was already on record.
   claim if result.status(now) is :counted(work) {
     if result.events.any(it => it.action is :correct(_)) {
       any at, event in result.events {
         event.action == :correct(work) and was_meant(result, at, all_sent)
       }
     } else {
-      work.end - work.start <= 1m * result.limit_minutes
-        or result.events.any(it => it.action is :confirm)
+      work.end - work.start <= 1m * result.limit_minutes or any at, event in result.events {
+        event.action is :confirm and has_started(result.events[..at])
+      }
     }
   }
 
