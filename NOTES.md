@@ -17,7 +17,7 @@ Each has the answer that the program gives today.
 9. Time that I've discarded or replaced by a later correction earns nothing.
 10. Leave earns only within the hours agreed for its date, and displaces nothing outside them. Any other minute that a counted timer of mine covers is credited exactly once.
 11. What an earlier version saved keeps its status, its minutes and its shares.
-12. No new timer earns for longer than its limit unless I vouched for it, by a confirmation or in the correction itself. For a correction, that's the limit when it arrived.
+12. No new timer earns for longer than its limit unless I vouched for it, when its start was already on record or in the correction itself. For a correction, that's the limit when it arrived.
 
 ## Other rules
 - Before the first agreement, every kind of time weighs 1, the priorities are client work, internal duties, on-call time and leave, the limit is 12 hours, and leave counts around the clock.
@@ -31,6 +31,7 @@ Each has the answer that the program gives today.
 - Seconds are dropped from a timer's start and end when its minutes are credited. The limit goes by the exact times, and a timer that ran for just the limit isn't held. Replies show a timer's times without fractions of a second.
 - An agreement that's recorded after a timer's start has arrived neither holds nor releases it.
 - A second, different start for a timer gets 409. Confirming or discarding an unknown timer gets 404.
+- A confirmation that an earlier version saved before its timer's start still vouches for that start, even if it only arrives now.
 - Of two corrections or discards with the same `at`, the one that arrives later wins. Only a correction brings back a discarded timer.
 - A time can't be before 1970, or over five minutes ahead of the server's clock. So leave is entered after it's taken.
 - An agreement can be withdrawn until 23:55 on the day before its date. From then on it counts as begun, since a device that's ahead may have started a timer under it.

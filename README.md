@@ -70,7 +70,7 @@ The device chooses a timer's id, such as a UUID, and `at` is when its owner pres
 
 ## How time is counted
 - A timer is `running`, `counted`, `held` or `discarded`, and only a counted one earns. It runs from its start to the earliest of its stops and confirmations. The latest correction or discard overrides all of those.
-- A timer is held if it's `past_limit` and unconfirmed, by the limit in force on the date that it started. It's also held if it was `never_started` or `stopped_before_start`, which a confirmation doesn't cure. `GET /timers?status=held` lists them.
+- A timer is held if it's `past_limit` and unconfirmed, by the limit in force on the date that it started. It's also held if it was `never_started` or `stopped_before_start`, which a confirmation doesn't cure. Confirming one that's `never_started` gets 409, so confirm it once its start has arrived. `GET /timers?status=held` lists the held ones.
 - A correction that's longer than the limit gets 409 `past_limit`, unless it has `"confirmed": true`. The limit is the timer's own if its start has arrived, and otherwise the one in force on the date of the correction's `start`. A repeat of one that was accepted gets 200, with or without `confirmed`.
 - Each minute goes to one kind of time: the first in that date's priorities that has a counted timer. It's then multiplied by that date's weight for the kind.
 - The surplus is divided in proportion to the year's weighted minutes. Each share is rounded down, and the leftover cents go to the largest remainders.
@@ -82,9 +82,10 @@ NOTES.md has the open questions and the smaller rules.
 - **No minute is credited twice.** Days and years meet without a gap or an overlap. A minute is credited if and only if a counted timer covers it, and it goes to the kind that comes first in that day's priorities.
 - **A member's yearly totals** come from all of their own timers and no others. They take each day of the year once, and each of its minutes once, at the weight in the latest agreement that had begun by that date.
 - **A forgotten timer** is held, and isn't counted without a correction, or a confirmation that was made no earlier than its end. Any correction that's confirmed or within the limit releases it, and so does any confirmation that isn't dated before its start. A timer that was stopped in time or confirmed, and never corrected or discarded, is counted in full, unless it has no start or was stopped before it. It's then held.
+- **A new timer earns for longer than its limit only if its owner vouched for it,** whatever events it's sent and in whatever order. That takes a confirmation that arrived after its start, or `confirmed` on the correction that counts. A correction is measured against the limit as it was when it arrived.
 - **The latest correction or discard** decides a timer's status, so what was discarded or replaced earns nothing. Any timer can be taken back, by a discard that's dated after its corrections.
 - **The shares** in the treasurer's report add up to the surplus exactly, and each is less than a cent from its member's exact part. Leftover cents go to the largest remainders, and in a tie to the member who is listed first. Everyone has a share whenever there's a surplus and someone has weighted time. A member is given their own line of the division that the treasurer gets.
-- **A timer takes each new event,** except a second start or an unconfirmed correction that's past the limit, until it has 50. It never has more than 53, and a repeat changes nothing.
+- **A timer takes each new event** until it has 50, except a second start, an unconfirmed correction that's past the limit, and a confirmation while it's held as `never_started`. It never has more than 53, and a repeat changes nothing.
 - **No route can** change another member's timer, remove a timer, or drop or reorder its events. None can start one under any limit but the one in force on its date, or change that limit afterward. Only the treasurer can change agreements or a surplus, and nobody can edit or remove an agreement that has begun.
 - **A stored timer can be opened** only for its owner, or by the one function that adds up yearly totals.
 - **The yearly reports** depend on nothing in the timers but each member's minutes of each kind, weighted minutes and number of held timers. A member's own share depends only on their own totals and on the others' weighted minutes.

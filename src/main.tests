@@ -691,6 +691,17 @@ test "a confirmation doesn't vouch for a start that arrives after it" with scena
   })
 }
 
+test "a bad time or an unknown timer is reported before past_limit or never_started"
+    with scenarios {
+  with_server(() => {
+    (tere, past, later) = (log_in("tere"), in_2026("04-20T17:00"), "{Clock.now() + 6m}")
+    expect correct(tere, "t", "client", past, later).text_at("error") == "in_the_future"
+    expect press(tere, "t", "confirm", past).status() == 404
+    _ = press(tere, "t", "stop", past)
+    expect press(tere, "t", "confirm", later).text_at("error") == "in_the_future"
+  })
+}
+
 // ## Several devices, and failures
 
 // Three devices each send one event for the same timer.
@@ -725,6 +736,20 @@ test "of two different starts at the same time, only one is taken" with scenario
     expect statuses.sorted() == [200, 409]
     expect tere.get("/timers/t").text_at("timer.kind")
       == kinds[if statuses[0] == 200 { 0 } else { 1 }]
+  })
+}
+
+test "a confirmation that races its start counts only if the start was saved first" with scenarios {
+  with_server(() => {
+    (tere, end) = (log_in("tere"), february("02T09:00"))
+    _ = press(tere, "t", "stop", end)
+    replies = simulate(only: [], () => tasks.map_index(2, i => match i {
+      0 => press(tere, "t", "confirm", end)
+      else => start_timer(tere, "t", "client", february("01T09:00"))
+    }))
+
+    expect replies[1].text_at("reason") == "past_limit"
+    expect (replies[0].status(), client_minutes(tere)) is (200, 1_440) | (409, 0)
   })
 }
 
@@ -889,7 +914,9 @@ fn Model.take_step(edit self, step: Step, people: [TestClient]) {
     }
     :vouch(slot, hour) => {
       status = press(people[owners[slot]], "t{slot % 3}", "confirm", at_hour(hour)).status()
-      expect status == if @slots[slot].exists { 200 } else { 404 }
+      timer = @slots[slot]
+      has_only_stops = timer.start is none and timer.correction is none and not timer.is_discarded
+      expect status == if not timer.exists { 404 } else if has_only_stops { 409 } else { 200 }
       if status == 200 {
         @slots[slot].is_confirmed = true
         @slots[slot].ends.push(hour)

@@ -37,6 +37,7 @@ pub fn Timer.new() -> Timer { Timer {} }
 
 pub type Refusal =
   | already_started
+  | never_started
   | past_limit(length: Duration, limit_minutes: LimitMinutes)
   | too_many_events
 
@@ -60,6 +61,8 @@ pub fn Timer.record(
   claim if not (old @events).has(event) {
     if event.action is :start(_) and not is_first_start {
       fails Refusal.already_started
+    } else if event.action is :confirm and (old @events).all(it => it.action is :stop | :confirm) {
+      fails Refusal.never_started
     } else if event.action is :correct(work)
         and work.end - work.start > 1m * allowed
         and not is_confirmed {
@@ -91,7 +94,8 @@ pub fn Timer.record(
       limit = if @start() is none { limit_minutes } else { @limit_minutes }
       if length > 1m * limit and not is_confirmed { fail Refusal.past_limit(length, limit) }
     }
-    :stop | :confirm | :discard => {}
+    :confirm => if @status(event.at) == :held(:never_started) { fail Refusal.never_started }
+    :stop | :discard => {}
   }
 
   if @events.size >= max_events and next.stage() <= @stage() { fail Refusal.too_many_events }
@@ -335,6 +339,10 @@ pub fn after_receiving(all_sent: [Sent], now: Moment) -> Timer {
   var timer = Timer()
   for sent in all_sent {
     invariant every at in 0..timer.events.size { was_meant(timer, at, all_sent) }
+    invariant timer.events.any(it => it.action is :correct(_) | :discard)
+      or every at, event in timer.events {
+        event.action is not :confirm or has_started(timer.events[..at])
+      }
 
     timer.record(sent.event, sent.limit_minutes, sent.is_confirmed) catch _ {}
   }

@@ -51,9 +51,27 @@ test "a confirmation doesn't cover the time after it" {
   expect status_of([started, event(:confirm, 2), event(:stop, 90)]) == :counted(work(:client, 1, 2))
 }
 
+// Only an earlier version could have saved this.
+const confirmed_early: Timer = Timer { events: [event(:stop, 30), event(:confirm, 31)] }
+
 test "a timer whose events don't make sense is held, even if it's confirmed" {
-  expect status_of([event(:stop, 3), event(:confirm, 4)]) == :held(:never_started)
+  expect confirmed_early.status(hour(100)) == :held(:never_started)
   expect status_of([started, event(:stop, 0), event(:confirm, 4)]) == :held(:stopped_before_start)
+}
+
+test "a confirmation that an earlier version saved before the start still holds" {
+  var saved = confirmed_early
+  expect saved.record(event(:confirm, 31), 600) succeeds
+  expect saved.record(event(:confirm, 32), 600) fails :never_started
+  saved.record(started, 600)
+  expect saved.status(hour(100)) == :counted(work(:client, 1, 30))
+}
+
+test "a timer with no start takes a confirmation only once it's corrected or discarded" {
+  (corrected, confirmation) = (work(:client, 1, 2), event(:confirm, 40))
+  expect timer_of([event(:stop, 3), confirmation]) fails :never_started
+  expect status_of([event(:correct(corrected), 3), confirmation, started]) == :counted(corrected)
+  expect status_of([event(:stop, 30), event(:discard, 31), confirmation, started]) == :discarded
 }
 
 test "the latest correction or discard has the last word" {
@@ -94,6 +112,7 @@ test "a full timer takes repeats, but no new event that leaves it held" {
   var timer = timer_of(List.filled_by(max_events, i => event(:stop, i)))
   expect timer.record(event(:stop, 0), 600) succeeds
   expect timer.record(event(:stop, 99), 600) fails :too_many_events
+  expect timer.record(event(:confirm, 99), 600) fails :never_started
 }
 
 test "a full timer takes one event for each stage, and one that would do nothing uses none up" {
@@ -131,5 +150,13 @@ test "neither the order of arrival nor repeats change a status" (
 
   var shuffled = events + events, rng = random.new(seed)
   rng.shuffle(edit shuffled)
-  expect status_of(shuffled) == status_of(events)
+
+  // A confirmation that comes before the start is refused, and is sent again afterward.
+  var timer = Timer(), too_early = List<Event>()
+  for sent in shuffled {
+    timer.record(sent, 600, is_confirmed: true) catch :never_started { too_early.push(sent) }
+  }
+
+  for sent in too_early { timer.record(sent, 600) }
+  expect timer.status(hour(100)) == status_of(events)
 }

@@ -106,6 +106,7 @@ fn record(
 fn error_for(refusal: timer.Refusal) -> error.Error {
   match refusal {
     :already_started => error.conflict("that timer has already started", code: "already_started")
+    :never_started => error.conflict("that timer's start hasn't arrived", code: "never_started")
     :past_limit(length, limit_minutes) => past_limit_error(length, limit_minutes)
     :too_many_events => error.conflict("that timer has too many events", code: "too_many_events")
   }
