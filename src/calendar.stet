@@ -13,6 +13,11 @@ pub fn minute_of(moment: Moment) -> Minute { moment.seconds().floor_div(60) }
 
 pub fn moment_of(minute: Minute) -> Moment { Moment.from_seconds(minute * 60) }
 
+// The minutes from `start` up to, but not including, `end`. There are none unless `end` is later.
+pub data Window { start: Minute, end: Minute }
+
+pub spec fn Window.covers(self, minute: Int) -> Bool { @start <= minute < @end }
+
 // The years that can be reported on. The last day of each has a day after it.
 pub type Year = Int where 1970 <= it <= 9998
 pub type ReportDate = Date where 1970 <= it.year <= 9998, "must be in 1970 to 9998"

@@ -1,12 +1,18 @@
 // Turns a member's timers into credited time, day by day, under the terms in force on each day.
 import time { Date }
-import ./calendar { Minute, ReportDate }
+import ./calendar { Minute, ReportDate, Window }
 import ./kinds { Kind, PerKind }
 import ./overlaps { Span }
 import ./terms { Agreement, Priorities, Terms, Weight }
 import ./timer { Status }
 
-pub data Day { date: Date, start: Minute, end: Minute, terms: Terms }
+pub data Day {
+  date: Date,
+  start: Minute,
+  end: Minute,
+  terms: Terms,
+  leave: Window,  // the minutes in which leave counts
+}
 
 pub fn days_of(agreements: [Agreement], first: ReportDate, last: ReportDate) -> List<Day> {
   // Each date comes once and in order, with its own minutes and the terms in force on it.
@@ -29,13 +35,14 @@ pub fn days_of(agreements: [Agreement], first: ReportDate, last: ReportDate) -> 
     start: calendar.start_of(date),
     end: calendar.end_of(date),
     terms: terms.in_force(agreements, date),
+    leave: Window { start: calendar.start_of(date), end: calendar.end_of(date) },
   })
 }
 
-// Returns the minutes that a timer covers, or none if it doesn't earn anything.
+// Returns the minutes that a timer ran for, or none if it isn't counted.
 fn span_of(status: Status) -> Span? {
   claim every minute: Int {
-    (result is some(span) and span.covers(minute)) == earns(status, minute)
+    (result is some(span) and span.covers(minute)) == is_counted_in(status, minute)
   }
 
   claim if result is some(span) { status is :counted(work) and span.kind == work.kind }
@@ -44,29 +51,35 @@ fn span_of(status: Status) -> Span? {
   Span { kind: work.kind, start: calendar.minute_of(work.start), end: calendar.minute_of(work.end) }
 }
 
-spec fn earns(status: Status, minute: Int) -> Bool {
+spec fn is_counted_in(status: Status, minute: Int) -> Bool {
   status is :counted(work)
     and work.start.seconds().floor_div(60) <= minute < work.end.seconds().floor_div(60)
 }
 
-spec fn is_earned(statuses: [Status], kind: Kind, minute: Int) -> Bool {
+spec fn has_timer(statuses: [Status], kind: Kind, minute: Int) -> Bool {
   any status in statuses {
-    status is :counted(work) and work.kind == kind and earns(status, minute)
+    status is :counted(work) and work.kind == kind and is_counted_in(status, minute)
   }
 }
 
-// The kind that comes first among those that have a counted timer in this minute.
-spec fn kind_earned(statuses: [Status], priorities: Priorities, minute: Int) -> Kind? {
-  if is_earned(statuses, priorities[0], minute) { return priorities[0] }
-  if is_earned(statuses, priorities[1], minute) { return priorities[1] }
-  if is_earned(statuses, priorities[2], minute) { return priorities[2] }
-  if is_earned(statuses, priorities[3], minute) { return priorities[3] }
+// A counted timer covers each minute that it ran for, except that leave covers only the day's hours
+// for leave.
+spec fn is_covered(statuses: [Status], day: Day, kind: Kind, minute: Int) -> Bool {
+  has_timer(statuses, kind, minute) and (kind != :leave or day.leave.covers(minute))
+}
+
+// The kind that comes first among those that cover this minute.
+spec fn kind_earned(statuses: [Status], day: Day, minute: Int) -> Kind? {
+  priorities = day.terms.priorities
+  if is_covered(statuses, day, priorities[0], minute) { return priorities[0] }
+  if is_covered(statuses, day, priorities[1], minute) { return priorities[1] }
+  if is_covered(statuses, day, priorities[2], minute) { return priorities[2] }
+  if is_covered(statuses, day, priorities[3], minute) { return priorities[3] }
   none
 }
 
 spec fn minutes_earned(statuses: [Status], day: Day, kind: Kind) -> Int {
-  range_list(day.start, day.end)
-    .count(minute => kind_earned(statuses, day.terms.priorities, minute) == kind)
+  range_list(day.start, day.end).count(minute => kind_earned(statuses, day, minute) == kind)
 }
 
 // Returns the spans that a member's timers earn on each of `days`.
@@ -80,7 +93,21 @@ pub fn credit(statuses: [Status], days: [Day]) -> List<List<Span>> {
   // Only a counted timer earns a minute, and each minute that one covers is credited.
   claim every at, day in days {
     every minute in day.start..day.end {
-      result[at].any(span => span.covers(minute)) == statuses.any(status => earns(status, minute))
+      result[at].any(span => span.covers(minute))
+        == any kind: Kind { is_covered(statuses, day, kind, minute) }
+    }
+  }
+
+  // Outside the hours for leave, none is credited, and it takes no minute from other work.
+  claim every at, day in days {
+    every minute in day.start..day.end {
+      if not day.leave.covers(minute) {
+        not overlaps.is_running(result[at], :leave, minute) and every status in statuses {
+          if status is :counted(work) and work.kind != :leave and is_counted_in(status, minute) {
+            result[at].any(span => span.covers(minute))
+          }
+        }
+      }
     }
   }
 
@@ -89,7 +116,7 @@ pub fn credit(statuses: [Status], days: [Day]) -> List<List<Span>> {
     every minute in day.start..day.end {
       every kind: Kind {
         overlaps.is_running(result[at], kind, minute)
-          == (kind_earned(statuses, day.terms.priorities, minute) == kind)
+          == (kind_earned(statuses, day, minute) == kind)
       }
     }
   }
@@ -101,20 +128,14 @@ pub fn credit(statuses: [Status], days: [Day]) -> List<List<Span>> {
   spans.retain(span => span.end > first.start)
   spans.sort_by_int(span => span.start)
   prove every minute: Int {
-    if minute >= first.start {
-      spans.any(span => span.covers(minute)) == statuses.any(status => earns(status, minute))
-    }
-  }
-
-  prove every minute: Int {
     every kind: Kind {
       if minute >= first.start {
-        overlaps.is_running(spans, kind, minute) == is_earned(statuses, kind, minute)
+        overlaps.is_running(spans, kind, minute) == has_timer(statuses, kind, minute)
       }
     }
   }
 
-  days.map(day => overlaps.resolve(spans, day.terms.priorities, day.start, day.end))
+  days.map(day => overlaps.resolve(spans, day.terms.priorities, day.leave, day.start, day.end))
 }
 
 // Minutes times their weights. It's exact, so nothing is rounded before the surplus is divided.

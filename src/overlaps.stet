@@ -1,5 +1,5 @@
 // Untangles one member's overlapping timers, so that each minute goes to one kind of time.
-import ./calendar { Minute }
+import ./calendar { Minute, Window }
 import ./kinds { Kind, PerKind }
 import ./terms { Priorities }
 
@@ -44,17 +44,29 @@ pub proof fn lengths_count_minutes(spans: [Span], kind: Kind, from: Int, to: Int
   prove range_list(last.end, to).count(minute => is_running(spans, kind, minute)) == 0
 }
 
-// The kind that comes first among those that have a timer running in this minute.
-pub spec fn winner(spans: [Span], priorities: Priorities, minute: Int) -> Kind? {
-  if is_running(spans, priorities[0], minute) { return priorities[0] }
-  if is_running(spans, priorities[1], minute) { return priorities[1] }
-  if is_running(spans, priorities[2], minute) { return priorities[2] }
-  if is_running(spans, priorities[3], minute) { return priorities[3] }
+// Whether this kind has a timer running in this minute. Leave counts only inside its window.
+spec fn competes(spans: [Span], leave: Window, kind: Kind, minute: Int) -> Bool {
+  is_running(spans, kind, minute) and (kind != :leave or leave.covers(minute))
+}
+
+// The kind that comes first among those that compete for this minute.
+pub spec fn winner(spans: [Span], priorities: Priorities, leave: Window, minute: Int) -> Kind? {
+  if competes(spans, leave, priorities[0], minute) { return priorities[0] }
+  if competes(spans, leave, priorities[1], minute) { return priorities[1] }
+  if competes(spans, leave, priorities[2], minute) { return priorities[2] }
+  if competes(spans, leave, priorities[3], minute) { return priorities[3] }
   none
 }
 
-// Returns the spans to credit between `from` and `to`, in order.
-pub fn resolve(spans: [Span], priorities: Priorities, from: Minute, to: Minute) -> List<Span> {
+// Returns the spans to credit between `from` and `to`, in order. Outside the window `leave`, a
+// span of leave earns nothing and displaces nothing.
+pub fn resolve(
+  spans: [Span],
+  priorities: Priorities,
+  leave: Window,
+  from: Minute,
+  to: Minute,
+) -> List<Span> {
   proved require every j in 0..spans.size {
     every i in 0..j { spans[i].start <= spans[j].start }
   }
@@ -63,15 +75,16 @@ pub fn resolve(spans: [Span], priorities: Priorities, from: Minute, to: Minute) 
   claim are_apart(result)
   claim every span in result { from <= span.start < span.end <= to }
 
-  // Each minute in which a timer ran is credited, to the kind that comes first, and no other is.
+  // Each minute that a kind competes for is credited, to the one that comes first, and no other is.
   claim every minute in from..to {
     every kind: Kind {
-      is_running(result, kind, minute) == (winner(spans, priorities, minute) == kind)
+      is_running(result, kind, minute) == (winner(spans, priorities, leave, minute) == kind)
     }
   }
 
   claim every minute in from..to {
-    result.any(span => span.covers(minute)) == spans.any(span => span.covers(minute))
+    result.any(span => span.covers(minute))
+      == spans.any(span => span.covers(minute) and (span.kind != :leave or leave.covers(minute)))
   }
 
   var credited = List<Span>(), at = from, begun: Size = 0
@@ -90,7 +103,7 @@ pub fn resolve(spans: [Span], priorities: Priorities, from: Minute, to: Minute) 
     // Every minute before `at` is settled.
     invariant every minute in from..at {
       every kind: Kind {
-        is_running(credited, kind, minute) == (winner(spans, priorities, minute) == kind)
+        is_running(credited, kind, minute) == (winner(spans, priorities, leave, minute) == kind)
       }
     }
 
@@ -107,12 +120,20 @@ pub fn resolve(spans: [Span], priorities: Priorities, from: Minute, to: Minute) 
       every kind: Kind { is_running(spans, kind, minute) == (minute < reach.of(kind)) }
     }
 
-    if first_running(priorities, reach, at) is some(kind) {
-      end = min(reach.of(kind), next_start)
+    // Leave joins in when its window opens, and reaches no further than the window does.
+    is_early = at < leave.start
+    next_change = if is_early { min(leave.start, next_start) } else { next_start }
+    counts_until = PerKind {
+      ..reach,
+      leave: if is_early { at } else { min(reach.leave, leave.end) },
+    }
+
+    if first_running(priorities, counts_until, at) is some(kind) {
+      end = min(counts_until.of(kind), next_change)
       add_span(edit credited, Span { kind, start: at, end })
       at = end
     } else {
-      at = next_start
+      at = next_change
     }
   }
 
