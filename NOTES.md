@@ -35,6 +35,8 @@ Each has the answer that the program gives today.
 - Of two corrections or discards with the same `at`, the one that arrives later wins. Only a correction brings back a discarded timer.
 - A time can't be before 1970, or over five minutes ahead of the server's clock. So leave is entered after it's taken.
 - An agreement can be withdrawn until 23:55 on the day before its date. From then on it counts as begun, since a device that's ahead may have started a timer under it.
+- `"leave_hours": null` gets 400. To have none, leave it out.
+- On a day that the clocks change, leave hours begin and end when the clocks first reach those times.
 - Of two agreements with the same date, the one that was recorded later holds.
 - A weight is from 0 to 100 with two decimal places, and a limit is from a minute to 366 days. A surplus is from 0 to 9,999,999,999,999.99, so a loss isn't shared out.
 - `share` is null if there's no surplus, or if nobody has weighted time in that year.

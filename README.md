@@ -20,7 +20,8 @@ log_in() { curl -s 127.0.0.1:8080/login -d "name=$1&password=a+long+password" | 
 tere=$(log_in tere)
 call $tere /agreements --json '{"from": "2026-01-01", "terms": {"limit_minutes": 600,
   "weights": {"client": 1, "internal": 0.8, "on_call": 0.25, "leave": 0.5},
-  "priorities": ["leave", "client", "internal", "on_call"]}}'
+  "priorities": ["leave", "client", "internal", "on_call"],
+  "leave_hours": {"days": [1, 2, 3, 4, 5], "from": "09:00", "to": "17:00"}}}'
 call $tere /years/2026/surplus -X PUT --json '{"amount": 1000000.00}'
 code=$(call $tere /members --json '{"name": "ana"}' | field code)
 curl -s 127.0.0.1:8080/join --json "{\"code\": \"$code\", \"password\": \"a long password\"}"
@@ -56,7 +57,7 @@ Bodies and replies are JSON, times are RFC 3339, and a refusal is `{"error": COD
 | `GET /years/:year/chores` | T | | Each member's part of the internal duties, and their Gini coefficient, which is 0 if they're even |
 | `PUT /years/:year/surplus` | T | amount | Records the surplus, or an estimate of it |
 | `GET /agreements` | | | Every agreement, with who recorded it and when |
-| `POST /agreements` | T | from, terms | Records weights, priorities and a limit, from a date on |
+| `POST /agreements` | T | from, terms | Records weights, priorities, a limit and any leave hours, from a date on |
 | `DELETE /agreements/:id` | T | | Withdraws one that hasn't begun |
 | `GET /members` | | | The members |
 | `POST /members` | T | name | Invites one, and returns a `code` to hand to them |
@@ -72,14 +73,18 @@ The device chooses a timer's id, such as a UUID, and `at` is when its owner pres
 - A timer is `running`, `counted`, `held` or `discarded`, and only a counted one earns. It runs from its start to the earliest of its stops and confirmations. The latest correction or discard overrides all of those.
 - A timer is held if it's `past_limit` and unconfirmed, by the limit in force on the date that it started. It's also held if it was `never_started` or `stopped_before_start`, which a confirmation doesn't cure. Confirming one that's `never_started` gets 409, so confirm it once its start has arrived. `GET /timers?status=held` lists the held ones.
 - A correction that's longer than the limit gets 409 `past_limit`, unless it has `"confirmed": true`. The limit is the timer's own if its start has arrived, and otherwise the one in force on the date of the correction's `start`. A repeat of one that was accepted gets 200, with or without `confirmed`.
-- Each minute goes to one kind of time: the first in that date's priorities that has a counted timer. It's then multiplied by that date's weight for the kind.
+- A counted timer covers each of its minutes. But on a date whose agreement has `leave_hours`, leave covers only those from `from` up to `to`, and only on the `days` that it lists. Outside them it earns nothing and displaces nothing, though all of its length still counts toward the limit. Days go from 1 for Monday to 7 for Sunday, with at least one and none twice. Times are HH:MM, `from` is before `to`, and `to` may be 24:00.
+- Each minute goes to one kind of time: the first in that date's priorities that has a timer covering it. It's then multiplied by that date's weight for the kind.
 - The surplus is divided in proportion to the year's weighted minutes. Each share is rounded down, and the leftover cents go to the largest remainders.
+
+**Put `leave_hours` in every agreement.** Under the founding terms, or an agreement that leaves it out, leave counts around the clock. A week off, with the weekends on either side, then earns 232 hours, while a colleague who works that week earns 40. An agreement doesn't inherit the hours of the one before it.
 
 NOTES.md has the open questions and the smaller rules.
 
 ## What's proved, and what's tested
 **Proved,** for every input:
 - **No minute is credited twice.** Days and years meet without a gap or an overlap. A minute is credited if and only if a counted timer covers it, and it goes to the kind that comes first in that day's priorities.
+- **Leave** earns only within the hours agreed for its date. Outside them it takes no minute from any other timer, and with no agreed hours it covers the whole day.
 - **A member's yearly totals** come from all of their own timers and no others. They take each day of the year once, and each of its minutes once, at the weight in the latest agreement that had begun by that date.
 - **A forgotten timer** is held, and isn't counted without a correction, or a confirmation that was made no earlier than its end. Any correction that's confirmed or within the limit releases it, and so does any confirmation that isn't dated before its start. A timer that was stopped in time or confirmed, and never corrected or discarded, is counted in full, unless it has no start or was stopped before it. It's then held.
 - **A new timer earns for longer than its limit only if its owner vouched for it,** whatever events it's sent and in whatever order. That takes a confirmation that arrived after its start, or `confirmed` on the correction that counts. A correction is measured against the limit as it was when it arrived.
@@ -98,7 +103,7 @@ NOTES.md has the open questions and the smaller rules.
 **Checked at every write:** the rules about what a route can change, again, and the quotas of timers and agreements, which aren't proved.
 
 **Only tested:**
-- That days change at midnight in Buenos Aires, and so which date a moment has and when an agreement has begun.
+- That days change at midnight in Buenos Aires, and so which date a moment has and when an agreement has begun. Likewise, which minute a time such as 09:00 is on a date.
 - The arithmetic of the chores report, the count of held timers, and that members are listed oldest first.
 - That the handlers pass the right events, callers, members and dates to the proved functions, save each event that they accept, and show the answers to the right people. The timeline is put together in its handler. Timelines and shares are compared with a plain model of five members that goes hour by hour, and each route is tried as each kind of caller.
 - That no other route gives away a member's timers. The treasurer and another member call the routes in two worlds where only those timers differ, and have to get the same replies.

@@ -1,7 +1,7 @@
 // The cooperative's dates, which are those of Buenos Aires.
-import time { Date }
+import time { Date, TimeOfDay }
 import tzdata
-import zone { Zone }
+import zone { LocalTime, Zone }
 
 const home: Zone = tzdata.load("America/Argentina/Buenos_Aires") else panic("tzdata has this zone")
 
@@ -34,6 +34,38 @@ pub fn start_of(date: Date) -> Minute { minute_of(home.start_of_day(date)) }
 
 pub fn end_of(date: ReportDate) -> Minute {
   start_of(date.plus_days(1) else panic("a report ends before the last possible date"))
+}
+
+// A time of day, written HH:MM. Unlike a TimeOfDay, it can be 24:00, the end of the day.
+pub data ClockTime { minutes: Int } where 0 <= minutes <= 24 * 60
+
+pub ClockTime is Shown {
+  fn text(self) -> Text {
+    "{(@minutes / 60).zero_pad(2)}:{(@minutes % 60).zero_pad(2)}"
+  }
+}
+
+pub ClockTime is FromText {
+  misfit = "must be HH:MM, from 00:00 to 24:00"
+
+  fn read(text: Str) -> ClockTime? {
+    if text == "24:00" { return ClockTime { minutes: 24 * 60 } }
+    if text.size != "HH:MM".size { return none }
+
+    parsed = try TimeOfDay.parse(text)
+    ClockTime { minutes: parsed.hour * 60 + parsed.minute }
+  }
+}
+
+// Returns the minute in which the clocks first reach this time on this date.
+pub fn minute_at(date: ReportDate, clock: ClockTime) -> Minute {
+  if clock.minutes == 24 * 60 { return end_of(date) }
+
+  wall = LocalTime { date, time: TimeOfDay.from_ms_since_midnight(clock.minutes * 60_000) }
+  minute_of(match home.to_moment(wall) {
+    :unique(moment) | :ambiguous(moment, _) => moment
+    :skipped(before, _) => home.next_change(before) else panic("the clocks jumped over that time")
+  })
 }
 
 pub fn date_of(moment: Moment) -> Date { home.to_local(moment).date }

@@ -22,6 +22,7 @@ pub fn days_of(agreements: [Agreement], first: ReportDate, last: ReportDate) -> 
       and day.start == calendar.start_of(day.date)
       and day.end == calendar.end_of(day.date)
       and day.terms == terms.in_force(agreements, day.date)
+      and day.leave == day.terms.leave_window(day.date)
   }
 
   // No minute falls between two days, or in more than one.
@@ -30,12 +31,15 @@ pub fn days_of(agreements: [Agreement], first: ReportDate, last: ReportDate) -> 
     every i in 0..j { result[i].end <= result[j].start }
   }
 
-  first.through(last).map(date => Day {
-    date,
-    start: calendar.start_of(date),
-    end: calendar.end_of(date),
-    terms: terms.in_force(agreements, date),
-    leave: Window { start: calendar.start_of(date), end: calendar.end_of(date) },
+  first.through(last).map(date => {
+    agreed = terms.in_force(agreements, date)
+    Day {
+      date,
+      start: calendar.start_of(date),
+      end: calendar.end_of(date),
+      terms: agreed,
+      leave: agreed.leave_window(date),
+    }
   })
 }
 

@@ -181,6 +181,7 @@ test "changing a password ends the member's other sessions" with scenarios {
 
 const usual_weights = `{"client":1,"internal":0.8,"on_call":0.25,"leave":0.5}`
 const usual_priorities = `["leave","client","internal","on_call"]`
+const office_hours = `{"days":[1,2,3,4,5],"from":"09:00","to":"17:00"}`
 
 fn agree(
   treasurer: TestClient,
@@ -188,10 +189,11 @@ fn agree(
   weights: Str = usual_weights,
   priorities: Str = usual_priorities,
   limit_minutes: Int = 600,
+  leave_hours: Text? = none,
 ) -> Reply {
-  terms =
-    `{"weights":` + weights + `,"priorities":` + priorities + ",\"limit_minutes\":{limit_minutes}}"
-  treasurer.post("/agreements", "\{\"from\":\"{from}\",\"terms\":{terms}}")
+  var terms = "\"weights\":{weights},\"priorities\":{priorities},\"limit_minutes\":{limit_minutes}"
+  if leave_hours is some(hours) { terms += ",\"leave_hours\":{hours}" }
+  treasurer.post("/agreements", "\{\"from\":\"{from}\",\"terms\":\{{terms}}}")
 }
 
 test "the treasurer records an agreement, which every member sees after a crash" with scenarios {
@@ -226,6 +228,36 @@ test "an agreement needs a weight and a priority for each kind of time, and a li
     ]
 
     for reply in refused { expect reply.status() == 400 }
+  })
+}
+
+fn hours_json(days: [Int], from: Str, to: Str) -> Text {
+  json.object().put("days", copy days).put("from", from).put("to", to).finish()
+}
+
+test "leave hours are checked, and then shown as they were given" with scenarios {
+  with_server(() => {
+    tere = log_in("tere")
+    bad_days: List<List<Int>> = [[], [0], [8], [1, 1], [1, 2, 1]]
+    bad_starts = ["17:00", "09:00", "24:00", "8:00", "08:00:00", "07:60", "+8:00", "08.00", ""]
+    bad_shapes: List<Text> = ["null", "\{}", `{"days":[1],"from":"09:00"}`]
+    refused = bad_days.map(days => hours_json(days, "09:00", "17:00"))
+      + bad_starts.map(from => hours_json([1], from, "09:00"))
+      + ["24:01", "25:00", "00:00", "24:00:00"].map(to => hours_json([1], "09:00", to))
+      + bad_shapes
+    for hours in refused {
+      expect agree(tere, "2026-01-01", leave_hours: hours).status() == 400
+    }
+
+    given = hours_json([7, 1], "00:00", "24:00")
+    expect agree(tere, "2026-01-01", leave_hours: given).status() == 201
+    expect agree(tere, "2026-02-01").status() == 201
+
+    kill()
+    start([])
+    listed = tere.get("/agreements")
+    expect listed.json_at("agreements.0.terms.leave_hours") == given
+    expect listed.int_at("agreements.size") == 2 and listed.body.count("leave_hours") == 1
   })
 }
 
@@ -702,6 +734,73 @@ test "a bad time or an unknown timer is reported before past_limit or never_star
   })
 }
 
+test "leave earns only in the hours agreed for each date, and displaces nothing outside them"
+    with scenarios {
+  with_server(() => {
+    tere = log_in("tere")
+    (ana, beto) = (new_member(tere, "ana"), new_member(tere, "beto"))
+    even = `{"client":1,"internal":1,"on_call":1,"leave":1}`
+    _ = agree(tere, "2026-01-01", even, limit_minutes: 720, leave_hours: office_hours)
+    _ = set_surplus(tere, 2026, "1000.00")
+    (left, back) = (in_2026("01-30T17:00"), in_2026("02-09T09:00"))
+    entered = correct(ana, "away", "leave", left, back, confirmed: true)
+    expect entered.text_at("start") == left and entered.text_at("end") == back
+
+    period = "/timeline?from=2026-01-30&to=2026-02-09"
+    shown = ana.get(period)
+    expect shown.int_at("total.minutes.leave") == 2_400
+    for date in 2..=6 {
+      (from, to) = (in_2026("02-0{date}T09:00"), in_2026("02-0{date}T17:00"))
+      span = json.object().put("kind", "leave").put("start", from).put("end", to).finish()
+      expect shown.json_at("days.{date + 1}.credited") == "[{span}]"
+      _ = correct(beto, "t{date}", "client", from, to)
+    }
+
+    expect [ana, beto].map(share_in_2026) == ["500.00", "500.00"]
+
+    _ = correct(ana, "tuesday", "client", in_2026("02-03T16:00"), in_2026("02-03T19:00"))
+    _ = correct(ana, "saturday", "client", in_2026("02-07T10:00"), in_2026("02-07T11:00"))
+    expect ana.get(period).json_at("total.minutes")
+      == `{"client":180,"internal":0,"on_call":0,"leave":2400}`
+    expect [ana, beto].map(share_in_2026) == ["518.07", "481.93"]
+
+    // From Thursday on, leave counts around the clock.
+    _ = agree(tere, "2026-02-05", even, limit_minutes: 720)
+    minutes = `{"client":120,"internal":0,"on_call":0,"leave":7740}`
+    expect ana.get(period).json_at("total.minutes") == minutes
+    kill()
+    start([])
+    expect ana.get(period).json_at("total.minutes") == minutes
+  })
+}
+
+fn share_in_2026(member: TestClient) -> Text {
+  member.get("/years/2026/share").json_at("member.share")
+}
+
+test "chores that are done during leave count outside its hours" with scenarios {
+  with_server(() => {
+    tere = log_in("tere")
+    _ = agree(tere, "2027-01-01")
+    _ = correct(tere, "away", "leave", february("01T10:00"), february("01T20:00"))
+    _ = correct(tere, "books", "internal", february("01T16:00"), february("01T19:00"))
+    expect tere.get("/years/2027/chores").int_at("chore_minutes") == 0
+    _ = agree(tere, "2027-01-01", leave_hours: office_hours)
+    expect tere.get("/years/2027/chores").int_at("chore_minutes") == 120
+  })
+}
+
+test "all of a leave timer counts toward its limit, even outside the hours for leave"
+    with scenarios {
+  with_server(() => {
+    (tere, friday, monday) = (log_in("tere"), february("05T16:00"), february("08T10:00"))
+    _ = agree(tere, "2027-01-01", leave_hours: office_hours)
+    expect correct(tere, "t", "leave", friday, monday).text_at("error") == "past_limit"
+    _ = start_timer(tere, "t", "leave", friday)
+    expect press(tere, "t", "stop", monday).text_at("reason") == "past_limit"
+  })
+}
+
 // ## Several devices, and failures
 
 // Three devices each send one event for the same timer.
@@ -1070,7 +1169,7 @@ test "another member learns nothing of them but what they add to the weighted ti
 fn set_up_member(name: Str) -> Customer {
   tere = log_in("tere")
   (member, spare) = (new_member(tere, name), log_in(name))
-  _ = agree(tere, "2027-01-01")
+  _ = agree(tere, "2027-01-01", leave_hours: office_hours)
   for first, kind in kind_names {
     _ = agree(tere, "2026-01-01", priorities: priorities_from(first))
     _ = start_timer(member, "{name}-{kind}", kind, february("02T09:00"))

@@ -1,7 +1,7 @@
 // What the cooperative has agreed about its members' time, and which agreement holds on a date.
 import json { Json }
 import time { Date }
-import ./calendar
+import ./calendar { ClockTime, ReportDate, Window }
 import ./kinds { Kind, PerKind }
 
 pub type Weight = Decimal(2) where 0 <= it <= 100
@@ -16,8 +16,42 @@ pub type Priorities = List<Kind>
 
 pub type LimitMinutes = Int where 1 <= it <= 366 * 24 * 60
 
-pub data Terms { weights: PerKind<Weight>, priorities: Priorities, limit_minutes: LimitMinutes }
-pub Terms is Json
+pub type Weekday = Int where 1 <= it <= 7  // from Monday to Sunday
+
+pub type Weekdays = List<Weekday>
+  where not it.is_empty() and Set.of(it).size == it.size,
+    "must have at least one day, and none twice"
+
+pub data LeaveHours { days: Weekdays, from: ClockTime, to: ClockTime }
+  where from.minutes < to.minutes, "must end after it starts"
+
+pub data Terms {
+  weights: PerKind<Weight>,
+  priorities: Priorities,
+  limit_minutes: LimitMinutes,
+  leave_hours: LeaveHours? = none,  // Without them, leave counts around the clock.
+}
+
+pub Terms is Json { null_is_none = false }
+
+// Returns the minutes of a date in which leave counts under these terms.
+pub fn Terms.leave_window(self, date: ReportDate) -> Window {
+  claim every minute: Int {
+    result.covers(minute)
+      == if @leave_hours is some(agreed) {
+        agreed.days.has(date.weekday())
+          and calendar.minute_at(date, agreed.from) <= minute < calendar.minute_at(date, agreed.to)
+      } else {
+        calendar.start_of(date) <= minute < calendar.end_of(date)
+      }
+  }
+
+  midnight = calendar.start_of(date)
+  hours = @leave_hours else return Window { start: midnight, end: calendar.end_of(date) }
+  if not hours.days.has(date.weekday()) { return Window { start: midnight, end: midnight } }
+
+  Window { start: calendar.minute_at(date, hours.from), end: calendar.minute_at(date, hours.to) }
+}
 
 // These hold on any date before the first agreement.
 pub const founding_terms: Terms = Terms {
