@@ -884,6 +884,7 @@ test "whatever fails, an accepted event is kept and a retry doesn't add it again
 // over three days, on the hour, and it decides each hour by itself.
 
 type Hour = Int where 0 <= it < 72
+type HourOfDay = Int where 0 <= it < 24
 type Length = Int where 1 <= it <= 16
 type Slot = Int where 0 <= it < 9  // A timer, whose member is in `owners`.
 type KindIndex = Int where 0 <= it < 4
@@ -892,8 +893,29 @@ type Quarters = Int where 0 <= it <= 8
 
 data ModelWork { kind: KindIndex, from: Hour, length: Length }
 
+// Leave counts from the earlier of these hours of the day through the later. The model's time runs
+// from Monday into Thursday, and Sunday is always listed, so that there's at least one day.
+data ModelLeave { on_day: [Bool; 4], hours: (HourOfDay, HourOfDay) }
+
+fn ModelLeave.allows(self, hour: Int) -> Bool {
+  (a, b) = @hours
+  @on_day[hour / 24] and min(a, b) <= hour % 24 <= max(a, b)
+}
+
+fn ModelLeave.to_json(self) -> Text {
+  (a, b) = @hours
+  days = [7, 4, 1, 2, 3].filter(it => it == 7 or @on_day[it - 1])
+  hours_json(days, "{min(a, b).zero_pad(2)}:00", "{(max(a, b) + 1).zero_pad(2)}:00")
+}
+
 // The priorities are the kinds in their usual order, rotated to begin at `first`.
-data ModelTerms { day: DayIndex, quarters: [Quarters; 4], first: KindIndex, limit: Length }
+data ModelTerms {
+  day: DayIndex,
+  quarters: [Quarters; 4],
+  first: KindIndex,
+  limit: Length,
+  leave: ModelLeave?,
+}
 
 type Step =
   | measure(Slot, ModelWork)
@@ -948,7 +970,7 @@ fn Model.terms_at(self, hour: Int) -> ModelTerms {
     if @adopted.last_where(it => it.day == day_index) is some(found) { return found }
   }
 
-  ModelTerms { day: 0, quarters: [4; 4], first: 0, limit: 12 }
+  ModelTerms { day: 0, quarters: [4; 4], first: 0, limit: 12, leave: none }
 }
 
 // Returns a member's minutes of each kind, and their weighted minutes.
@@ -961,6 +983,7 @@ fn Model.totals(self, member: Int) -> ([Int; 4], Int) {
       if owners[slot] == member and timer.earns_at(hour) is some(kind) { earning.push(kind) }
     }
 
+    if agreed.leave?.allows(hour) == false { earning.retain(it => kind_names[it] != "leave") }
     kind = earning.min_by(it => (it + 4 - agreed.first) % 4) else continue
     minutes[kind] += 60
     weighted += 15 * agreed.quarters[kind]
@@ -1054,7 +1077,8 @@ fn Model.take_step(edit self, step: Step, people: [TestClient]) {
       for at, name in kind_names { weights = weights.put(name, F64(agreed.quarters[at]) / 4.0) }
       priorities = priorities_from(agreed.first)
       from = "2027-02-0{1 + agreed.day}"
-      expect agree(people[0], from, weights.finish(), priorities, agreed.limit * 60).status() == 201
+      (limit, hours) = (agreed.limit * 60, agreed.leave?.to_json())
+      expect agree(people[0], from, weights.finish(), priorities, limit, hours).status() == 201
       @adopted.push(agreed)
     }
     :crash => {

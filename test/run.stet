@@ -10,7 +10,7 @@ import time
 import web
 
 const login = `{"name":"tere","password":"a long password"}`
-const terms = `{"limit_minutes":600,"priorities":["leave","client","internal","on_call"],"weights":{"client":1,"internal":0.8,"on_call":0.25,"leave":0.5}}`
+const terms = `{"limit_minutes":600,"priorities":["leave","client","internal","on_call"],"weights":{"client":1,"internal":0.8,"on_call":0.25,"leave":0.5},"leave_hours":{"days":[1,2,3,4,5,6,7],"from":"09:00","to":"17:00"}}`
 
 const year_minutes = 366 * 24 * 60
 const short_timers = 90_000
@@ -51,13 +51,13 @@ data Correction is Json {
   confirmed: Bool,
 }
 
-// The short timers are each a minute of client work. The rest all overlap, and are on call for the
-// whole year.
+// The short timers are each a minute of client work. The rest all overlap, and are on call or on
+// leave for the whole year.
 fn post_timer(tere: web.Client, n: Int, events: Int) {
   (kind, from, to) = if n < short_timers {
     ("client", n * 5, n * 5 + 1)
   } else {
-    ("on_call", 0, year_minutes)
+    (if n % 2 == 0 { "on_call" } else { "leave" }, 0, year_minutes)
   }
 
   // A correction is the largest event. The last one replaces the others, which are all leave.
@@ -117,8 +117,11 @@ fn main() {
 
   timeline = timed_get(tere, "/timeline?from=2024-01-01&to=2024-12-31")
   minutes = timeline.at("total").at("minutes")
-  check(minutes.at("client").int() == short_timers, "the client work")
-  check(minutes.at("on_call").int() == year_minutes - short_timers, "the time on call")
+  times_of_day = List.filled_by(short_timers, n => n * 5 % (24 * 60))
+  (leave, client) = (366 * 8 * 60, times_of_day.count(it => it < 9 * 60 or it >= 17 * 60))
+  check(minutes.at("leave").int() == leave, "the leave")
+  check(minutes.at("client").int() == client, "the client work")
+  check(minutes.at("on_call").int() == year_minutes - leave - client, "the time on call")
   check(timeline.at("timers").items().count() == all_timers, "the timers")
 
   own = timed_get(tere, "/years/2024/share?surplus=9999999999999.99").at("member")
