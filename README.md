@@ -106,6 +106,7 @@ NOTES.md has the open questions and the smaller rules.
 - That days change at midnight in Buenos Aires, and so which date a moment has and when an agreement has begun. Likewise, which minute a time such as 09:00 is on a date.
 - The arithmetic of the chores report, the count of held timers, and that members are listed oldest first.
 - That the handlers pass the right events, callers, members and dates to the proved functions, save each event that they accept, and show the answers to the right people. The timeline is put together in its handler. Timelines and shares are compared with a plain model of five members that goes hour by hour, and each route is tried as each kind of caller.
+- That a correction whose timer has no start is measured by the limit of the date that it begins.
 - That no other route gives away a member's timers. The treasurer and another member call the routes in two worlds where only those timers differ, and have to get the same replies.
 - That there's just one treasurer, through restarts and handovers.
 - That accepted events survive crashes, power failures and devices that post at the same time.

@@ -94,8 +94,10 @@ pub fn resolve(
   while at < to {
     // What's been credited lies before `at`.
     invariant from <= at <= max(from, to) and begun <= spans.size
-    invariant are_apart(credited)
     invariant every span in credited { from <= span.start < span.end <= at }
+
+    // None of it overlaps.
+    invariant are_apart(credited)
 
     // `reach` sums up the spans that have begun.
     invariant is_reach(reach, spans, begun, from) and every i in 0..begun { spans[i].start <= at }
