@@ -132,11 +132,15 @@ fn totals_for(state: State, everyone: [Member], year: Year, now: Moment) -> List
 
 pub fn all_totals(
   state: State,
-  _treasurer: http.Staff<Text>,
+  treasurer: http.Staff<Text>,
   everyone: [Member],
   year: Year,
   now: Moment,
 ) -> List<MemberTotals> {
+  if state.closed_years.get(year) is some(closed) {
+    return closed.all_shares(treasurer).members.map(it => it.totals)
+  }
+
   totals_for(state, everyone, year, now)
 }
 
@@ -193,16 +197,19 @@ fn division_of(totals: [MemberTotals], amount: Surplus?) -> Division {
 
 pub fn all_shares(
   state: State,
-  _treasurer: http.Staff<Text>,
+  treasurer: http.Staff<Text>,
   everyone: [Member],
   year: Year,
   amount: Surplus?,
   now: Moment,
 ) -> Division {
+  if state.closed_years.get(year) is some(closed) { return closed.all_shares(treasurer) }
+
   division_of(totals_for(state, everyone, year, now), amount)
 }
 
-// Returns the viewer's share, and the whole cooperative's weighted minutes.
+// Returns the viewer's share, and the whole cooperative's weighted minutes, or none if the year
+// was closed before they joined.
 pub fn own_share(
   state: State,
   viewer: Viewer,
@@ -210,12 +217,16 @@ pub fn own_share(
   year: Year,
   amount: Surplus?,
   now: Moment,
-) -> (MemberShare, WeightedMinutes) {
+) -> (MemberShare, WeightedMinutes)? {
   // It's the viewer's own line of the division that the treasurer sees.
-  claim result.0.totals.id == viewer.reader.owner
-  claim {
+  claim if result is some((own, _)) { own.totals.id == viewer.reader.owner }
+  claim if state.closed_years.row(year) is none {
     whole = division_of(totals_for(state, everyone, year, now), amount)
-    whole.members.has(result.0) and result.1 == whole.total_weighted
+    result is some((own, total)) and whole.members.has(own) and total == whole.total_weighted
+  }
+
+  if state.closed_years.get(year) is some(closed) {
+    return (try closed.own_share(viewer), closed.total_weighted())
   }
 
   division = division_of(totals_for(state, everyone, year, now), amount)

@@ -70,6 +70,8 @@ pub fn minute_at(date: ReportDate, clock: ClockTime) -> Minute {
 
 pub fn date_of(moment: Moment) -> Date { home.to_local(moment).date }
 
+pub fn is_over(year: Year, now: Moment) -> Bool { date_of(now).year > year }
+
 // A device's clock may be up to five minutes ahead of the server's.
 pub fn latest_device_time(now: Moment) -> Moment { now + 5m }
 

@@ -13,6 +13,7 @@ import server/saved_state
 import ./access
 import ./accounts
 import ./agreements
+import ./closing
 import ./privacy
 import ./state { database, treasurer_role }
 import ./timeline
@@ -36,6 +37,7 @@ fn add_routes(edit router: http.Router<Text>) {
   timers.add_routes(edit router)
   timeline.add_routes(edit router)
   years.add_routes(edit router)
+  closing.add_routes(edit router)
   router.health("/healthz", () => true)
 }
 

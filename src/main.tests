@@ -2,6 +2,7 @@
 // 2027-03-01, just after 06:00 in Buenos Aires.
 import json
 import tasks
+import time
 import server/access_test { Customer }
 import server/request_search
 import server/scenarios { Reply, TestClient, anonymous, as_user, day, kill, start, wait }
@@ -801,6 +802,182 @@ test "all of a leave timer counts toward its limit, even outside the hours for l
   })
 }
 
+// ## Closing a year
+
+const even_weights = `{"client":1,"internal":1,"on_call":1,"leave":1}`
+const light_chores = `{"client":1,"internal":0.5,"on_call":1,"leave":1}`
+
+// Records the founding terms, with these weights.
+fn agree_weights(treasurer: TestClient, from: Str, weights: Str = even_weights) -> Reply {
+  agree(treasurer, from, weights, priorities_from(0), 720)
+}
+
+// `time` is a date and a time in Buenos Aires, such as "2024-03-04T08:00".
+fn local(time: Str) -> Text { "{time}:00-03:00" }
+
+fn enter_client_work(member: TestClient, id: Str, from: Str, to: Str) {
+  expect correct(member, id, "client", local(from), local(to)).status() == 200
+}
+
+// Returns Tere, Ana and Beto, with a surplus of 1,000 in each year from 2024 to 2026. Ana and Beto
+// have a timer in each, whose id is the year. Beto also has 14 hours of chores in 2024, held.
+fn three_years_of_work() -> (TestClient, TestClient, TestClient) {
+  tere = log_in("tere")
+  (ana, beto) = (new_member(tere, "ana"), new_member(tere, "beto"))
+  _ = agree_weights(tere, "2024-01-01", light_chores)
+  _ = agree_weights(tere, "2025-01-01")
+  for (year, ana_until, beto_until) in [(2024, 18, 13), (2025, 10, 11), (2026, 18, 14)] {
+    _ = set_surplus(tere, year, "1000.00")
+    enter_client_work(ana, "{year}", "{year}-03-04T08:00", "{year}-03-04T{ana_until}:00")
+    enter_client_work(beto, "{year}", "{year}-03-04T08:00", "{year}-03-04T{beto_until}:00")
+  }
+
+  _ = start_timer(beto, "held", "internal", local("2024-03-05T08:00"))
+  _ = press(beto, "held", "stop", local("2024-03-05T22:00"))
+  (tere, ana, beto)
+}
+
+// `amounts` are in the order of the members, from Tere on, and "" leaves one out.
+fn approval(client: TestClient, amounts: [Text]) -> Text {
+  var entries = List<Text>()
+  for at, amount in amounts {
+    if amount != "" { entries.push("\"{member_id(client, at)}\":{amount}") }
+  }
+
+  `{"shares":{` + entries.join(",") + "}}"
+}
+
+fn close(treasurer: TestClient, year: Int, amounts: [Text]) -> Reply {
+  treasurer.post("/years/{year}/close", approval(treasurer, amounts))
+}
+
+const approved_for_2024: List<Text> = ["", "666.67", "333.33"]
+
+// Returns the code of a 409.
+fn conflict(reply: Reply) -> Text {
+  expect reply.status() == 409
+  reply.text_at("error")
+}
+
+// Returns one field of each member in a year's shares report.
+fn column(treasurer: TestClient, year: Int, field: Str) -> List<Text> {
+  all = treasurer.get("/years/{year}/shares")
+  List.filled_by(all.int_at("members.size"), at => all.json_at("members.{at}.{field}"))
+}
+
+// Returns the treasurer's reports of a year, and each person's own. `people` begins with her.
+fn reports_of(people: [TestClient], year: Int) -> List<Text> {
+  replies = ["shares", "chores"].map(report => people[0].get("/years/{year}/{report}"))
+    + people.map(it => it.get("/years/{year}/share"))
+  expect replies.all(it => it.status() == 200)
+  replies.map(it => it.body)
+}
+
+test "the treasurer closes a year with the shares in its report, and may send that again"
+    with scenarios {
+  with_server(() => {
+    (tere, ana, _) = three_years_of_work()
+    open = tere.get("/years/2024/shares")
+    expect close(ana, 2024, approved_for_2024).status() == 403
+    expect conflict(close(tere, 2027, [])) == "not_over"
+    expect conflict(close(tere, 2023, [])) == "no_surplus"
+    for amount in ["-1", "0.001", "10000000000000", `"x"`] {
+      expect close(tere, 2024, [amount, "666.67", "333.33"]).status() == 400
+    }
+
+    expect tere.post("/years/2024/close", "\{}").status() == 400
+    expect conflict(close(tere, 2024, ["", "666.66", "333.34"])) == "shares_differ"
+    expect conflict(close(tere, 2024, ["", "666.67"])) == "shares_differ"
+    expect conflict(close(tere, 2024, ["", "666.67", "null"])) == "shares_differ"
+    expect tere.get("/years/2024/shares").body == open.body and open.json_at("closed") == "null"
+
+    closed = close(tere, 2024, approved_for_2024)
+    expect closed.status() == 200 and closed.text_at("closed.by") == member_id(tere, 0)
+    expect closed.text_at("closed.at").starts_with("2027-03-01T09:00")
+    expect closed.body.replace(closed.json_at("closed"), "null") == open.body
+    expect tere.get("/years/2024/shares").body == closed.body
+    expect ana.get("/years/2024/share").json_at("closed") == closed.json_at("closed")
+
+    wait(1h)
+    expect close(tere, 2024, ["0.00", "666.67", "333.33"]).body == closed.body
+    _ = hand_over(tere, member_id(tere, 1))
+    expect close(log_in("ana"), 2024, ["null", "666.67", "333.33"]).body == closed.body
+  })
+}
+
+test "years close once each, and in order" with scenarios {
+  with_server(() => {
+    (tere, _, _) = three_years_of_work()
+    first = close(tere, 2024, approved_for_2024)
+    expect conflict(close(tere, 2024, ["", "666.66", "333.34"])) == "year_closed"
+    for year in [2023, 2026] { expect conflict(close(tere, year, [])) == "out_of_order" }
+    expect conflict(close(tere, 2027, [])) == "not_over"
+    expect column(tere, 2025, "share") == ["0.00", "400.00", "600.00"]
+    expect close(tere, 2025, ["", "400", "600"]).status() == 200
+    expect close(tere, 2024, approved_for_2024).body == first.body
+  })
+}
+
+test "a year can be closed from midnight in Buenos Aires" with scenarios {
+  with_server(() => {
+    midnight = time.parse(local("2028-01-01T00:00")) else panic("that's a time")
+    wait(midnight - Clock.now() - 1m, jumps: 1)
+    tere = log_in("tere")
+    _ = set_surplus(tere, 2027, "0")
+    expect conflict(close(tere, 2027, [])) == "not_over"
+    wait(1m)
+    expect close(tere, 2027, []).status() == 200
+  })
+}
+
+test "a year with no time closes only with a surplus of 0" with scenarios {
+  with_server(() => {
+    tere = log_in("tere")
+    _ = set_surplus(tere, 2024, "1000.00")
+    expect conflict(close(tere, 2024, [])) == "shares_differ"
+    expect conflict(close(tere, 2024, ["1000.00"])) == "shares_differ"
+    _ = set_surplus(tere, 2024, "0")
+    closed = close(tere, 2024, [])
+    expect closed.status() == 200 and closed.json_at("members.0.share") == "null"
+    expect tere.get("/years/2024/share").json_at("member.share") == "null"
+  })
+}
+
+test "someone who hadn't joined can't be named in a closing, and has no share of that year"
+    with scenarios {
+  with_server(() => {
+    (tere, _, _) = three_years_of_work()
+    code = invite(tere, "caro").text_at("code")
+    expect conflict(close(tere, 2024, approved_for_2024 + ["0"])) == "shares_differ"
+    closed = close(tere, 2024, approved_for_2024)
+
+    _ = join(code, "caro password")
+    expect log_in("caro").get("/years/2024/share").status() == 404
+    expect conflict(close(tere, 2024, approved_for_2024 + ["null"])) == "year_closed"
+    expect close(tere, 2024, approved_for_2024).body == closed.body
+  })
+}
+
+test "a closed year's reports stay as they were, while its timelines change" with scenarios {
+  with_server(() => {
+    (tere, ana, beto) = three_years_of_work()
+    chores = tere.get("/years/2024/chores").body
+    _ = close(tere, 2024, approved_for_2024)
+    at_closing = reports_of([tere, ana, beto], 2024)
+
+    expect press(beto, "held", "confirm", "{Clock.now()}").status() == 200
+    expect press(ana, "2024", "discard", "{Clock.now()}").status() == 200
+    period = "/timeline?from=2024-03-04&to=2024-03-05"
+    expect beto.get(period).int_at("total.minutes.internal") == 840
+    expect ana.get(period).int_at("total.minutes.client") == 0
+
+    kill()
+    start([])
+    expect reports_of([tere, ana, beto], 2024) == at_closing and at_closing.has(chores)
+    expect column(tere, 2024, "held_timers") == ["0", "0", "1"]
+  })
+}
+
 // ## Several devices, and failures
 
 // Three devices each send one event for the same timer.
@@ -1208,6 +1385,13 @@ fn set_up_member(name: Str) -> Customer {
   _ = start_timer(member, "{name}-3", "on_call", february("03T09:00"))
   _ = press(member, "{name}-3", "discard", february("03T10:00"), name)
   _ = set_surplus(tere, 2027, "1000")
+
+  // Each member's set-up closes another year, and leaves the one after it ready to close.
+  year = if tere.get("/years/2023/shares").json_at("closed") == "null" { 2023 } else { 2024 }
+  for ready in [year, year + 1] { _ = set_surplus(tere, ready, "0") }
+  expect close(tere, year, ["0", "0"]).status() == 200
+  _ = close(tere, year + 1, ["0", "1"])
+
   _ = member.get("/years/2027/share")
   _ = tere.get("/years/2027/shares")
   _ = tere.get("/years/2027/chores")
@@ -1221,6 +1405,7 @@ fn set_up_member(name: Str) -> Customer {
       "POST /members",
       "PUT /members/:id/access",
       "PUT /years/:year/surplus",
+      "POST /years/:year/close",
       "GET /years/:year/shares",
       "GET /years/:year/chores",
     ],

@@ -3,7 +3,8 @@ import server/private_rows { Private }
 import server/saved_state { Tx }
 import server/store
 import ./access
-import ./calendar
+import ./calendar { Year }
+import ./closed_year { ClosedYear }
 import ./surplus { Surplus }
 import ./terms { Agreement }
 import ./timer { Timer }
@@ -19,9 +20,12 @@ pub type State {
   pub timers: store.Table<(Text, Text), Private<Timer>> = store.Table(),
 
   pub surpluses: store.Table<Int, Surplus> = store.Table(),  // by year
+  pub closed_years: store.Table<Year, ClosedYear> = store.Table(),
 }
 
 pub State is store.Tables
+
+pub fn State.latest_closed(self) -> Year? { @closed_years.all().keys().max() }
 
 pub const database = saved_state.Database<State>.new()
 
@@ -29,7 +33,7 @@ pub State is saved_state.Stored {
   keeps_members = true
 
   fn rules(before: State, after: State, edit tx: Tx) {
-    State { agreements, timers, surpluses } = after
+    State { agreements, timers, surpluses, closed_years } = after
     is_treasurer = tx.role >= treasurer_role
 
     agreed_by_treasurer = agreements.all_changes(before.agreements, (_, _, _) => is_treasurer)
@@ -52,6 +56,23 @@ pub State is saved_state.Stored {
     set_by_treasurer = surpluses.all_changes(before.surpluses, (_, _, _) => is_treasurer)
     kept_set_by_treasurer = tx.keeps_rule("only the treasurer records a surplus", set_by_treasurer)
     proved require kept_set_by_treasurer
+
+    closed_by_treasurer = closed_years.all_changes(before.closed_years, (_, _, _) => is_treasurer)
+    kept_closed_by_treasurer =
+      tx.keeps_rule("only the treasurer closes a year", closed_by_treasurer)
+    proved require kept_closed_by_treasurer
+
+    stays_closed = closed_years.all_old_rows(before.closed_years, _ => false)
+    kept_stays_closed = tx.keeps_rule("a closed year never changes", stays_closed)
+    proved require kept_stays_closed
+
+    latest_closed = before.latest_closed()
+    closed_in_order = closed_years.all_changes(before.closed_years, (year, _, _) => {
+      calendar.is_over(year, tx.now) and (latest_closed is none or latest_closed == year - 1)
+    })
+
+    kept_closed_in_order = tx.keeps_rule("years close in order, once they're over", closed_in_order)
+    proved require kept_closed_in_order
 
     only_own_timers = timers.all_changes(before.timers, ((member, _), _, _) => member == tx.user_id)
       and timers.all_new_values(before.timers, row => row.owner, owner => owner == tx.user_id)

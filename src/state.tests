@@ -1,5 +1,7 @@
 // These tests break each rule in `State.rules` on purpose. The routes never do, so nothing else
 // would notice if a rule were weakened or removed.
+import ./access { Division }
+import ./closed_year { Stamp }
 import ./helpers { date }
 import ./terms { LimitMinutes }
 import ./timer { Action, Event }
@@ -9,15 +11,17 @@ fn is_allowed(member: Str, make_edit: fn(edit State)) -> Bool {
 }
 
 // Returns the first rule that a member breaks by this edit. Tere is the treasurer. To begin with,
-// there's an agreement that has begun and one that hasn't, and Ana has one timer, which has
-// stopped.
-fn broken_rule(member: Str, make_edit: fn(edit State)) -> Text? {
+// there's an agreement that has begun and one that hasn't, 2024 is closed, and Ana has one timer,
+// which has stopped.
+fn broken_rule(member: Str, make_edit: fn(edit State), today: Str = "2027-03-01") -> Text? {
   var before = State {}
   put_agreement(edit before, "past", "2026-01-01")
   put_agreement(edit before, "future", "2099-01-01")
+  put_closed(edit before, 2024)
   put_events(edit before, "0", [started, stopped])
   role = if member == "tere" { treasurer_role } else { 0 }
-  var after = copy before, tx = saved_state.fake_tx(member, Clock.now(), role)
+  now = date(today).start_of_day()
+  var after = copy before, tx = saved_state.fake_tx(member, now, role)
   make_edit(edit after)
   saved_state.run_rules(before, after, edit tx)
   tx.broken_rule.map(it => "{it}")
@@ -32,6 +36,12 @@ fn put_agreement(edit state: State, id: Str, from: Str) {
     recorded_by: "tere",
     recorded_at: Moment.epoch(),
   })
+}
+
+fn put_closed(edit state: State, year: Year, by: Str = "tere") {
+  nobody = Division { members: [], total_weighted: 0 }
+  closed = ClosedYear.of(Stamp { by, at: Moment.epoch() }, 0, nobody) else panic("that adds up")
+  state.closed_years.put(year, closed)
 }
 
 fn put_timer(edit state: State, owner: Str, number: Int) {
@@ -79,6 +89,27 @@ test "there are at most 1,000 agreements" {
 test "only the treasurer records a surplus" {
   expect is_allowed("tere", state => state.surpluses.put(2026, 100))
   expect not is_allowed("ana", state => state.surpluses.put(2026, 100))
+}
+
+test "only the treasurer closes a year" {
+  expect is_allowed("tere", state => put_closed(edit state, 2025))
+  expect broken_rule("ana", state => put_closed(edit state, 2025))
+    == "only the treasurer closes a year"
+}
+
+test "a closed year never changes" {
+  rule = "a closed year never changes"
+  expect broken_rule("tere", state => state.closed_years.remove(2024)) == rule
+  expect broken_rule("tere", state => put_closed(edit state, 2024, by: "ana")) == rule
+}
+
+test "years close in order, once they're over" {
+  rule = "years close in order, once they're over"
+  expect broken_rule("tere", state => put_closed(edit state, 2023)) == rule
+  expect broken_rule("tere", state => put_closed(edit state, 2026)) == rule
+
+  // When this date begins in UTC, it's still 2025 in Buenos Aires.
+  expect broken_rule("tere", state => put_closed(edit state, 2025), today: "2026-01-01") == rule
 }
 
 test "only its owner changes a timer" {

@@ -1,6 +1,7 @@
 // The routes for a year: its surplus, the shares that it would divide into, and its chores.
 //
 // A report's handler only passes on its inputs, so the proofs in privacy.stet cover its reply.
+import error
 import json { Json }
 import server/http { Request, Response, SignedIn, Staff }
 import server/members { Member }
@@ -8,6 +9,7 @@ import server/verbs { Verbs }
 import ./access { MemberShare }
 import ./calendar { Year }
 import ./chores { Spread }
+import ./closed_year { Stamp }
 import ./hours { WeightedMinutes }
 import ./state { database, State }
 import ./surplus { Pesos, Surplus }
@@ -33,7 +35,7 @@ fn set_surplus(treasurer: Staff<Text>, request: Request, year: Year, new: NewSur
 pub data WhatIf is http.Query { surplus: Surplus? }
 
 fn surplus_for(state: State, year: Year, what_if: WhatIf) -> Surplus? {
-  what_if.surplus else state.surpluses.get(year)
+  state.closed_years.get(year)?.surplus else what_if.surplus else state.surpluses.get(year)
 }
 
 pub data ShareReply { id: Text, name: Text, time: TallyReply, held_timers: Int, share: Pesos? }
@@ -51,6 +53,7 @@ fn reply_for(member: MemberShare) -> ShareReply {
 
 pub data SharesReply {
   year: Year,
+  closed: Stamp?,
   surplus: Surplus?,
   total_weighted_minutes: WeightedMinutes,
   members: List<ShareReply>,
@@ -103,6 +106,7 @@ pub fn shares_reply(
   division = access.all_shares(state, treasurer, everyone, year, amount, now)
   SharesReply {
     year,
+    closed: state.closed_years.get(year)?.stamp,
     surplus: amount,
     total_weighted_minutes: division.total_weighted,
     members: division.members.map(reply_for),
@@ -111,6 +115,7 @@ pub fn shares_reply(
 
 pub data OwnShareReply {
   year: Year,
+  closed: Stamp?,
   surplus: Surplus?,
   total_weighted_minutes: WeightedMinutes,
   member: ShareReply,
@@ -125,9 +130,12 @@ fn show_own_share(
   what_if: WhatIf,
 ) -> OwnShareReply {
   (everyone, now) = (database.members().list().items, Clock.now())
-  database.read(request, state => own_share_reply(state, caller, everyone, year, what_if, now))
+  database.read(request, state => {
+    error.found(own_share_reply(state, caller, everyone, year, what_if, now))
+  })
 }
 
+// Returns none if the year was closed before the caller joined.
 pub fn own_share_reply(
   state: State,
   caller: SignedIn<Text>,
@@ -135,14 +143,16 @@ pub fn own_share_reply(
   year: Year,
   what_if: WhatIf,
   now: Moment,
-) -> OwnShareReply {
+) -> OwnShareReply? {
   amount = surplus_for(state, year, what_if)
   (own, total_weighted_minutes) =
-    access.own_share(state, access.viewer_for(caller), everyone, year, amount, now)
-  OwnShareReply { year, surplus: amount, total_weighted_minutes, member: reply_for(own) }
+    try access.own_share(state, access.viewer_for(caller), everyone, year, amount, now)
+  closed = state.closed_years.get(year)?.stamp
+  OwnShareReply { year, closed, surplus: amount, total_weighted_minutes, member: reply_for(own) }
 }
 
-// A member is sent their own line of the treasurer's report. Nothing calls this.
+// A member is sent their own line of the treasurer's report, unless a closed year has none for
+// them. Nothing calls this.
 pub fn both_see_same_share(
   state: State,
   caller: SignedIn<Text>,
@@ -154,10 +164,12 @@ pub fn both_see_same_share(
 ) -> Bool {
   claim result
 
-  own = own_share_reply(state, caller, everyone, year, what_if, now)
   whole = shares_reply(state, treasurer, everyone, year, what_if, now)
+  own = own_share_reply(state, caller, everyone, year, what_if, now)
+    else return whole.closed is not none and whole.members.all(it => it.id != caller.id)
   own.member.id == caller.id
     and whole.members.has(own.member)
+    and own.closed == whole.closed
     and own.surplus == whole.surplus
     and own.total_weighted_minutes == whole.total_weighted_minutes
 }

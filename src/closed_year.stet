@@ -1,0 +1,34 @@
+// The record of a year whose shares the assembly has approved.
+//
+// It has every member's totals, so only the treasurer can get all of it.
+import json { Json }
+import server/http { Staff }
+import server/store
+import ./access { Division, MemberShare, Viewer }
+import ./hours { WeightedMinutes }
+import ./surplus { Surplus }
+
+// Who closed a year, and when.
+pub data Stamp is Json { by: Text, at: Moment }
+
+// The shares are saved as they were approved, so that a later way of dividing can't move them.
+pub type ClosedYear { pub readonly stamp: Stamp, pub readonly surplus: Surplus, division: Division }
+  claim @division.members.sum(it => (it.share else 0).units) == @surplus.units
+
+pub ClosedYear is store.Row
+
+// Returns none unless the shares pay out the whole surplus.
+pub fn ClosedYear.of(take stamp: Stamp, amount: Surplus, take division: Division) -> ClosedYear? {
+  if division.members.sum(it => (it.share else 0).units) != amount.units { return none }
+
+  ClosedYear { stamp, surplus: amount, division }
+}
+
+pub fn ClosedYear.all_shares(self, _treasurer: Staff<Text>) -> Division { @division }
+
+// Returns none for someone who joined after the closing.
+pub fn ClosedYear.own_share(self, viewer: Viewer) -> MemberShare? {
+  @division.members.first_where(it => it.totals.id == viewer.member_id())
+}
+
+pub fn ClosedYear.total_weighted(self) -> WeightedMinutes { @division.total_weighted }
