@@ -39,6 +39,10 @@ data NewAgreement is Json { from: Date, terms: Terms }
 
 fn record(treasurer: Staff<Text>, request: Request, new: NewAgreement) -> Response {
   database.write(request, treasurer, (state, tx) => {
+    if state.is_closed_through(new.from) {
+      fail error.conflict("that date is in or before a closed year", code: "year_closed")
+    }
+
     id = tx.new_id()
     agreement = Agreement {
       from: new.from,

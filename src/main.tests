@@ -918,6 +918,31 @@ test "years close once each, and in order" with scenarios {
   })
 }
 
+test "a closed year takes no other surplus or agreement, and the years around it stay open"
+    with scenarios {
+  with_server(() => {
+    (tere, ana, _) = three_years_of_work()
+    _ = close(tere, 2024, approved_for_2024)
+    refused = [
+      set_surplus(tere, 2024, "5"),
+      set_surplus(tere, 2024, "1000.00"),
+      tere.get("/years/2024/shares?surplus=5"),
+      ana.get("/years/2024/share?surplus=5"),
+      new_member(tere, "caro").get("/years/2024/share?surplus=5"),
+      agree_weights(tere, "2024-12-31"),
+      agree_weights(tere, "2023-01-01"),
+    ]
+
+    for reply in refused { expect conflict(reply) == "year_closed" }
+    expect tere.get("/agreements").int_at("agreements.size") == 2
+    expect agree_weights(tere, "2025-01-01").status() == 201
+    for year in [2023, 2025] {
+      expect set_surplus(tere, year, "5").status() == 204
+      expect ana.get("/years/{year}/share?surplus=7").json_at("surplus") == "7.00"
+    }
+  })
+}
+
 test "a year can be closed from midnight in Buenos Aires" with scenarios {
   with_server(() => {
     midnight = time.parse(local("2028-01-01T00:00")) else panic("that's a time")
@@ -1394,6 +1419,7 @@ fn set_up_member(name: Str) -> Customer {
 
   _ = member.get("/years/2027/share")
   _ = tere.get("/years/2027/shares")
+  _ = tere.get("/years/2027/shares?surplus=5")
   _ = tere.get("/years/2027/chores")
   _ = member.get("/timeline?from=2027-02-01&to=2027-02-03")
   Customer {

@@ -1,4 +1,5 @@
 // The stored data, and the rules that every change to it follows.
+import time { Date }
 import server/private_rows { Private }
 import server/saved_state { Tx }
 import server/store
@@ -25,7 +26,16 @@ pub type State {
 
 pub State is store.Tables
 
+pub fn State.is_closed(self, year: Int) -> Bool {
+  Year.of(year) is some(key) and @closed_years.has(key)
+}
+
 pub fn State.latest_closed(self) -> Year? { @closed_years.all().keys().max() }
+
+// Whether this date is in or before a closed year.
+pub fn State.is_closed_through(self, date: Date) -> Bool {
+  @latest_closed() is some(latest) and date.year <= latest
+}
 
 pub const database = saved_state.Database<State>.new()
 
@@ -73,6 +83,18 @@ pub State is saved_state.Stored {
 
     kept_closed_in_order = tx.keeps_rule("years close in order, once they're over", closed_in_order)
     proved require kept_closed_in_order
+
+    surplus_stays =
+      surpluses.all_changes(before.surpluses, (year, _, _) => not before.is_closed(year))
+    kept_surplus_stays = tx.keeps_rule("a closed year keeps its surplus", surplus_stays)
+    proved require kept_surplus_stays
+
+    terms_stay = agreements.all_changes(before.agreements, (_, _, new_row) => {
+      not (new_row is some(agreement) and before.is_closed_through(agreement.from))
+    })
+
+    kept_terms_stay = tx.keeps_rule("no new agreement reaches a closed year", terms_stay)
+    proved require kept_terms_stay
 
     only_own_timers = timers.all_changes(before.timers, ((member, _), _, _) => member == tx.user_id)
       and timers.all_new_values(before.timers, row => row.owner, owner => owner == tx.user_id)

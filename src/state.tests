@@ -112,6 +112,20 @@ test "years close in order, once they're over" {
   expect broken_rule("tere", state => put_closed(edit state, 2025), today: "2026-01-01") == rule
 }
 
+test "a closed year keeps its surplus" {
+  rule = "a closed year keeps its surplus"
+  expect broken_rule("tere", state => state.surpluses.put(2024, 100)) == rule
+  expect is_allowed("tere", state => state.surpluses.put(2023, 100))
+}
+
+test "no new agreement reaches a closed year" {
+  expect is_allowed("tere", state => put_agreement(edit state, "new", "2025-01-01"))
+  for from in ["2024-12-31", "2023-01-01"] {
+    expect broken_rule("tere", state => put_agreement(edit state, "new", from))
+      == "no new agreement reaches a closed year"
+  }
+}
+
 test "only its owner changes a timer" {
   expect is_allowed("ana", state => put_timer(edit state, "ana", 1))
   rule = "only its owner changes a timer"

@@ -1,6 +1,7 @@
 // The routes for a year: its surplus, the shares that it would divide into, and its chores.
 //
-// A report's handler only passes on its inputs, so the proofs in privacy.stet cover its reply.
+// A report's handler only refuses a request or passes on its inputs, so the proofs in privacy.stet
+// cover its reply.
 import error
 import json { Json }
 import server/http { Request, Response, SignedIn, Staff }
@@ -26,9 +27,16 @@ data NewSurplus is Json { amount: Surplus }
 
 fn set_surplus(treasurer: Staff<Text>, request: Request, year: Year, new: NewSurplus) -> Response {
   database.write(request, treasurer, (state, _) => {
+    check_open(state, year)
     state.surpluses.put(year, new.amount)
     http.empty(204)
   })
+}
+
+fn check_open(state: State, year: Year) {
+  if state.is_closed(year) {
+    fail error.conflict("that year is closed", code: "year_closed")
+  }
 }
 
 // An amount to divide in place of the one that the treasurer has recorded.
@@ -68,7 +76,10 @@ fn show_all_shares(
   what_if: WhatIf,
 ) -> SharesReply {
   (everyone, now) = (database.members().list().items, Clock.now())
-  database.read(request, state => shares_reply(state, treasurer, everyone, year, what_if, now))
+  database.read(request, state => {
+    if what_if.surplus is not none { check_open(state, year) }
+    shares_reply(state, treasurer, everyone, year, what_if, now)
+  })
 }
 
 pub fn shares_reply(
@@ -131,6 +142,7 @@ fn show_own_share(
 ) -> OwnShareReply {
   (everyone, now) = (database.members().list().items, Clock.now())
   database.read(request, state => {
+    if what_if.surplus is not none { check_open(state, year) }
     error.found(own_share_reply(state, caller, everyone, year, what_if, now))
   })
 }
