@@ -7,6 +7,7 @@ import server/members { Member }
 import server/private_rows { Private, Reader }
 import server/saved_state { Tx }
 import ./calendar { Year }
+import ./carry { PaidYear }
 import ./hours { Tally, WeightedMinutes }
 import ./state { State }
 import ./surplus { Pesos, Surplus }
@@ -99,10 +100,25 @@ spec fn status_of(state: State, viewer: Viewer, id: Text, now: Moment) -> Status
 // ## Totals for a year
 
 // `held_timers` counts those of any year, since it isn't yet known when their work was done.
-pub data MemberTotals { id: Text, name: Text, tally: Tally, held_timers: Int }
+pub data MemberTotals {
+  id: Text,
+  name: Text,
+  tally: Tally,
+  held_timers: Int,
+  carried: WeightedMinutes = 0,
+}
+
+// What can't be taken back this year is still unsettled, and so is carried into the next.
+pub fn MemberTotals.payable(self) -> WeightedMinutes { max(@tally.weighted + @carried, 0) }
 
 // This is the only function that reads other members' timers, and only totals come out of it.
-fn totals_for(state: State, everyone: [Member], year: Year, now: Moment) -> List<MemberTotals> {
+fn totals_for(
+  state: State,
+  everyone: [Member],
+  year: Year,
+  paid_years: [PaidYear],
+  now: Moment,
+) -> List<MemberTotals> {
   // Each member who has joined gets what their own timers earn on the days of that year.
   spec joined = everyone.filter(member => not member.invited)
   claim result.size == joined.size
@@ -116,8 +132,7 @@ fn totals_for(state: State, everyone: [Member], year: Year, now: Moment) -> List
       and totals.held_timers == statuses.count(it => it is :held(_))
   }
 
-  (first, last) = calendar.first_and_last_of(year)
-  days = hours.days_of(state.agreements.all().values(), first, last)
+  days = state.days_in(year)
   everyone.filter(member => not member.invited).map(member => {
     owner = Viewer { reader: private_rows.read_as(member.id) }
     statuses = own_statuses(state, owner, now)
@@ -126,10 +141,16 @@ fn totals_for(state: State, everyone: [Member], year: Year, now: Moment) -> List
       name: member.name,
       tally: hours.earned(statuses, days),
       held_timers: statuses.count(it => it is :held(_)),
+      carried: carry.carried(owner, statuses, paid_years),
     }
   })
 }
 
+fn totals_to_pay(state: State, everyone: [Member], year: Year, now: Moment) -> List<MemberTotals> {
+  totals_for(state, everyone, year, carry.years_carried_into(state, year), now)
+}
+
+// This is for a report on the year's own time, so it doesn't work out what an open year carries.
 pub fn all_totals(
   state: State,
   treasurer: http.Staff<Text>,
@@ -141,10 +162,10 @@ pub fn all_totals(
     return closed.all_shares(treasurer).members.map(it => it.totals)
   }
 
-  totals_for(state, everyone, year, now)
+  totals_for(state, everyone, year, [], now)
 }
 
-// `share` is none if there's no surplus to divide, or no weighted work to divide it by.
+// `share` is none if there's no surplus to divide, or no payable minutes to divide it by.
 pub data MemberShare { totals: MemberTotals, share: Pesos? }
 pub data Division { members: List<MemberShare>, total_weighted: WeightedMinutes }
 
@@ -154,15 +175,15 @@ fn division_of(totals: [MemberTotals], amount: Surplus?) -> Division {
     result.members.sum(it => (it.share else 0).units) == pesos.units
   }
 
-  // Everyone is listed once, with the share that their own weighted time earns. They all have one
+  // Everyone is listed once, with the share that their own payable minutes earn. They all have one
   // whenever there's a surplus and work to divide it by.
   claim result.members.size == totals.size
-  claim result.total_weighted.units == totals.sum(it => it.tally.weighted.units)
+  claim result.total_weighted.units == totals.sum(it => it.payable().units)
   claim every at, member in result.members {
     member.totals == totals[at]
       and member.share
         == if amount is some(pesos)
-            and surplus.divide(pesos, totals.map(it => it.tally.weighted)) is some(shares) {
+            and surplus.divide(pesos, totals.map(it => it.payable())) is some(shares) {
               shares[at]
             } else {
               none
@@ -172,19 +193,19 @@ fn division_of(totals: [MemberTotals], amount: Surplus?) -> Division {
   claim every member in result.members {
     (member.share is not none)
       == (amount is not none
-        and totals.all(it => it.tally.weighted >= 0)
-        and totals.any(it => it.tally.weighted > 0))
+        and totals.all(it => it.payable() >= 0)
+        and totals.any(it => it.payable() > 0))
   }
 
   // Nobody is shown a share that's a cent or more from their own part.
   claim every member in result.members {
     if amount is some(pesos) and member.share is some(share) {
       whole = result.total_weighted.units
-      -whole < share.units * whole - pesos.units * member.totals.tally.weighted.units < whole
+      -whole < share.units * whole - pesos.units * member.totals.payable().units < whole
     }
   }
 
-  work = totals.map(it => it.tally.weighted)
+  work = totals.map(it => it.payable())
   shares = if amount is some(pesos) { surplus.divide(pesos, work) } else { none }
   Division {
     members: List.filled_by(totals.size, at => MemberShare {
@@ -205,10 +226,10 @@ pub fn all_shares(
 ) -> Division {
   if state.closed_years.get(year) is some(closed) { return closed.all_shares(treasurer) }
 
-  division_of(totals_for(state, everyone, year, now), amount)
+  division_of(totals_to_pay(state, everyone, year, now), amount)
 }
 
-// Returns the viewer's share, and the whole cooperative's weighted minutes, or none if the year
+// Returns the viewer's share, and the whole cooperative's payable minutes, or none if the year
 // was closed before they joined.
 pub fn own_share(
   state: State,
@@ -221,7 +242,7 @@ pub fn own_share(
   // It's the viewer's own line of the division that the treasurer sees.
   claim if result is some((own, _)) { own.totals.id == viewer.reader.owner }
   claim if state.closed_years.row(year) is none {
-    whole = division_of(totals_for(state, everyone, year, now), amount)
+    whole = division_of(totals_to_pay(state, everyone, year, now), amount)
     result is some((own, total)) and whole.members.has(own) and total == whole.total_weighted
   }
 
@@ -229,7 +250,7 @@ pub fn own_share(
     return (try closed.own_share(viewer), closed.total_weighted())
   }
 
-  division = division_of(totals_for(state, everyone, year, now), amount)
+  division = division_of(totals_to_pay(state, everyone, year, now), amount)
   own = division.members.first_where(it => it.totals.id == viewer.member_id())
     else panic("whoever has signed in is a member")
   (own, division.total_weighted)

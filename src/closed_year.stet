@@ -31,4 +31,8 @@ pub fn ClosedYear.own_share(self, viewer: Viewer) -> MemberShare? {
   @division.members.first_where(it => it.totals.id == viewer.member_id())
 }
 
+pub fn ClosedYear.payable_to(self, viewer: Viewer) -> WeightedMinutes {
+  if @own_share(viewer) is some(own) { own.totals.payable() } else { 0 }
+}
+
 pub fn ClosedYear.total_weighted(self) -> WeightedMinutes { @division.total_weighted }

@@ -1003,6 +1003,95 @@ test "a closed year's reports stay as they were, while its timelines change" wit
   })
 }
 
+// ## Late time
+
+// Returns a member's weighted, carried and payable minutes, and their share.
+fn line_of(member: TestClient, year: Int) -> List<Text> {
+  own = member.get("/years/{year}/share")
+  fields = ["time.weighted_minutes", "carried_minutes", "payable_minutes", "share"]
+  fields.map(field => own.json_at("member.{field}"))
+}
+
+test "late time is paid or taken back in the year after the latest closed one" with scenarios {
+  with_server(() => {
+    (tere, ana, beto) = three_years_of_work()
+    people = [tere, ana, beto]
+    _ = close(tere, 2024, approved_for_2024)
+    of_2024 = reports_of(people, 2024)
+
+    // Beto's chores are carried at the weight that they had in 2024.
+    _ = press(beto, "held", "confirm", "{Clock.now()}")
+    expect line_of(beto, 2025) == ["180.00", "420.00", "600.00", "833.33"]
+    expect line_of(ana, 2025) == ["120.00", "0.00", "120.00", "166.67"]
+    expect tere.get("/years/2025/shares").json_at("total_weighted_minutes") == "720.00"
+    expect tere.get("/years/2025/chores").int_at("chore_minutes") == 0
+    expect conflict(close(tere, 2025, ["", "400.00", "600.00"])) == "shares_differ"
+    expect column(tere, 2026, "share") == ["0.00", "625.00", "375.00"]
+    for year in [2023, 2026] {
+      expect column(tere, year, "carried_minutes") == ["0.00", "0.00", "0.00"]
+    }
+
+    // It takes two years to take back what Ana discards.
+    _ = press(ana, "2024", "discard", "{Clock.now()}")
+    expect line_of(ana, 2025) == ["120.00", "-600.00", "0.00", "0.00"]
+    expect close(tere, 2025, ["", "", "1000.00"]).status() == 200
+    expect column(tere, 2025, "carried_minutes") == ["0.00", "-600.00", "420.00"]
+    expect line_of(ana, 2026) == ["600.00", "-480.00", "120.00", "250.00"]
+    expect line_of(beto, 2026) == ["360.00", "0.00", "360.00", "750.00"]
+    of_2025 = reports_of(people, 2025)
+
+    // Time that's moved to an open year, or entered again, isn't paid again.
+    enter_client_work(beto, "2025", "2026-03-05T08:00", "2026-03-05T11:00")
+    enter_client_work(beto, "again", "2024-03-04T08:00", "2024-03-04T13:00")
+    expect line_of(beto, 2026) == ["540.00", "-180.00", "360.00", "750.00"]
+
+    caro = new_member(tere, "caro")
+    enter_client_work(caro, "eve", "2025-12-31T23:00", "2026-01-01T01:00")
+    expect caro.get("/years/2025/share").status() == 404
+    expect line_of(caro, 2026) == ["60.00", "60.00", "120.00", "200.00"]
+    expect column(tere, 2026, "share") == ["0.00", "200.00", "600.00", "200.00"]
+
+    of_2026 = reports_of(people, 2026)
+    kill()
+    start([])
+    expect [2024, 2025, 2026].map(year => reports_of(people, year)) == [of_2024, of_2025, of_2026]
+  })
+}
+
+test "nothing is carried from before the first closed year" with scenarios {
+  with_server(() => {
+    (tere, ana, _) = three_years_of_work()
+    _ = close(tere, 2025, ["", "400.00", "600.00"])
+    enter_client_work(ana, "eve", "2024-12-31T22:00", "2025-01-01T00:01")
+    expect line_of(ana, 2024) == ["720.00", "0.00", "720.00", "705.88"]
+    expect column(tere, 2026, "carried_minutes") == ["0.00", "1.00", "0.00"]
+  })
+}
+
+test "someone who has left is still paid for late time" with scenarios {
+  with_server(() => {
+    (tere, _, beto) = three_years_of_work()
+    _ = close(tere, 2026, ["", "625.00", "375.00"])
+    enter_client_work(beto, "late", "2026-12-01T08:00", "2026-12-01T09:00")
+    _ = set_access(tere, member_id(tere, 2), false)
+    _ = set_surplus(tere, 2027, "10")
+    expect column(tere, 2027, "share") == ["0.00", "0.00", "10.00"]
+  })
+}
+
+test "a year whose time is all taken back has no shares" with scenarios {
+  with_server(() => {
+    (tere, ana, beto) = three_years_of_work()
+    _ = close(tere, 2024, approved_for_2024)
+    for member in [ana, beto] { _ = press(member, "2024", "discard", "{Clock.now()}") }
+    expect column(tere, 2025, "share") == ["null", "null", "null"]
+    expect conflict(close(tere, 2025, [])) == "shares_differ"
+    _ = set_surplus(tere, 2025, "0")
+    expect close(tere, 2025, []).status() == 200
+    expect column(tere, 2026, "carried_minutes") == ["0.00", "-480.00", "-120.00"]
+  })
+}
+
 // ## Several devices, and failures
 
 // Three devices each send one event for the same timer.
@@ -1313,6 +1402,8 @@ test "timelines and shares agree with the plain model" (
       expect shown.json_at("total.weighted_minutes") == "{weighted}.00"
       expect own.json_at("member.time") == shown.json_at("total")
       expect own.json_at("member") == all.json_at("members.{member}")
+      expect own.json_at("closed") == "null" and own.json_at("member.carried_minutes") == "0.00"
+      expect own.json_at("member.payable_minutes") == "{weighted}.00"
       expect own.json_at("member.share") == model_share(cents, totals.map(it => it.1), member)
     }
   })

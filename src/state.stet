@@ -6,6 +6,7 @@ import server/store
 import ./access
 import ./calendar { Year }
 import ./closed_year { ClosedYear }
+import ./hours { Day }
 import ./surplus { Surplus }
 import ./terms { Agreement }
 import ./timer { Timer }
@@ -25,6 +26,11 @@ pub type State {
 }
 
 pub State is store.Tables
+
+pub fn State.days_in(self, year: Year) -> List<Day> {
+  (first, last) = calendar.first_and_last_of(year)
+  hours.days_of(@agreements.all().values(), first, last)
+}
 
 pub fn State.is_closed(self, year: Int) -> Bool {
   Year.of(year) is some(key) and @closed_years.has(key)

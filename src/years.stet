@@ -46,7 +46,16 @@ fn surplus_for(state: State, year: Year, what_if: WhatIf) -> Surplus? {
   state.closed_years.get(year)?.surplus else what_if.surplus else state.surpluses.get(year)
 }
 
-pub data ShareReply { id: Text, name: Text, time: TallyReply, held_timers: Int, share: Pesos? }
+pub data ShareReply {
+  id: Text,
+  name: Text,
+  time: TallyReply,
+  held_timers: Int,
+  carried_minutes: WeightedMinutes,
+  payable_minutes: WeightedMinutes,
+  share: Pesos?,
+}
+
 ShareReply is Json { writes_null = true }
 
 fn reply_for(member: MemberShare) -> ShareReply {
@@ -55,6 +64,8 @@ fn reply_for(member: MemberShare) -> ShareReply {
     name: member.totals.name,
     time: timeline.tally_reply(member.totals.tally),
     held_timers: member.totals.held_timers,
+    carried_minutes: member.totals.carried,
+    payable_minutes: member.totals.payable(),
     share: member.share,
   }
 }
