@@ -2,11 +2,12 @@
 // 2027-03-01, just after 06:00 in Buenos Aires.
 import json
 import tasks
-import time
+import time { Date }
 import server/access_test { Customer }
 import server/request_search
 import server/scenarios { Reply, TestClient, anonymous, as_user, day, kill, start, wait }
 import server/two_worlds
+import ./helpers
 
 // Tere is the treasurer.
 fn with_server(scene: fn()) {
@@ -1154,6 +1155,57 @@ test "two handovers at the same time leave one treasurer" with scenarios {
   })
 }
 
+test "time that races a closing is paid just once" with scenarios {
+  with_server(() => {
+    (tere, _, beto) = three_years_of_work()
+    body = approval(tere, approved_for_2024)
+    replies = simulate(only: [], () => tasks.map_index(3, i => match i {
+      0 => press(beto, "held", "confirm", february("01T09:00"))
+      else => tere.post("/years/2024/close", body)
+    }))
+
+    expect replies[0].status() == 200 and replies[1].body == replies[2].body
+    payable = [2024, 2025].map(year => column(tere, year, "payable_minutes")[2])
+    if replies[1].status() == 200 {
+      expect payable == ["300.00", "600.00"]
+    } else {
+      expect conflict(replies[1]) == "shares_differ" and payable == ["720.00", "180.00"]
+    }
+  })
+}
+
+test "of a closing and a surplus or an agreement that would move it, only one is taken"
+    with scenarios {
+  is_surplus = each(true, false)
+  with_server(() => {
+    (tere, _, _) = three_years_of_work()
+    body = approval(tere, approved_for_2024)
+    unpaid = `{"client":0,"internal":1,"on_call":1,"leave":1}`
+    replies = simulate(only: [], () => tasks.map_index(2, i => match i {
+      0 => tere.post("/years/2024/close", body)
+      _ if is_surplus => set_surplus(tere, 2024, "2000")
+      else => agree_weights(tere, "2024-02-01", unpaid)
+    }))
+
+    expect (replies[0].status(), replies[1].status()) is (200, 409) | (409, 201 | 204)
+    expect (tere.get("/years/2024/shares").json_at("closed") != "null")
+      == (replies[0].status() == 200)
+  })
+}
+
+test "whatever fails, an accepted closing is kept and a retry gets the same reply" with scenarios {
+  set_time_limit(120s)
+  with_server(() => {
+    (tere, _, _) = three_years_of_work()
+    body = approval(tere, approved_for_2024)
+    first = simulate(() => tere.post("/years/2024/close", body))
+    saved = tere.get("/years/2024/shares")
+    retry = tere.post("/years/2024/close", body)
+    expect retry.status() == 200
+    if first.end is :status(200) { expect saved.body == first.body and retry.body == first.body }
+  })
+}
+
 test "whatever fails, an accepted event is kept and a retry doesn't add it again" with scenarios {
   with_server(() => {
     tere = log_in("tere")
@@ -1252,8 +1304,14 @@ fn ModelTimer.earns_at(self, hour: Int) -> KindIndex? {
 }
 
 data Model {
+  monday: Date,
   slots: List<ModelTimer> = List.filled(owners.size, ModelTimer {}),
   adopted: List<ModelTerms> = [],
+  paid: Map<Int, List<Int>> = Map(),  // each member's payable minutes, by closed year
+}
+
+fn Model.date_at(self, hour: Int) -> Date {
+  @monday.plus_days(hour / 24) else panic("that's a date")
 }
 
 fn Model.terms_at(self, hour: Int) -> ModelTerms {
@@ -1264,10 +1322,12 @@ fn Model.terms_at(self, hour: Int) -> ModelTerms {
   ModelTerms { day: 0, quarters: [4; 4], first: 0, limit: 12, leave: none }
 }
 
-// Returns a member's minutes of each kind, and their weighted minutes.
-fn Model.totals(self, member: Int) -> ([Int; 4], Int) {
+// Returns a member's minutes of each kind in a year, and their weighted minutes.
+fn Model.totals(self, member: Int, year: Int) -> ([Int; 4], Int) {
   var minutes = [0; 4], weighted = 0
   for hour in 0..96 {
+    if @date_at(hour).year != year { continue }
+
     agreed = @terms_at(hour)
     var earning = List<KindIndex>()
     for slot, timer in @slots {
@@ -1281,6 +1341,12 @@ fn Model.totals(self, member: Int) -> ([Int; 4], Int) {
   }
 
   (minutes, weighted)
+}
+
+fn Model.carried(self, member: Int, year: Int) -> Int {
+  if @paid.has(year) or not @paid.has(year - 1) { return 0 }
+
+  @paid.map((closed, payable) => @totals(member, closed).1 - payable[member]).sum()
 }
 
 // Returns a member's share as JSON. They get a leftover cent if too few are ahead of them to use
@@ -1297,9 +1363,7 @@ fn model_share(cents: Int, weighted: [Int], member: Int) -> Text {
   "{share / 100}.{(share % 100).zero_pad(2)}"
 }
 
-fn at_hour(hour: Int) -> Text {
-  february("{(1 + hour / 24).zero_pad(2)}T{(hour % 24).zero_pad(2)}:00")
-}
+fn Model.at_hour(self, hour: Int) -> Text { local("{@date_at(hour)}T{(hour % 24).zero_pad(2)}:00") }
 
 // Takes a step in both the model and the server. `people` begins with the treasurer.
 fn Model.take_step(edit self, step: Step, people: [TestClient]) {
@@ -1311,7 +1375,7 @@ fn Model.take_step(edit self, step: Step, people: [TestClient]) {
     }
     :begin(slot, kind, hour) => {
       status =
-        start_timer(people[owners[slot]], "t{slot % 3}", kind_names[kind], at_hour(hour)).status()
+        start_timer(people[owners[slot]], "t{slot % 3}", kind_names[kind], @at_hour(hour)).status()
       if @slots[slot].start is some(earlier) {
         expect status == if earlier == (kind, hour) { 200 } else { 409 }
       } else {
@@ -1321,12 +1385,12 @@ fn Model.take_step(edit self, step: Step, people: [TestClient]) {
       }
     }
     :end(slot, hour) => {
-      expect press(people[owners[slot]], "t{slot % 3}", "stop", at_hour(hour)).status() == 200
+      expect press(people[owners[slot]], "t{slot % 3}", "stop", @at_hour(hour)).status() == 200
       @slots[slot].exists = true
       @slots[slot].ends.push(hour)
     }
     :vouch(slot, hour) => {
-      status = press(people[owners[slot]], "t{slot % 3}", "confirm", at_hour(hour)).status()
+      status = press(people[owners[slot]], "t{slot % 3}", "confirm", @at_hour(hour)).status()
       timer = @slots[slot]
       has_only_stops = timer.start is none and timer.correction is none and not timer.is_discarded
       expect status == if not timer.exists { 404 } else if has_only_stops { 409 } else { 200 }
@@ -1336,7 +1400,7 @@ fn Model.take_step(edit self, step: Step, people: [TestClient]) {
       }
     }
     :replace(slot, work, is_confirmed) => {
-      (from, to) = (at_hour(work.from), at_hour(work.from + work.length))
+      (from, to) = (@at_hour(work.from), @at_hour(work.from + work.length))
       reply =
         correct(people[owners[slot]], "t{slot % 3}", kind_names[work.kind], from, to, is_confirmed)
       limit = if @slots[slot].start is none {
@@ -1367,10 +1431,11 @@ fn Model.take_step(edit self, step: Step, people: [TestClient]) {
       var weights = json.object()
       for at, name in kind_names { weights = weights.put(name, F64(agreed.quarters[at]) / 4.0) }
       priorities = priorities_from(agreed.first)
-      from = "2027-02-0{1 + agreed.day}"
+      from = @date_at(24 * agreed.day)
       (limit, hours) = (agreed.limit * 60, agreed.leave?.to_json())
-      expect agree(people[0], from, weights.finish(), priorities, limit, hours).status() == 201
-      @adopted.push(agreed)
+      status = agree(people[0], "{from}", weights.finish(), priorities, limit, hours).status()
+      expect status == if @paid.any((year, _) => from.year <= year) { 409 } else { 201 }
+      if status == 201 { @adopted.push(agreed) }
     }
     :crash => {
       kill()
@@ -1388,12 +1453,12 @@ test "timelines and shares agree with the plain model" (
   with_server(() => {
     tere = log_in("tere")
     people = [tere] + ["ana", "beto", "caro", "dani"].map(name => new_member(tere, name))
-    var model = Model {}
+    var model = Model { monday: helpers.date("2027-02-01") }
     for at, work in first_work { model.take_step(:measure(6 + at, work), people) }
     for step in steps { model.take_step(step, people) }
     expect set_surplus(tere, 2027, "{cents / 100}.{(cents % 100).zero_pad(2)}").status() == 204
 
-    totals = List.filled_by(people.size, member => model.totals(member))
+    totals = List.filled_by(people.size, member => model.totals(member, 2027))
     all = tere.get("/years/2027/shares")
     for member, (minutes, weighted) in totals {
       own = people[member].get("/years/2027/share")
@@ -1409,6 +1474,62 @@ test "timelines and shares agree with the plain model" (
   })
 }
 
+// Compares an open year's report with the model, and returns each member's payable minutes.
+fn Model.check_open_year(self, people: [TestClient], year: Int, cents: Int) -> List<Int> {
+  carried = List.filled_by(people.size, member => @carried(member, year))
+  payable = List.filled_by(people.size, member => max(@totals(member, year).1 + carried[member], 0))
+  all = people[0].get("/years/{year}/shares")
+  expect all.json_at("total_weighted_minutes") == "{payable.sum()}.00"
+  for member, person in people {
+    own = person.get("/years/{year}/share")
+    expect own.json_at("member") == all.json_at("members.{member}")
+    expect own.json_at("member.carried_minutes") == "{carried[member]}.00"
+    expect own.json_at("member.payable_minutes") == "{payable[member]}.00"
+    expect own.json_at("member.share") == model_share(cents, payable, member)
+  }
+
+  payable
+}
+
+type FewSteps = List<Step> where it.size <= 12
+
+// The model's Monday and Tuesday are in 2024, and its other days in 2025. A year is closed after
+// each round of steps, though 2024 may be left open.
+test "closed years and late time agree with the plain model" (
+  rounds: [FewSteps; 3],
+  first_work: [ModelWork; 9],
+  closes_2024: Bool,
+  cents: u32,
+) with scenarios {
+  set_time_limit(120s)
+  with_server(() => {
+    tere = log_in("tere")
+    people = [tere] + ["ana", "beto", "caro", "dani"].map(name => new_member(tere, name))
+    var model = Model { monday: helpers.date("2024-12-30") }, at_closing = Map<Int, List<Text>>()
+    for slot, work in first_work { model.take_step(:measure(slot, work), people) }
+    for year in 2024..=2027 {
+      _ = set_surplus(tere, year, "{cents / 100}.{(cents % 100).zero_pad(2)}")
+    }
+
+    for at, steps in rounds {
+      year = 2024 + at
+      for step in steps { model.take_step(step, people) }
+      payable = model.check_open_year(people, year, cents)
+      _ = model.check_open_year(people, year + 1, cents)
+      if year == 2024 and not closes_2024 { continue }
+
+      if payable.sum() == 0 { _ = set_surplus(tere, year, "0") }
+      shares = List.filled_by(people.size, member => model_share(cents, payable, member))
+      expect close(tere, year, shares).status() == 200
+      model.paid[year] = payable
+      at_closing[year] = reports_of(people, year)
+    }
+
+    _ = model.check_open_year(people, 2027, cents)
+    for year, saved in at_closing { expect reports_of(people, year) == saved }
+  })
+}
+
 // ## What others can learn
 // Each of these runs in two worlds where Ana's timers differ, and others have to be sent the same
 // bytes by every route. Keep the dates close together. The library asks for timelines between them,
@@ -1419,14 +1540,18 @@ const reports: List<Text> = [
   "/years/2027/shares?surplus=0.07",
   "/years/2027/chores",
   "/years/2026/shares",
+  "/years/2025/shares",
   "/timeline?from=2027-02-01&to=2027-02-02",
   "/timers?status=held&limit=1",
 ]
 
-// Returns Tere, Ana and Beto, under an agreement and with a surplus. Tere and Beto have worked.
+// Returns Tere, Ana and Beto, under an agreement and with a surplus. Tere and Beto have worked,
+// and 2026 is closed.
 fn cooperative_at_work() -> (TestClient, TestClient, TestClient) {
   tere = log_in("tere")
   (ana, beto) = (new_member(tere, "ana"), new_member(tere, "beto"))
+  _ = set_surplus(tere, 2026, "0")
+  expect close(tere, 2026, []).status() == 200
   _ = agree(tere, "2027-02-01")
   _ = set_surplus(tere, 2027, "1000")
   _ = correct(tere, "t", "internal", february("01T09:00"), february("01T10:00"))
@@ -1477,6 +1602,22 @@ test "another member learns nothing of them but what they add to the weighted ti
       () => correct(ana, "ill", "leave", february("02T09:00"), february("02T14:36")),
     )
     worlds.also_get(reports)
+  })
+}
+
+test "nobody else learns more of a member's late time than its weighted minutes" with scenarios {
+  set_time_limit(120s)
+  two_worlds.run(with_server, worlds => {
+    (tere, ana, beto) = cooperative_at_work()
+    _ = worlds.secretly_either(
+      owner: ana,
+      outsiders: [tere, beto],
+      () => correct(ana, "late", "client", in_2026("12-31T09:00"), in_2026("12-31T10:00")),
+      () => correct(ana, "books", "internal", in_2026("12-30T20:00"), in_2026("12-30T21:00")),
+    )
+    expect close(tere, 2026, []).status() == 200
+    expect tere.delete("/agreements/{agree(tere, "2027-03-02").text_at("id")}").status() == 204
+    worlds.also_get(reports + ["/years/2026/share", "/years/2026/chores"])
   })
 }
 
