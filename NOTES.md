@@ -28,6 +28,7 @@ Each has the answer that the program gives today.
 - The unbilled chores are the internal duties. On-call time isn't one.
 - A year is a calendar year in Buenos Aires. Until it's closed, a late correction still moves its shares.
 - In a closing, a null counts as 0.00 both in the approved amounts and in the report. An id that isn't in the report is refused even with 0.00, so in a repeat it gets `year_closed`.
+- A closing's body may have 2 MB, which is room for over 30,000 members. Other writes wait while it's checked.
 - A repeat of a closing gets the first reply even if it comes from a later treasurer.
 - Someone who was invited before a year was closed, and joined after, isn't in that year. Asking with `?surplus` gets them `year_closed`, like anyone else, and not 404.
 - When remainders tie, the cent goes to the member whose account is older, counting from their invitation.

@@ -12,7 +12,11 @@ import ./surplus { Surplus }
 import ./years { WhatIf }
 
 pub fn add_routes(edit router: http.Router<Text>) {
-  router.write("POST /years/:year/close", close_year)
+  // A closing names every member, and goes through every closed year inside its change. Without a
+  // time limit of its own, that would be stopped after a second of computing.
+  router.with(http.Options { max_body: 2_000_000, time_limit: 60s }, group => {
+    group.write("POST /years/:year/close", close_year)
+  })
 }
 
 data Approval is Json { shares: Map<Text, Surplus?> }  // by member id

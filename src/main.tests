@@ -984,6 +984,16 @@ test "someone who hadn't joined can't be named in a closing, and has no share of
   })
 }
 
+test "a closing has room to name 30,000 members" with scenarios {
+  with_server(() => {
+    entries = List.filled_by(30_000, n => "\"m{n.zero_pad(32)}\":9999999999999.99")
+    body = `{"shares":{` + entries.join(",") + "}}"
+    tere = log_in("tere")
+    _ = set_surplus(tere, 2024, "0")
+    expect conflict(tere.post("/years/2024/close", body)) == "shares_differ"
+  })
+}
+
 test "a closed year's reports stay as they were, while its timelines change" with scenarios {
   with_server(() => {
     (tere, ana, beto) = three_years_of_work()

@@ -1,6 +1,6 @@
-// Runs the built server at its limits, on real sockets and files: 1,000 agreements, and a member
-// with 100,000 timers in one leap year. A thousand of them have all 50 events, or as many as the
-// setting FULL_TIMERS says. slow/run.sh fills every one.
+// Runs the built server at its limits, on real sockets and files: 1,000 agreements, every year
+// closed since 1970, and a member with 100,000 timers in one leap year. A thousand of them have all
+// 50 events, or as many as the setting FULL_TIMERS says. slow/run.sh fills every one.
 import error
 import exec
 import json { Json }
@@ -13,6 +13,8 @@ const login = `{"name":"tere","password":"a long password"}`
 const terms = `{"limit_minutes":600,"priorities":["leave","client","internal","on_call"],"weights":{"client":1,"internal":0.8,"on_call":0.25,"leave":0.5},"leave_hours":{"days":[1,2,3,4,5,6,7],"from":"09:00","to":"17:00"}}`
 
 const year_minutes = 366 * 24 * 60
+const earlier_days = 19_723  // from 1970 through 2023
+const agreed_days = 634      // the last of those, which have an agreement
 const short_timers = 90_000
 const all_timers = 100_000
 const max_events = 50
@@ -52,12 +54,12 @@ data Correction is Json {
 }
 
 // The short timers are each a minute of client work. The rest all overlap, and are on call or on
-// leave for the whole year.
+// leave from 1970 to the end of the year.
 fn post_timer(tere: web.Client, n: Int, events: Int) {
   (kind, from, to) = if n < short_timers {
     ("client", n * 5, n * 5 + 1)
   } else {
-    (if n % 2 == 0 { "on_call" } else { "leave" }, 0, year_minutes)
+    (if n % 2 == 0 { "on_call" } else { "leave" }, -earlier_days * 24 * 60, year_minutes)
   }
 
   // A correction is the largest event. The last one replaces the others, which are all leave.
@@ -82,6 +84,16 @@ fn timed_get(tere: web.Client, path: Url) -> json.Doc {
   reply.json()
 }
 
+type Pesos = Decimal(2)
+data Surplus is Json { amount: Pesos }
+data Approval is Json { shares: Map<Text, Pesos> }
+
+fn close(tere: web.Client, year: Int, amount: Pesos, shares: Map<Text, Pesos>) -> json.Doc {
+  record = web.Request { method: "PUT", body: :json(json.encode(Surplus { amount })) }
+  _ = tere.request("/years/{year}/surplus", record)
+  tere.post("/years/{year}/close", :json(json.encode(Approval { shares }))).json()
+}
+
 fn check(holds: Bool, what: Literal) {
   if not holds { fail error.other("wrong: {what}") }
 }
@@ -95,13 +107,16 @@ fn main() {
 
   _ = tasks.map_index(devices, device => {
     for n in device..1_000 by devices {
-      from = time.date(minute((n - 634) * 24 * 60))
+      from = time.date(minute((n - agreed_days) * 24 * 60))
       _ = tere.post("/agreements", :json(json.encode(Agreement {
         from,
         terms: json.decode<json.RawJson>(terms),
       })))
     }
+  })
 
+  for year in 1970..2024 { _ = close(tere, year, 0, Map()) }
+  _ = tasks.map_index(devices, device => {
     for n in device..all_timers by devices {
       post_timer(tere, n, if n < full_timers { max_events } else { 1 })
     }
@@ -129,5 +144,14 @@ fn main() {
   check(timed_get(tere, "/years/2024/shares").at("members").items().count() == 1, "the shares")
   check(timed_get(tere, "/years/2024/chores").at("chore_minutes").int() == 0, "the chores")
   check(timed_get(tere, "/timers?status=held").at("timers").items().count() == 0, "the held timers")
+
+  // All of the time before 2024 is late. Under an agreement, a day of it weighs 480 minutes.
+  late = (earlier_days - agreed_days) * 24 * 60 + agreed_days * 480
+  check(own.at("carried_minutes").json().text() == "{late}.00", "the late time")
+  largest: Pesos = 9_999_999_999_999.99
+  closed = close(tere, 2024, largest, Map.of_pairs([(copy own.at("id").text(), largest)]))
+  check(closed.at("members").item(0).json().text() == own.json().text(), "the closing")
+  next = timed_get(tere, "/years/2025/share").at("member")
+  check(next.at("carried_minutes").json().text() == "0.00", "what's left to carry")
   check(exec.stop(server, :term, 10s) is :exited(0), "how the server stopped")
 }
