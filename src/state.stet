@@ -82,9 +82,9 @@ pub State is saved_state.Stored {
     kept_stays_closed = tx.keeps_rule("a closed year never changes", stays_closed)
     proved require kept_stays_closed
 
-    latest_closed = before.latest_closed()
     closed_in_order = closed_years.all_changes(before.closed_years, (year, _, _) => {
-      calendar.is_over(year, tx.now) and (latest_closed is none or latest_closed == year - 1)
+      latest = before.latest_closed()
+      calendar.is_over(year, tx.now) and (latest is none or latest == year - 1)
     })
 
     kept_closed_in_order = tx.keeps_rule("years close in order, once they're over", closed_in_order)
