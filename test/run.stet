@@ -1,15 +1,14 @@
 // Runs the built server at its limits, on real sockets and files: 1,000 agreements, every year
 // closed since 1970, and a member with 100,000 timers in one leap year. A thousand of them have all
 // 50 events, or as many as the setting FULL_TIMERS says. slow/run.sh fills every one.
-import error
 import exec
 import json { Json }
 import settings
 import tasks
 import time
 import web
+import ./driver { check, log_in, start }
 
-const login = `{"name":"tere","password":"a long password"}`
 const terms = `{"limit_minutes":600,"priorities":["leave","client","internal","on_call"],"weights":{"client":1,"internal":0.8,"on_call":0.25,"leave":0.5},"leave_hours":{"days":[1,2,3,4,5,6,7],"from":"09:00","to":"17:00"}}`
 
 const year_minutes = 366 * 24 * 60
@@ -19,24 +18,6 @@ const short_timers = 90_000
 const all_timers = 100_000
 const max_events = 50
 const devices = 50
-
-// Starts the server, and waits until it says that it's ready.
-fn start() -> exec.Child {
-  program = settings.program("PROGRAM") else panic("PROGRAM isn't set")
-  options = exec.Start {
-    output: :pipe,
-    error: :discard,  // It logs a line for each write.
-    settings: [
-      exec.EnvVar { name: "TREASURER_NAME", value: "tere" },
-      exec.EnvVar { name: "TREASURER_PASSWORD", value: "a long password" },
-    ],
-    overrides: exec.any_environment(),
-  }
-
-  :started(server) = exec.start(program, options) else panic("the server didn't start")
-  if Exec.stream(server, :output)?.next() is none { panic("the server didn't start") }
-  server
-}
 
 fn minute(n: Int) -> Moment {
   (time.parse("2024-01-01T00:00:00-03:00") else panic("that's a time")) + 1m * n
@@ -94,16 +75,10 @@ fn close(tere: web.Client, year: Int, amount: Pesos, shares: Map<Text, Pesos>) -
   tere.post("/years/{year}/close", :json(json.encode(Approval { shares }))).json()
 }
 
-fn check(holds: Bool, what: Literal) {
-  if not holds { fail error.other("wrong: {what}") }
-}
-
 fn main() {
-  url = settings.url("URL") else panic("URL isn't set")
   full_timers = settings.int("FULL_TIMERS", min: 1, max: all_timers) else 1_000
-  var tere = web.Client { site: web.site(url) }, server = start()
-  token = tere.post("/login", :json(login)).json().at("token").text()
-  tere.auth = web.bearer_from_secret(copy token, url)
+  var server = start()
+  tere = log_in()
 
   _ = tasks.map_index(devices, device => {
     for n in device..1_000 by devices {

@@ -1,0 +1,1 @@
+§¸|ÙJ«×¦kOjQñy´j<C|uì’Cø†‹ÑÑè¢w¦
