@@ -150,6 +150,17 @@ fn totals_to_pay(state: State, everyone: [Member], year: Year, now: Moment) -> L
   totals_for(state, everyone, year, carry.years_carried_into(state, year), now)
 }
 
+// Only claims call this, to name the totals that an open year is divided by.
+pub fn all_totals_to_pay(
+  state: State,
+  _treasurer: http.Staff<Text>,
+  everyone: [Member],
+  year: Year,
+  now: Moment,
+) -> List<MemberTotals> {
+  totals_to_pay(state, everyone, year, now)
+}
+
 // This is for a report on the year's own time, so it doesn't work out what an open year carries.
 pub fn all_totals(
   state: State,
@@ -191,10 +202,7 @@ fn division_of(totals: [MemberTotals], amount: Surplus?) -> Division {
   }
 
   claim every member in result.members {
-    (member.share is not none)
-      == (amount is not none
-        and totals.all(it => it.payable() >= 0)
-        and totals.any(it => it.payable() > 0))
+    (member.share is not none) == (amount is not none and totals.any(it => it.payable() > 0))
   }
 
   // Nobody is shown a share that's a cent or more from their own part.
@@ -243,7 +251,10 @@ pub fn own_share(
   claim if result is some((own, _)) { own.totals.id == viewer.reader.owner }
   claim if state.closed_years.row(year) is none {
     whole = division_of(totals_to_pay(state, everyone, year, now), amount)
-    result is some((own, total)) and whole.members.has(own) and total == whole.total_weighted
+    result is some((own, total))
+      and whole.members.find_where(it => it.totals.id == viewer.reader.owner) is some(at)
+      and own == whole.members[at]
+      and total == whole.total_weighted
   }
 
   if state.closed_years.get(year) is some(closed) {

@@ -102,26 +102,36 @@ pub fn shares_reply(
   now: Moment,
 ) -> SharesReply {
   // The shares add up to the amount that was asked about, or else to that year's recorded surplus.
-  claim result.surplus == (what_if.surplus else state.surpluses.row(year))
-  claim if result.surplus is some(pesos) and result.members.any(it => it.share is not none) {
+  // A closed year has only the surplus that it was closed with.
+  spec record = state.closed_years.row(year)
+  claim result.surplus == (record?.surplus else what_if.surplus else state.surpluses.row(year))
+  claim if result.surplus is some(pesos)
+      and (record is not none or result.members.any(it => it.share is not none)) {
     result.members.sum(it => (it.share else 0).units) == pesos.units
   }
 
-  // Each member is shown with their own totals, and with the share that those earn.
-  spec totals = access.all_totals(state, treasurer, everyone, year, now)
-  claim result.members.size == totals.size
-  claim every at, member in result.members {
-    member.id == totals[at].id
-      and member.name == totals[at].name
-      and member.time.minutes == totals[at].tally.minutes
-      and member.time.weighted_minutes == totals[at].tally.weighted
+  // In an open year, each member is shown with their own totals, and the share that those earn.
+  claim if record is none {
+    totals = access.all_totals_to_pay(state, treasurer, everyone, year, now)
+    result.members.size == totals.size and every at, member in result.members {
+      member.id == totals[at].id
+        and member.name == totals[at].name
+        and member.time.minutes == totals[at].tally.minutes
+        and member.time.weighted_minutes == totals[at].tally.weighted
+        and member.carried_minutes == totals[at].carried
+        and member.payable_minutes.units
+          == max(totals[at].tally.weighted.units + totals[at].carried.units, 0)
+    }
   }
 
-  claim if result.surplus is some(pesos)
-      and surplus.divide(pesos, totals.map(it => it.tally.weighted)) is some(shares) {
-    every at, member in result.members { member.share == shares[at] }
-  } else {
-    result.members.all(it => it.share is none)
+  claim if record is none {
+    totals = access.all_totals_to_pay(state, treasurer, everyone, year, now)
+    if result.surplus is some(pesos)
+        and surplus.divide(pesos, totals.map(it => it.payable())) is some(shares) {
+      every at, member in result.members { member.share == shares[at] }
+    } else {
+      result.members.all(it => it.share is none)
+    }
   }
 
   amount = surplus_for(state, year, what_if)
