@@ -130,6 +130,8 @@ fn totals_for(
       and totals.name == joined[at].name
       and totals.tally.is_earned_by(statuses, days)
       and totals.held_timers == statuses.count(it => it is :held(_))
+      and totals.carried.units
+        == carry.units_earned(statuses, paid_years) - carry.units_paid(totals.id, paid_years)
   }
 
   days = state.days_in(year)
@@ -147,6 +149,17 @@ fn totals_for(
 }
 
 fn totals_to_pay(state: State, everyone: [Member], year: Year, now: Moment) -> List<MemberTotals> {
+  // Over the paid years and this one, no minute is lost. Anyone who's been paid for more than
+  // they've earned gets nothing more, so none is paid twice.
+  spec joined = everyone.filter(member => not member.invited)
+  spec paid_years = carry.years_carried_into(state, year)
+  claim every at, totals in result {
+    statuses = own_statuses(state, Viewer { reader: private_rows.read_as(joined[at].id) }, now)
+    earned = carry.units_earned(statuses, paid_years) + totals.tally.weighted.units
+    paid = carry.units_paid(totals.id, paid_years) + totals.payable().units
+    paid == earned or (paid > earned and totals.payable() == 0)
+  }
+
   totals_for(state, everyone, year, carry.years_carried_into(state, year), now)
 }
 

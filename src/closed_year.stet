@@ -32,7 +32,16 @@ pub fn ClosedYear.own_share(self, viewer: Viewer) -> MemberShare? {
 }
 
 pub fn ClosedYear.payable_to(self, viewer: Viewer) -> WeightedMinutes {
+  claim result.units == @units_paid(viewer.member_id())
+
   if @own_share(viewer) is some(own) { own.totals.payable() } else { 0 }
+}
+
+// The payable minutes that this year's report shows for a member, in hundredths.
+pub spec fn ClosedYear.units_paid(self, id: Str) -> Int {
+  at = @division.members.find_where(it => it.totals.id == id) else return 0
+  totals = @division.members[at].totals
+  max(totals.tally.weighted.units + totals.carried.units, 0)
 }
 
 pub fn ClosedYear.total_weighted(self) -> WeightedMinutes { @division.total_weighted }

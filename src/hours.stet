@@ -209,7 +209,7 @@ pub spec fn Tally.is_earned_by(self, statuses: [Status], days: [Day]) -> Bool {
   }) and @weighted.units == days.sum(day => weighted_earned(statuses, day))
 }
 
-spec fn weighted_earned(statuses: [Status], day: Day) -> Int {
+pub spec fn weighted_earned(statuses: [Status], day: Day) -> Int {
   weights = day.terms.weights
   weights.client.units * minutes_earned(statuses, day, :client)
     + weights.internal.units * minutes_earned(statuses, day, :internal)

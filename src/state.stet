@@ -36,7 +36,14 @@ pub fn State.is_closed(self, year: Int) -> Bool {
   Year.of(year) is some(key) and @closed_years.has(key)
 }
 
-pub fn State.latest_closed(self) -> Year? { @closed_years.all().keys().max() }
+pub fn State.latest_closed(self) -> Year? {
+  claim if result is some(latest) { @closed_years.row(latest) is not none }
+  claim every year: Year {
+    if @closed_years.row(year) is not none { result is some(latest) and year <= latest }
+  }
+
+  @closed_years.all().keys().max()
+}
 
 // Whether this date is in or before a closed year.
 pub fn State.is_closed_through(self, date: Date) -> Bool {
