@@ -199,6 +199,8 @@ fn division_of(totals: [MemberTotals], amount: Surplus?) -> Division {
     result.members.sum(it => (it.share else 0).units) == pesos.units
   }
 
+  claim every member in result.members { (member.share else 0) >= 0 }
+
   // Everyone is listed once, with the share that their own payable minutes earn. They all have one
   // whenever there's a surplus and work to divide it by.
   claim result.members.size == totals.size
@@ -245,6 +247,12 @@ pub fn all_shares(
   amount: Surplus?,
   now: Moment,
 ) -> Division {
+  claim if state.closed_years.row(year) is some(closed) {
+    result.members.sum(it => (it.share else 0).units) == closed.surplus.units
+  } else if amount is some(pesos) and result.members.any(it => it.share is not none) {
+    result.members.sum(it => (it.share else 0).units) == pesos.units
+  }
+
   if state.closed_years.get(year) is some(closed) { return closed.all_shares(treasurer) }
 
   division_of(totals_to_pay(state, everyone, year, now), amount)

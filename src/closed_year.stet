@@ -14,11 +14,14 @@ pub data Stamp is Json { by: Text, at: Moment }
 // The shares are saved as they were approved, so that a later way of dividing can't move them.
 pub type ClosedYear { pub readonly stamp: Stamp, pub readonly surplus: Surplus, division: Division }
   claim @division.members.sum(it => (it.share else 0).units) == @surplus.units
+  claim every member in @division.members { (member.share else 0) >= 0 }
 
 pub ClosedYear is store.Row
 
 // Returns none unless the shares pay out the whole surplus.
 pub fn ClosedYear.of(take stamp: Stamp, amount: Surplus, take division: Division) -> ClosedYear? {
+  proved require every member in division.members { (member.share else 0) >= 0 }
+
   if division.members.sum(it => (it.share else 0).units) != amount.units { return none }
 
   ClosedYear { stamp, surplus: amount, division }

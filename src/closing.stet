@@ -9,7 +9,7 @@ import ./calendar { Year }
 import ./closed_year { ClosedYear, Stamp }
 import ./state { database, State }
 import ./surplus { Surplus }
-import ./years { WhatIf }
+import ./years { SharesReply, WhatIf }
 
 pub fn add_routes(edit router: http.Router<Text>) {
   // A closing names every member, and goes through every closed year inside its change. Without a
@@ -19,7 +19,7 @@ pub fn add_routes(edit router: http.Router<Text>) {
   })
 }
 
-data Approval is Json { shares: Map<Text, Surplus?> }  // by member id
+pub data Approval is Json { shares: Map<Text, Surplus?> }  // by member id
 
 fn Approval.amount_for(self, id: Str) -> Surplus {
   if @shares.get(id) is some(some(amount)) { amount } else { 0 }
@@ -48,7 +48,7 @@ fn close_year(
   })
 }
 
-type Refusal = year_closed | not_over | out_of_order | no_surplus | shares_differ
+pub type Refusal = year_closed | not_over | out_of_order | no_surplus | shares_differ
 
 // Saves the year's report as it now stands, unless this is a repeat.
 fn close(
@@ -59,6 +59,21 @@ fn close(
   approval: Approval,
   stamp: Stamp,
 ) {
+  // A refusal or a repeat saves nothing.
+  claim if fails or (old state).is_closed(year) { identical(state, old state) }
+
+  // Otherwise the year is closed with its recorded surplus, and everyone has what was approved.
+  claim if succeeds and not (old state).is_closed(year) {
+    state.closed_years.row(year)?.surplus == state.surpluses.row(year)
+  }
+
+  claim if succeeds {
+    state.closed_years.row(year) is some(closed)
+      and every member in closed.all_shares(treasurer).members {
+        (member.share else 0) == approval.amount_for(member.totals.id)
+      }
+  }
+
   if state.closed_years.get(year) is some(earlier) {
     if not approval.matches(earlier.all_shares(treasurer)) { fail Refusal.year_closed }
     return
@@ -73,6 +88,24 @@ fn close(
 
   closed = ClosedYear.of(stamp, amount, division) else fail Refusal.shares_differ
   state.closed_years.insert(year, closed)
+}
+
+// Closing a year changes nothing in its shares report but `closed`. Nothing calls this.
+pub fn closing_keeps_report(
+  edit state: State,
+  treasurer: Staff<Text>,
+  everyone: [Member],
+  year: Year,
+  approval: Approval,
+  stamp: Stamp,
+) -> Bool {
+  claim if succeeds { result }
+
+  as_recorded = WhatIf { surplus: none }
+  open = years.shares_reply(state, treasurer, everyone, year, as_recorded, stamp.at)
+  close(edit state, treasurer, everyone, year, approval, stamp)
+  closed = years.shares_reply(state, treasurer, everyone, year, as_recorded, stamp.at)
+  closed == SharesReply { ..open, closed: closed.closed }
 }
 
 fn error_for(refusal: Refusal) -> error.Error {

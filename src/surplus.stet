@@ -14,6 +14,8 @@ pub fn divide(surplus: Surplus, work: [WeightedMinutes]) -> List<Pesos>? {
     shares.size == work.size and shares.sum(share => share.units) == surplus.units
   }
 
+  claim if result is some(shares) { shares.all(share => share >= 0) }
+
   // Each share is less than a cent from the member's exact part.
   claim if result is some(shares) {
     every i in 0..work.size {

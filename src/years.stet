@@ -110,6 +110,8 @@ pub fn shares_reply(
     result.members.sum(it => (it.share else 0).units) == pesos.units
   }
 
+  claim every member in result.members { (member.share else 0) >= 0 }
+
   // In an open year, each member is shown with their own totals, and the share that those earn.
   claim if record is none {
     totals = access.all_totals_to_pay(state, treasurer, everyone, year, now)
@@ -136,12 +138,15 @@ pub fn shares_reply(
 
   amount = surplus_for(state, year, what_if)
   division = access.all_shares(state, treasurer, everyone, year, amount, now)
+  lines = division.members.map(reply_for)
+  prove lines.sum(it => (it.share else 0).units)
+    == division.members.sum(it => (it.share else 0).units)
   SharesReply {
     year,
     closed: state.closed_years.get(year)?.stamp,
     surplus: amount,
     total_weighted_minutes: division.total_weighted,
-    members: division.members.map(reply_for),
+    members: lines,
   }
 }
 
