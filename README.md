@@ -39,6 +39,36 @@ call $ana /years/2026/share
 call $tere /years/2026/chores
 ```
 
+## Closing a year
+A year's shares keep moving until the treasurer closes it. Once it has ended, record its surplus, which is 0 after a loss, and take its report to the assembly. Then send the approved amounts by member id, **before you pay them**. To go on from the example above:
+
+```sh
+call $tere /years/2026/shares   # the report, with each member's id and share
+ana_id=$(call $ana /years/2026/share | python3 -c "import json, sys; print(json.load(sys.stdin)['member']['id'])")
+call $tere /years/2026/close --json "{\"shares\": {\"$ana_id\": 1000000.00}}"
+
+# Ana enters an hour of 2026 late. That year stays as it was, and 2027 has 60 carried minutes.
+call $ana /timers/t3/correct --json '{"device": "laptop", "at": "2027-01-05T09:00:00-03:00",
+  "kind": "client", "start": "2026-12-30T10:00:00-03:00", "end": "2026-12-30T11:00:00-03:00"}'
+call $ana /years/2027/share
+```
+
+**There's no reopening, so begin with the earliest year that you want to close.** Those before it stay open for good, and nothing is carried from them. Held and running timers don't prevent closing.
+
+A member who's left out, or a null share, counts as 0.00. The reply is the year's shares report, or else 409 for the first of these that applies, and then nothing is saved.
+
+| Error | Why |
+|-|-|
+| `year_closed` | It's closed already. But a repeat with the same amounts gets the first reply again |
+| `not_over` | It hasn't ended in Buenos Aires |
+| `out_of_order` | Some year is closed, and this isn't the one after the latest |
+| `no_surplus` | None is recorded |
+| `shares_differ` | The amounts aren't those of the report at that moment, name someone who isn't in it, or don't add up to the surplus |
+
+A closed year's shares and chores stay as they were, and both share reports have `"closed": {"by": ID, "at": TIME}` in place of null. Someone who joins later gets 404 for their own share. Recording its surplus, asking with `?surplus`, or recording an agreement that's dated in or before it gets 409 `year_closed`. Timer events are accepted whatever their dates, and timelines show the time as it now stands.
+
+**Late time** goes to the year after the latest closed one. There, a member's `carried_minutes` is the weighted minutes that their timers now earn in all closed years, less their `payable_minutes` in those years. It may be negative, and in any other open year it's 0. `payable_minutes` is the year's own weighted minutes plus those, but never below 0, so what can't be taken back in one year is taken back in the next. `time` and the chores report leave carried time out.
+
 ## Routes
 Bodies and replies are JSON, times are RFC 3339, and a refusal is `{"error": CODE, "message": …}`. All but /join, /login and /healthz need `Authorization: Bearer TOKEN`. Those marked T are for the treasurer.
 
@@ -56,6 +86,7 @@ Bodies and replies are JSON, times are RFC 3339, and a refusal is `{"error": COD
 | `GET /years/:year/shares` | T | ?surplus | Everyone's totals and shares |
 | `GET /years/:year/chores` | T | | Each member's part of the internal duties, and their Gini coefficient, which is 0 if they're even |
 | `PUT /years/:year/surplus` | T | amount | Records the surplus, or an estimate of it |
+| `POST /years/:year/close` | T | shares | Closes the year with the approved amounts |
 | `GET /agreements` | | | Every agreement, with who recorded it and when |
 | `POST /agreements` | T | from, terms | Records weights, priorities, a limit and any leave hours, from a date on |
 | `DELETE /agreements/:id` | T | | Withdraws one that hasn't begun |
@@ -75,7 +106,7 @@ The device chooses a timer's id, such as a UUID, and `at` is when its owner pres
 - A correction that's longer than the limit gets 409 `past_limit`, unless it has `"confirmed": true`. The limit is the timer's own if its start has arrived, and otherwise the one in force on the date of the correction's `start`. A repeat of one that was accepted gets 200, with or without `confirmed`.
 - A counted timer covers each of its minutes. But on a date whose agreement has `leave_hours`, leave covers only those from `from` up to `to`, and only on the `days` that it lists. Outside them it earns nothing and displaces nothing, though all of its length still counts toward the limit. Days go from 1 for Monday to 7 for Sunday, with at least one and none twice. Times are HH:MM, `from` is before `to`, and `to` may be 24:00.
 - Each minute goes to one kind of time: the first in that date's priorities that has a timer covering it. It's then multiplied by that date's weight for the kind.
-- The surplus is divided in proportion to the year's weighted minutes. Each share is rounded down, and the leftover cents go to the largest remainders.
+- The surplus is divided in proportion to the year's `payable_minutes`, whose sum is `total_weighted_minutes`. Each share is rounded down, and the leftover cents go to the largest remainders.
 
 **Put `leave_hours` in every agreement.** Under the founding terms, or an agreement that leaves it out, leave counts around the clock. A week off, with the weekends on either side, then earns 232 hours, while a colleague who works that week earns 40. An agreement doesn't inherit the hours of the one before it.
 
@@ -89,11 +120,14 @@ NOTES.md has the open questions and the smaller rules.
 - **A forgotten timer** is held, and isn't counted without a correction, or a confirmation that was made no earlier than its end. Any correction that's confirmed or within the limit releases it, and so does any confirmation that isn't dated before its start. A timer that was stopped in time or confirmed, and never corrected or discarded, is counted in full, unless it has no start or was stopped before it. It's then held.
 - **A new timer earns for longer than its limit only if its owner vouched for it,** whatever events it's sent and in whatever order. That takes a confirmation that arrived after its start, or `confirmed` on the correction that counts. A correction is measured against the limit as it was when it arrived.
 - **The latest correction or discard** decides a timer's status, so what was discarded or replaced earns nothing. Any timer can be taken back, by a discard that's dated after its corrections.
-- **The shares** in the treasurer's report add up to the surplus exactly, and each is less than a cent from its member's exact part. Leftover cents go to the largest remainders, and in a tie to the member who is listed first. Everyone has a share whenever there's a surplus and someone has weighted time. A member is given their own line of the division that the treasurer gets.
+- **The shares** in the treasurer's report add up to the surplus exactly, none is negative, and each is less than a cent from its member's exact part. Leftover cents go to the largest remainders, and in a tie to the member who is listed first. Everyone has a share whenever there's a surplus and someone has payable minutes. A member is given their own line of the division that the treasurer gets.
+- **Closing a year** succeeds only if each member's share is the approved amount, and changes nothing in its shares report but `closed`. A refusal or a repeat saves nothing.
+- **A closed year's three reports** depend on nothing but what was saved at closing. No route can change or remove that, record the year's surplus, or add an agreement that's dated in or before it. Only the treasurer can close a year, and only in order.
+- **No late minute is lost or paid twice.** Over the closed years and the next one, a member's payable minutes add up to at least what their timers now earn in them. They add up to more only if the closed years already paid for more, and the member then has none in the next.
 - **A timer takes each new event** until it has 50, except a second start, an unconfirmed correction that's past the limit, and a confirmation while it's held as `never_started`. It never has more than 53, and a repeat changes nothing.
 - **No route can** change another member's timer, remove a timer, or drop or reorder its events. None can start one under any limit but the one in force on its date, or change that limit afterward. Only the treasurer can change agreements or a surplus, and nobody can edit or remove an agreement that has begun.
 - **A stored timer can be opened** only for its owner, or by the one function that adds up yearly totals.
-- **The yearly reports** depend on nothing in the timers but each member's minutes of each kind, weighted minutes and number of held timers. A member's own share depends only on their own totals and on the others' weighted minutes.
+- **An open year's reports** depend on nothing in the timers but each member's minutes of each kind, weighted minutes, carried minutes and number of held timers. A member's own share depends only on their own totals and on the others' payable minutes.
 
 **Where the proofs stop:**
 - They trust the library's store, sign-in and time zone, and they don't rule out a panic, which fails that request.
@@ -103,11 +137,13 @@ NOTES.md has the open questions and the smaller rules.
 **Checked at every write:** the rules about what a route can change, again, and the quotas of timers and agreements, which aren't proved.
 
 **Only tested:**
-- That days change at midnight in Buenos Aires, and so which date a moment has and when an agreement has begun. Likewise, which minute a time such as 09:00 is on a date.
+- That days change at midnight in Buenos Aires, and so which date a moment has and when an agreement has begun or a year is over. Likewise, which minute a time such as 09:00 is on a date.
 - The arithmetic of the chores report, the count of held timers, and that members are listed oldest first.
 - That the handlers pass the right events, callers, members and dates to the proved functions, save each event that they accept, and show the answers to the right people. The timeline is put together in its handler. Timelines and shares are compared with a plain model of five members that goes hour by hour, and each route is tried as each kind of caller.
 - That a correction whose timer has no start is measured by the limit of the date that it begins.
 - That no other route gives away a member's timers. The treasurer and another member call the routes in two worlds where only those timers differ, and have to get the same replies.
+- That a closing with the right amounts is accepted, which refusal any other gets, and how its amounts are read. Likewise, that the chores report is the same just after closing as before, and that `?surplus` is refused for a closed year. The plain model closes years too, and closings are raced against timers, agreements, surpluses and crashes.
+- That data from before years could be closed opens with the same shares (test/old_data.stet).
 - That there's just one treasurer, through restarts and handovers.
 - That accepted events survive crashes, power failures and devices that post at the same time.
-- Size. test/run.stet gives the built server a member with 100,000 timers in one year, of which a thousand have all 50 events. slow/run.sh fills every one, and isn't part of the gate. By hand, with those five million events, a projection took 0.25 s and a year's timeline 0.75 s. The server took 680 MB, and 1.2 GB with 20 timelines at once. A projection for 50 members with a million timers, of one event each, took 0.3 s.
+- Size. test/run.stet gives the built server a member with 100,000 timers in one year, of which a thousand have all 50 events. slow/run.sh fills every one, and isn't part of the gate. By hand, with those five million events, a projection took 0.25 s and a year's timeline 0.75 s. The server took 680 MB, and 1.2 GB with 20 timelines at once. A projection for 50 members with a million timers, of one event each, took 0.3 s. The year after the latest closed one takes longer with each year that's closed. With 100,000 timers that each ran through all of 56 closed years, a projection took 2 s and a closing 3.5 s, during which other writes wait. With those 50 members and 55 closed years, each took under a second.
