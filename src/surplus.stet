@@ -69,6 +69,8 @@ pub fn divide(surplus: Surplus, work: [WeightedMinutes]) -> List<Pesos>? {
   }
 
   leftover = surplus.units - cents.sum()
+
+  // The remainders add up to just the cents that are left over.
   prove remainders.sum() == leftover * whole
   extra = extra_cents(remainders, leftover)
   proof exact_shares_get_none(remainders, extra, whole)
