@@ -3,8 +3,9 @@
 ## Open questions
 Each has the answer that the program gives today.
 
-- **What if time can never be taken back?** Someone who was paid for time that they later discard, and who then works no more, keeps negative `carried_minutes` in each following year. Nothing writes it off.
-- **Should late time wait for a year that has a surplus?** It's carried into the next year whatever that year's surplus is. If that year closes with 0, those minutes count as paid, like the year's own.
+- **Should a confirmation cover a move that came after it?** Not if the move makes the timer start earlier than it did when it was confirmed. Past the limit, it's then held until it's confirmed anew. Treating it just as if start had been pressed there would break rule 12, and a mistyped year would earn a year.
+- **Should a move to another date bring that date's limit?** It doesn't, since rule 8 fixes the limit once the start has arrived. It stays that of the date on which start was pressed.
+- **Should a move release a forgotten timer?** It does if the timer is then within its limit, as if start had been pressed there. So rule 3 measures a timer from its moved start.
 
 ## Rules that must always hold
 1. No minute of my time is credited twice. Where several of my timers cover a minute, it goes to the kind of time that we agreed comes first, and it isn't lost.
@@ -21,12 +22,16 @@ Each has the answer that the program gives today.
 12. No new timer earns for longer than its limit unless I vouched for it, when its start was already on record or in the correction itself. For a correction, that's the limit when it arrived.
 13. Once a year is closed, its surplus, totals and shares never change, whatever anyone does.
 14. No minute of mine is paid twice or lost. Over the closed years and the next one, my payable minutes add up to what my timers now earn in them, plus only what's still to be taken back.
+15. Moving my timer's start never stops it, or changes its end or its kind.
+16. Sending a move again, or the start that it replaced, changes nothing.
 
 ## Other rules
 - Before the first agreement, every kind of time weighs 1, the priorities are client work, internal duties, on-call time and leave, the limit is 12 hours, and leave counts around the clock.
 - An agreement may be backdated as far as the day after the latest closed year, and then changes the weights, priorities and leave hours of past days. Every member can see who recorded it and when.
 - The unbilled chores are the internal duties. On-call time isn't one.
 - A year is a calendar year in Buenos Aires. Until it's closed, a late correction still moves its shares.
+- Minutes that can't be taken back are never written off. Someone who was paid for time that they later discard, and who then works no more, keeps negative `carried_minutes` in each following year.
+- Late time is carried into the next year whatever that year's surplus is. If that year closes with 0, those minutes count as paid, like the year's own.
 - In a closing, a null counts as 0.00 both in the approved amounts and in the report. An id that isn't in the report is refused even with 0.00, so in a repeat it gets `year_closed`.
 - A closing's body may have 2 MB, which is room for over 30,000 members. Other writes wait while it's checked.
 - A repeat of a closing gets the first reply even if it comes from a later treasurer.
@@ -39,7 +44,9 @@ Each has the answer that the program gives today.
 - An agreement that's recorded after a timer's start has arrived neither holds nor releases it.
 - A correction is measured once, when it arrives. It still counts if its timer's start comes later and brings a lower limit.
 - A second, different start for a timer gets 409. Confirming or discarding an unknown timer gets 404.
-- A confirmation that an earlier version saved before its timer's start still vouches for that start, even if it only arrives now.
+- A confirmation vouches for the start as its owner could have seen it, and for any later one. That leaves out a move that arrived after the confirmation, or was made after it.
+- A confirmation that an earlier version saved before its timer's start still vouches for that start as it was pressed, even if it only arrives now.
+- A move whose `start` is after its `at` gets 400 `starts_after_move`. A discarded timer still shows its moved start.
 - Of two corrections or discards with the same `at`, the one that arrives later wins. Only a correction brings back a discarded timer.
 - A time can't be before 1970, or over five minutes ahead of the server's clock. So leave is entered after it's taken.
 - An agreement can be withdrawn until 23:55 on the day before its date. From then on it counts as begun, since a device that's ahead may have started a timer under it.
