@@ -131,8 +131,9 @@ pub State is saved_state.Stored {
 
     limit_as_agreed = timers.all_changes(before.timers, (_, old_row, new_row) => {
       updated = access.read_timer(writer, new_row else return false) else return false
-      start = updated.start() else return true
-      had_started = old_row is some(row) and access.read_timer(writer, row)?.start() is not none
+      start = updated.pressed_start() else return true
+      had_started =
+        old_row is some(row) and access.read_timer(writer, row)?.pressed_start() is not none
       if had_started { return true }
 
       agreed = terms.in_force(before.agreements.all().values(), calendar.date_of(start.at))

@@ -17,6 +17,7 @@ pub type Action =
   | confirm        // Vouches for the timer, and stops it if nothing else has.
   | correct(Work)  // Replaces whatever the timer measured.
   | discard
+  | move(Moment)  // Says when the work really began.
 
 pub data Event { action: Action, at: Moment, device: Device }
 
@@ -61,7 +62,10 @@ pub fn Timer.record(
   claim if not (old @events).has(event) {
     if event.action is :start(_) and not is_first_start {
       fails Refusal.already_started
-    } else if event.action is :confirm and (old @events).all(it => it.action is :stop | :confirm) {
+    } else if event.action is :confirm
+        and (old @events).all(it => it.action is not :start(_) | :correct(_) | :discard) {
+      fails Refusal.never_started
+    } else if event.action is :move(_) and not has_started(old @events) {
       fails Refusal.never_started
     } else if event.action is :correct(work)
         and work.end - work.start > 1m * allowed
@@ -86,15 +90,16 @@ pub fn Timer.record(
   next.events.push(event)
   match event.action {
     :start(_) => {
-      if @start() is not none { fail Refusal.already_started }
+      if @pressed_start() is not none { fail Refusal.already_started }
       next.limit_minutes = limit_minutes
     }
     :correct(work) => {
       length = work.end - work.start
-      limit = if @start() is none { limit_minutes } else { @limit_minutes }
+      limit = if @pressed_start() is none { limit_minutes } else { @limit_minutes }
       if length > 1m * limit and not is_confirmed { fail Refusal.past_limit(length, limit) }
     }
     :confirm => if @status(event.at) == :held(:never_started) { fail Refusal.never_started }
+    :move(_) => if @pressed_start() is none { fail Refusal.never_started }
     :stop | :discard => {}
   }
 
@@ -118,14 +123,14 @@ fn Timer.stage(self) -> Int {
 // Whether this timer has all of an earlier one's events, and its limit too if that had started.
 pub fn Timer.follows_from(self, earlier: Timer) -> Bool {
   @events.first_items(earlier.events.size) == earlier.events
-    and (earlier.start() is none or @limit_minutes == earlier.limit_minutes)
+    and (earlier.pressed_start() is none or @limit_minutes == earlier.limit_minutes)
 }
 
 spec fn has_started(events: [Event]) -> Bool { events.any(it => it.action is :start(_)) }
 
 pub data Start { kind: Kind, at: Moment }
 
-pub fn Timer.start(self) -> Start? {
+pub fn Timer.pressed_start(self) -> Start? {
   claim if result is some(found) {
     @events.any(it => it.action == :start(found.kind) and it.at == found.at)
   } else {
@@ -137,6 +142,25 @@ pub fn Timer.start(self) -> Start? {
   }
 
   none
+}
+
+// Returns the start that counts, which is the one that was pressed unless it's been moved.
+pub fn Timer.start(self) -> Start? {
+  pressed = try @pressed_start()
+  Start { ..pressed, at: moved_start(@events) else pressed.at }
+}
+
+// Returns where the latest move put the start. Of two that were made at the same time, that's the
+// one that arrived last.
+fn moved_start(events: [Event]) -> Moment? {
+  var latest: (Moment, Moment)? = none
+  for event in events {
+    :move(start) = event.action else continue
+    if latest is some((made, _)) and made > event.at { continue }
+    latest = (event.at, start)
+  }
+
+  (try latest).1
 }
 
 // Several devices may stop a timer, and it ended when the first of them did.

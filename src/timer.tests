@@ -128,6 +128,43 @@ test "a full timer takes one event for each stage, and one that would do nothing
   expect timer.events.size == 53 and timer.status(hour(100)) == :discarded
 }
 
+fn moved(to: Int, at: Int) -> Event { event(:move(hour(to)), at) }
+
+test "the latest move says when a timer started, and in a tie the one that arrived last" {
+  stopped = [started, event(:stop, 9)]
+  expect status_of(stopped + [moved(0, at: 5)]) == :counted(work(:client, 0, 9))
+  expect status_of(stopped + [moved(3, at: 6), moved(2, at: 5)]) == :counted(work(:client, 3, 9))
+  expect status_of(stopped + [moved(3, at: 5), moved(2, at: 5), moved(3, at: 5), started])
+    == :counted(work(:client, 2, 9))
+}
+
+test "a timer is measured from its moved start, against the limit that it started under" {
+  expect status_of([started, moved(0, at: 2)], now: 10) == :running
+  expect status_of([started, moved(0, at: 2)], now: 11) == :held(:past_limit)
+  expect status_of([started, event(:stop, 3), moved(4, at: 5)]) == :held(:stopped_before_start)
+
+  var timer = timer_of([started, event(:stop, 30)])
+  timer.record(moved(19, at: 31), 6_000)
+  expect timer.status(hour(100)) == :held(:past_limit)
+  timer.record(moved(20, at: 32), 60)
+  expect timer.status(hour(100)) == :counted(work(:client, 20, 30))
+}
+
+test "a move needs a start, and gives way to any correction or discard" {
+  corrected = work(:leave, 2, 4)
+  expect timer_of([event(:stop, 3), moved(0, at: 5)]) fails :never_started
+  expect timer_of([event(:correct(corrected), 4), moved(0, at: 5)]) fails :never_started
+  expect status_of([event(:correct(corrected), 4), started, moved(0, at: 5)]) == :counted(corrected)
+  expect status_of([started, moved(0, at: 5), event(:discard, 4)]) == :discarded
+}
+
+test "a full timer takes a move only if that releases it" {
+  var timer = timer_of([started] + List.filled_by(49, i => event(:stop, 30 + i)))
+  expect timer.record(moved(19, at: 80), 600) fails :too_many_events
+  expect timer.record(moved(20, at: 80), 600) succeeds
+  expect timer.record(moved(21, at: 81), 600) fails :too_many_events
+}
+
 type Hour = Int where 0 <= it <= 30
 type Later = stop | confirm | correct(Kind) | discard
 

@@ -69,7 +69,7 @@ fn discard(caller: SignedIn<Text>, request: Request, id: TimerId, body: Press) -
 fn can_open_timer(action: Action) -> Bool {
   match action {
     :start(_) | :stop | :correct(_) => true
-    :confirm | :discard => false
+    :confirm | :discard | :move(_) => false
   }
 }
 
@@ -156,7 +156,7 @@ pub fn reply_for(id: Str, shown: Timer, now: Moment) -> TimerReply {
   }
 }
 
-type EventName = start | stop | confirm | correct | discard
+type EventName = start | stop | confirm | correct | discard | move
 
 data EventReply {
   event: EventName,
@@ -174,6 +174,7 @@ fn event_reply(event: Event) -> EventReply {
     :stop => plain
     :confirm => EventReply { ..plain, event: :confirm }
     :discard => EventReply { ..plain, event: :discard }
+    :move(to) => EventReply { ..plain, event: :move, start: local_text(to) }
     :correct(Work { kind, start: from, end }) => {
       EventReply { ..plain, event: :correct, kind, start: local_text(from), end: local_text(end) }
     }
