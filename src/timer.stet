@@ -150,12 +150,13 @@ pub fn Timer.start(self) -> Start? {
   Start { ..pressed, at: moved_start(@events) else pressed.at }
 }
 
-// Returns where the latest move put the start. Of two that were made at the same time, that's the
-// one that arrived last.
-fn moved_start(events: [Event]) -> Moment? {
+// Returns where the latest move put the start, leaving out any that was made after `made_by`. Of
+// two that were made at the same time, the latest is the one that arrived last.
+fn moved_start(events: [Event], made_by: Moment? = none) -> Moment? {
   var latest: (Moment, Moment)? = none
   for event in events {
     :move(start) = event.action else continue
+    if made_by is some(cutoff) and event.at > cutoff { continue }
     if latest is some((made, _)) and made > event.at { continue }
     latest = (event.at, start)
   }
@@ -179,6 +180,20 @@ spec fn is_earliest_stop(events: [Event], stop: Moment?) -> Bool {
   end = stop else return events.all(it => it.action is not :stop | :confirm)
   events.any(it => it.action is :stop | :confirm and it.at == end)
     and events.all(it => it.action is not :stop | :confirm or it.at >= end)
+}
+
+// Whether its owner has vouched for the timer as far back as `start`. A confirmation goes back only
+// to the start that they could have seen, so a later move can't stretch it.
+fn Timer.is_confirmed_from(self, start: Moment) -> Bool {
+  pressed = @pressed_start() else return false
+  for at, event in @events {
+    if event.action is not :confirm { continue }
+
+    seen = moved_start(@events[..at], made_by: event.at) else pressed.at
+    if seen <= start { return true }
+  }
+
+  false
 }
 
 // Returns the latest correction or discard. Of two that were made at the same time, that's the one
@@ -272,9 +287,7 @@ pub fn Timer.status(self, now: Moment) -> Status {
   limit = 1m * @limit_minutes
   end = @stopped_at() else return if now - start.at > limit { :held(:past_limit) } else { :running }
   if end < start.at { return :held(:stopped_before_start) }
-
-  is_confirmed = @events.any(event => event.action is :confirm)
-  if end - start.at > limit and not is_confirmed { return :held(:past_limit) }
+  if end - start.at > limit and not @is_confirmed_from(start.at) { return :held(:past_limit) }
 
   :counted(Work { kind: start.kind, start: start.at, end })
 }

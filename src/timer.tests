@@ -158,6 +158,39 @@ test "a move needs a start, and gives way to any correction or discard" {
   expect status_of([started, moved(0, at: 5), event(:discard, 4)]) == :discarded
 }
 
+test "a confirmation doesn't vouch for time that a later move adds" {
+  confirmed: List<Event> = [event(:start(:client), 20), event(:confirm, 25)]
+  expect status_of(confirmed + [moved(15, at: 30)]) == :counted(work(:client, 15, 25))
+
+  stretched = confirmed + [moved(14, at: 30)]
+  expect status_of(stretched) == :held(:past_limit)
+  expect status_of(stretched + [event(:confirm, 25)]) == :held(:past_limit)
+  expect status_of(stretched + [event(:confirm, 30)]) == :counted(work(:client, 14, 25))
+}
+
+test "a confirmation doesn't vouch for a move that arrived after it, or was made after it" {
+  (late_start, confirmation) = (event(:start(:client), 20), event(:confirm, 25))
+  expect status_of([late_start, confirmation, moved(0, at: 21)]) == :held(:past_limit)
+  expect status_of([late_start, moved(0, at: 26), confirmation]) == :held(:past_limit)
+  expect status_of([late_start, moved(0, at: 21), confirmation]) == :counted(work(:client, 0, 25))
+}
+
+test "a confirmed timer still counts when it's moved within what was confirmed" {
+  shortened: List<Event> = [started, event(:confirm, 30), moved(5, at: 31)]
+  expect status_of(shortened) == :counted(work(:client, 5, 30))
+  expect status_of(shortened + [moved(1, at: 32)]) == :counted(work(:client, 1, 30))
+
+  // The start that was pressed had been replaced by the time of this confirmation.
+  expect status_of([started, moved(5, at: 6), event(:confirm, 30), moved(1, at: 31)])
+    == :held(:past_limit)
+}
+
+test "a confirmation that an earlier version saved before the start doesn't vouch for a move" {
+  var saved = confirmed_early
+  for each_event in [started, moved(0, at: 2)] { saved.record(each_event, 600) }
+  expect saved.status(hour(100)) == :held(:past_limit)
+}
+
 test "a full timer takes a move only if that releases it" {
   var timer = timer_of([started] + List.filled_by(49, i => event(:stop, 30 + i)))
   expect timer.record(moved(19, at: 80), 600) fails :too_many_events
