@@ -75,6 +75,7 @@ Bodies and replies are JSON, times are RFC 3339, and a refusal is `{"error": COD
 | Route | | Body or query | What it does |
 |-|-|-|-|
 | `POST /timers/:id/start` | | device, at, kind | Starts a timer. The kinds are `client`, `internal`, `on_call` and `leave` |
+| `POST /timers/:id/move` | | device, at, start | Says when the work really began, and leaves the timer running if it was |
 | `POST /timers/:id/stop` | | device, at | Stops it |
 | `POST /timers/:id/confirm` | | device, at | Vouches for it, and stops it if it's running |
 | `POST /timers/:id/correct` | | device, at, kind, start, end, confirmed | Replaces what it measured, or under a new id enters time by hand. `confirmed` is false if it's left out |

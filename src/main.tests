@@ -1103,6 +1103,220 @@ test "a year whose time is all taken back has no shares" with scenarios {
   })
 }
 
+// ## Moving a start
+
+fn move_start(member: TestClient, id: Str, to: Str, at: Str, device: Str = "laptop") -> Reply {
+  body = json.object().put("device", device).put("at", at).put("start", to)
+  member.post("/timers/{id}/move", body.finish())
+}
+
+// `time` is a day and a time in May 2026 in Buenos Aires, such as "04T09:30".
+fn may(time: Str) -> Text { in_2026("05-{time}") }
+
+fn run_timer(member: TestClient, id: Str, kind: Str, from: Str, to: Str) {
+  expect start_timer(member, id, kind, from).status() == 200
+  expect press(member, id, "stop", to).status() == 200
+}
+
+fn day_in_may(member: TestClient, date: Str) -> Reply {
+  member.get("/timeline?from=2026-05-{date}&to=2026-05-{date}")
+}
+
+test "a running timer carries on from its moved start" with scenarios {
+  with_server(() => {
+    (ana, now) = (new_member(log_in("tere"), "ana"), Clock.now())
+    _ = start_timer(ana, "t", "client", "{now - 30m}")
+    moved = move_start(ana, "t", "{now - 60m}", at: "{now}")
+    expect moved.status() == 200 and moved.text_at("status") == "running"
+    expect time.parse(moved.text_at("start")) == (now - 60m).round_down(1s)
+    expect moved.text_at("kind") == "client" and not moved.contains(`"end"`)
+
+    expect press(ana, "t", "stop", "{now}").text_at("status") == "counted"
+    expect client_minutes(ana) == 60
+  })
+}
+
+// Returns Ana, whose laptop has sent what it queued on 2026-05-04.
+fn after_an_offline_day() -> TestClient {
+  ana = new_member(log_in("tere"), "ana")
+  expect start_timer(ana, "t", "client", may("04T09:30")).status() == 200
+  expect move_start(ana, "t", may("04T09:00"), at: may("04T10:00")).status() == 200
+  expect press(ana, "t", "stop", may("04T17:00"), "laptop").status() == 200
+  ana
+}
+
+test "a move shows in the timeline and the history, and outlasts repeats and a restart"
+    with scenarios {
+  with_server(() => {
+    ana = after_an_offline_day()
+    for _ in 0..2 {
+      expect start_timer(ana, "t", "client", may("04T09:30")).status() == 200
+      expect move_start(ana, "t", may("04T09:00"), at: may("04T10:00")).status() == 200
+      expect conflict(start_timer(ana, "t", "client", may("04T09:00"))) == "already_started"
+
+      shown = day_in_may(ana, "04")
+      expect shown.int_at("total.minutes.client") == 480
+      expect shown.json_at("days.0.credited")
+        == `[{"kind":"client","start":"2026-05-04T09:00:00-03:00","end":"2026-05-04T17:00:00-03:00"}]`
+      expect shown.text_at("timers.0.start") == may("04T09:00")
+
+      history = ana.get("/timers/t")
+      expect history.int_at("events.size") == 3
+        and history.text_at("events.0.at") == may("04T09:30")
+      expect history.json_at("events.1")
+        == `{"event":"move","at":"2026-05-04T10:00:00-03:00","device":"laptop","start":"2026-05-04T09:00:00-03:00"}`
+
+      kill()
+      start([])
+    }
+  })
+}
+
+test "the move that was made last counts, and in a tie the one that arrived later" with scenarios {
+  with_server(() => {
+    ana = new_member(log_in("tere"), "ana")
+    run_timer(ana, "t", "client", may("05T09:30"), may("05T12:00"))
+    moves = [
+      ("05T11:00", "05T09:45", 135),
+      ("05T10:00", "05T09:00", 135),
+      ("05T11:00", "05T09:15", 165),
+      ("05T11:00", "05T09:45", 165),
+    ]
+
+    for (made, to, minutes) in moves {
+      expect move_start(ana, "t", may(to), at: may(made)).status() == 200
+      expect day_in_may(ana, "05").int_at("total.minutes.client") == minutes
+    }
+  })
+}
+
+test "a moved timer overlaps others by the priorities, and is held if it starts after its end"
+    with scenarios {
+  with_server(() => {
+    ana = new_member(log_in("tere"), "ana")
+    run_timer(ana, "books", "internal", may("06T08:00"), may("06T10:00"))
+    run_timer(ana, "t", "client", may("06T10:00"), may("06T12:00"))
+    _ = move_start(ana, "t", may("06T09:00"), at: may("06T13:00"))
+    expect day_in_may(ana, "06").json_at("total.minutes")
+      == `{"client":180,"internal":60,"on_call":0,"leave":0}`
+
+    held = move_start(ana, "t", may("06T12:30"), at: may("06T14:00"))
+    expect held.text_at("status") == "held" and held.text_at("reason") == "stopped_before_start"
+    expect held.text_at("start") == may("06T12:30") and held.text_at("end") == may("06T12:00")
+    expect day_in_may(ana, "06").json_at("total.minutes")
+      == `{"client":0,"internal":120,"on_call":0,"leave":0}`
+  })
+}
+
+test "a correction or a discard overrides even a later move" with scenarios {
+  with_server(() => {
+    ana = after_an_offline_day()
+    _ = correct(
+      ana,
+      "t",
+      "client",
+      may("04T10:00"),
+      may("04T16:00"),
+      at: time.parse(may("04T18:00")),
+    )
+    expect move_start(ana, "t", may("04T08:00"), at: may("04T19:00")).status() == 200
+    expect day_in_may(ana, "04").int_at("total.minutes.client") == 360
+
+    _ = press(ana, "t", "discard", may("04T20:00"))
+    moved = move_start(ana, "t", may("04T08:30"), at: may("04T21:00"))
+    expect moved.status() == 200 and moved.text_at("status") == "discarded"
+  })
+}
+
+test "a move that's refused saves nothing" with scenarios {
+  with_server(() => {
+    tere = log_in("tere")
+    (ana, beto) = (new_member(tere, "ana"), new_member(tere, "beto"))
+    (nine, ten) = (may("07T09:00"), may("07T10:00"))
+    _ = start_timer(ana, "t", "client", may("07T09:30"))
+    _ = press(ana, "stray", "stop", ten)
+    _ = correct(ana, "by_hand", "client", nine, ten)
+    paths = ["/timers", "/timers/t", "/timers/stray", "/timers/by_hand"]
+    before = paths.map(path => ana.get(path).body)
+
+    expect move_start(ana, "unknown", nine, at: ten).status() == 404
+    expect move_start(beto, "t", nine, at: ten).status() == 404
+    for id in ["stray", "by_hand"] {
+      expect conflict(move_start(ana, id, nine, at: ten)) == "never_started"
+    }
+
+    bad = [
+      press(ana, "t", "move", ten),
+      move_start(ana, "t", "2026-05-07T10:00:01-03:00", at: ten),
+      move_start(ana, "t", nine, at: "{Clock.now() + 6m}"),
+      move_start(ana, "t", "1969-12-31T23:59:59Z", at: ten),
+      move_start(ana, "t", nine, at: ten, device: ""),
+    ]
+
+    for reply in bad { expect reply.status() == 400 }
+    expect bad[1].text_at("error") == "starts_after_move"
+    expect paths.map(path => ana.get(path).body) == before
+    expect beto.get("/timers").int_at("timers.size") == 0
+    expect move_start(ana, "t", ten, at: ten).status() == 200
+  })
+}
+
+test "time that's moved into a closed year is carried into the next" with scenarios {
+  with_server(() => {
+    tere = log_in("tere")
+    ana = new_member(tere, "ana")
+    run_timer(ana, "t", "client", in_2026("01-01T00:30"), in_2026("01-01T02:00"))
+    _ = set_surplus(tere, 2025, "0")
+    expect close(tere, 2025, []).status() == 200
+    at_closing = reports_of([tere, ana], 2025)
+
+    expect move_start(ana, "t", local("2025-12-31T23:30"), at: "{Clock.now()}").status() == 200
+    expect reports_of([tere, ana], 2025) == at_closing
+    expect line_of(ana, 2026) == ["120.00", "30.00", "150.00", "null"]
+  })
+}
+
+test "a move with a mistyped year holds a timer, even one that was confirmed" with scenarios {
+  ending = each("stop", "confirm")
+  with_server(() => {
+    tere = log_in("tere")
+    _ = start_timer(tere, "t", "client", may("04T09:30"))
+    _ = press(tere, "t", ending, may("04T17:00"))
+    mistyped = move_start(tere, "t", local("2025-05-04T09:00"), at: may("04T18:00"))
+    expect mistyped.status() == 200 and mistyped.text_at("reason") == "past_limit"
+    expect client_minutes(tere, 2025) == 0 and client_minutes(tere, 2026) == 0
+
+    _ = move_start(tere, "t", may("04T09:00"), at: may("04T18:01"))
+    expect client_minutes(tere, 2026) == 480
+  })
+}
+
+test "a timer that's moved to another date keeps its limit" with scenarios {
+  with_server(() => {
+    tere = log_in("tere")
+    _ = agree(tere, "2026-05-04", limit_minutes: 6_000)
+    _ = agree(tere, "2026-05-05", limit_minutes: 120)
+    run_timer(tere, "short", "client", may("05T00:30"), may("05T02:00"))
+    expect move_start(tere, "short", may("04T23:00"), at: may("05T09:00")).text_at("reason")
+      == "past_limit"
+    expect press(tere, "short", "confirm", may("05T09:01")).text_at("status") == "counted"
+
+    run_timer(tere, "long", "client", may("04T23:00"), may("05T08:00"))
+    expect move_start(tere, "long", may("05T01:00"), at: may("05T09:00")).text_at("status")
+      == "counted"
+  })
+}
+
+test "a timer that's still running is listed on the days that it's moved to" with scenarios {
+  with_server(() => {
+    tere = log_in("tere")
+    _ = start_timer(tere, "t", "client", may("05T00:30"))
+    expect day_in_may(tere, "04").int_at("timers.size") == 0
+    _ = move_start(tere, "t", may("04T23:30"), at: may("05T01:00"))
+    expect day_in_may(tere, "04").text_at("timers.0.start") == may("04T23:30")
+  })
+}
+
 // ## Several devices, and failures
 
 // Three devices each send one event for the same timer.
@@ -1646,6 +1860,7 @@ fn set_up_member(name: Str) -> Customer {
 
   _ = tere.delete("/agreements/{agree(tere, "2028-01-01").text_at("id")}")
   _ = start_timer(member, "{name}-1", "client", february("01T09:00"))
+  _ = move_start(member, "{name}-1", february("01T08:30"), at: february("01T10:00"), device: name)
   _ = press(member, "{name}-1", "stop", february("01T23:00"), name)
   _ = press(member, "{name}-1", "confirm", february("02T09:00"), name)
   _ = correct(member, "{name}-2", "internal", february("01T08:00"), february("01T10:00"))

@@ -12,6 +12,7 @@ import ./timer { Action, Device, Doubt, Event, Timer, Work }
 
 pub fn add_routes(edit router: http.Router<Text>) {
   router.write("POST /timers/:id/start", start)
+  router.write("POST /timers/:id/move", move_start)
   router.write("POST /timers/:id/stop", stop)
   router.write("POST /timers/:id/confirm", confirm)
   router.write("POST /timers/:id/correct", correct)
@@ -29,6 +30,7 @@ type PostedTime = Moment where it >= Moment.epoch(), "can't be before 1970"
 
 data Press is Json { device: Device, at: PostedTime }
 data Starting is Json { device: Device, at: PostedTime, kind: Kind }
+data Moving is Json { device: Device, at: PostedTime, start: PostedTime }
 
 data Correction is Json {
   device: Device,
@@ -41,6 +43,14 @@ data Correction is Json {
 
 fn start(caller: SignedIn<Text>, request: Request, id: TimerId, body: Starting) -> Response {
   record(caller, request, id, Event { action: :start(body.kind), at: body.at, device: body.device })
+}
+
+fn move_start(caller: SignedIn<Text>, request: Request, id: TimerId, body: Moving) -> Response {
+  if body.start > body.at {
+    fail error.bad_request("the start can't be after the move was made", code: "starts_after_move")
+  }
+
+  record(caller, request, id, Event { action: :move(body.start), at: body.at, device: body.device })
 }
 
 fn stop(caller: SignedIn<Text>, request: Request, id: TimerId, body: Press) -> Response {
