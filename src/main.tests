@@ -1368,6 +1368,37 @@ test "a confirmation that races its start counts only if the start was saved fir
   })
 }
 
+test "moves that race each other and a stop leave the latest start, and the end" with scenarios {
+  with_server(() => {
+    tere = log_in("tere")
+    _ = start_timer(tere, "t", "client", may("04T09:30"))
+    replies = simulate(only: [], () => tasks.map_index(5, i => match i {
+      0 | 1 => move_start(tere, "t", may("04T09:00"), at: may("04T11:00"))
+      2 | 3 => move_start(tere, "t", may("04T08:00"), at: may("04T10:00"), device: "tablet")
+      else => press(tere, "t", "stop", may("04T17:00"))
+    }))
+
+    expect replies.all(reply => reply.status() == 200)
+    expect tere.get("/timers/t").int_at("events.size") == 4 and client_minutes(tere, 2026) == 480
+  })
+}
+
+test "a confirmation that races a move vouches for it only if the move was saved first"
+    with scenarios {
+  with_server(() => {
+    tere = log_in("tere")
+    _ = start_timer(tere, "t", "client", may("04T09:00"))
+    replies = simulate(only: [], () => tasks.map_index(2, i => match i {
+      0 => press(tere, "t", "confirm", may("04T17:00"))
+      else => move_start(tere, "t", may("03T17:00"), at: may("04T10:00"))
+    }))
+
+    expect replies.all(reply => reply.status() == 200)
+    saved_first = tere.get("/timers/t").text_at("events.1.event")
+    expect client_minutes(tere, 2026) == if saved_first == "move" { 1_440 } else { 0 }
+  })
+}
+
 test "two handovers at the same time leave one treasurer" with scenarios {
   with_server(() => {
     tere = log_in("tere")
@@ -1487,6 +1518,7 @@ data ModelTerms {
 type Step =
   | measure(Slot, ModelWork)
   | begin(Slot, KindIndex, Hour)
+  | shift(slot: Slot, to: Hour, made_after: Length)
   | end(Slot, Hour)
   | vouch(Slot, Hour)
   | replace(slot: Slot, work: ModelWork, is_confirmed: Bool)
@@ -1511,9 +1543,16 @@ data ModelTimer {
   start: (KindIndex, Int)? = none,
   limit: Int = 0,
   ends: List<Int> = [],
-  is_confirmed: Bool = false,
+  moves: List<(Int, Int)> = [],           // when each was made, and its start
+  confirmed_from: Map<Int, Int> = Map(),  // the start that each confirmation saw, by its hour
   correction: ModelWork? = none,
   is_discarded: Bool = false,
+}
+
+// Returns the timer's start, as the moves that were made by this hour leave it.
+fn ModelTimer.start_by(self, hour: Int) -> Int? {
+  in_order = @moves.filter(it => it.0 <= hour).sorted_by(it => it.0)
+  if in_order.last() is some((_, to)) { to } else { (try @start).1 }
 }
 
 // Returns the kind that the timer earns in this hour, if any.
@@ -1523,8 +1562,9 @@ fn ModelTimer.earns_at(self, hour: Int) -> KindIndex? {
     return if work.from <= hour < work.from + work.length { work.kind } else { none }
   }
 
-  ((kind, from), to) = (try @start, try @ends.min())
-  if from <= hour < to and (to - from <= @limit or @is_confirmed) { kind } else { none }
+  ((kind, _), from, to) = (try @start, try @start_by(Int.max_value()), try @ends.min())
+  is_confirmed = @confirmed_from.any((_, seen) => seen <= from)
+  if from <= hour < to and (to - from <= @limit or is_confirmed) { kind } else { none }
 }
 
 data Model {
@@ -1608,6 +1648,13 @@ fn Model.take_step(edit self, step: Step, people: [TestClient]) {
         @slots[slot] = ModelTimer { ..@slots[slot], exists: true, start: (kind, hour), limit }
       }
     }
+    :shift(slot, to, made_after) => {
+      (timer, made) = (@slots[slot], to + made_after)
+      status =
+        move_start(people[owners[slot]], "t{slot % 3}", @at_hour(to), at: @at_hour(made)).status()
+      expect status == if not timer.exists { 404 } else if timer.start is none { 409 } else { 200 }
+      if status == 200 { @slots[slot].moves.push_unique((made, to)) }
+    }
     :end(slot, hour) => {
       expect press(people[owners[slot]], "t{slot % 3}", "stop", @at_hour(hour)).status() == 200
       @slots[slot].exists = true
@@ -1619,7 +1666,10 @@ fn Model.take_step(edit self, step: Step, people: [TestClient]) {
       has_only_stops = timer.start is none and timer.correction is none and not timer.is_discarded
       expect status == if not timer.exists { 404 } else if has_only_stops { 409 } else { 200 }
       if status == 200 {
-        @slots[slot].is_confirmed = true
+        if timer.start_by(hour) is some(seen) and not timer.confirmed_from.has(hour) {
+          @slots[slot].confirmed_from[hour] = seen
+        }
+
         @slots[slot].ends.push(hour)
       }
     }
@@ -1694,6 +1744,33 @@ test "timelines and shares agree with the plain model" (
       expect own.json_at("closed") == "null" and own.json_at("member.carried_minutes") == "0.00"
       expect own.json_at("member.payable_minutes") == "{weighted}.00"
       expect own.json_at("member.share") == model_share(cents, totals.map(it => it.1), member)
+    }
+  })
+}
+
+type OneTimerStep = shift(to: HourOfDay, made_after: Length) | end(Hour) | vouch(Hour)
+type OneTimerSteps = List<OneTimerStep> where it.size <= 12
+
+// Above, a move and a confirmation seldom meet on a timer that's past its limit. Here they're all
+// of one timer, whose limit is two hours.
+test "moves and confirmations agree with the plain model" (began: HourOfDay, steps: OneTimerSteps)
+    with scenarios {
+  set_time_limit(120s)
+  with_server(() => {
+    people = [log_in("tere")]
+    var model = Model { monday: helpers.date("2027-02-01") }
+    model.take_step(:adopt(ModelTerms { ..model.terms_at(0), limit: 2 }), people)
+    model.take_step(:begin(0, 0, began), people)
+    for step in steps {
+      model.take_step(
+        match step {
+          :shift(to, made_after) => :shift(0, to, made_after)
+          :end(hour) => :end(0, hour)
+          :vouch(hour) => :vouch(0, hour)
+        },
+        people,
+      )
+      expect client_minutes(people[0]) == model.totals(0, 2027).0[0]
     }
   })
 }
@@ -1791,13 +1868,19 @@ fn work_one_morning(member: TestClient) -> Reply {
 }
 
 fn work_one_night(member: TestClient) -> Reply {
-  _ = start_timer(member, "outage", "client", february("01T23:30"))
+  _ = start_timer(member, "outage", "client", february("01T23:45"))
+  _ = move_start(member, "outage", february("01T23:30"), at: february("01T23:50"))
   _ = press(member, "outage", "stop", february("02T01:00"), "tablet")
   _ = correct(member, "servers", "internal", february("02T00:00"), february("02T02:00"))
   _ = correct(member, "call", "client", february("02T03:00"), february("02T03:30"))
   _ = correct(member, "doctor", "leave", february("02T09:00"), february("02T12:00"))
   _ = press(member, "doctor", "discard", "{Clock.now()}")
   press(member, "stray", "stop", february("02T09:00"))
+}
+
+// Ana has a timer with this id in just one of the worlds.
+fn try_moving(outsider: TestClient, id: Str) {
+  expect move_start(outsider, id, february("01T23:00"), at: february("02T09:00")).status() == 404
 }
 
 test "the treasurer learns no more of a member's timers than their yearly totals" with scenarios {
@@ -1810,6 +1893,7 @@ test "the treasurer learns no more of a member's timers than their yearly totals
       () => work_one_morning(ana),
       () => work_one_night(ana),
     )
+    for outsider in [tere, beto] { try_moving(outsider, "outage") }
     expect tere.delete("/agreements/{agree(tere, "2027-03-02").text_at("id")}").status() == 204
     worlds.also_get(reports)
   })
@@ -1825,6 +1909,7 @@ test "another member learns nothing of them but what they add to the weighted ti
       () => work_one_night(ana),  // 120 * 1 + 60 * 0.8 = 336 * 0.5
       () => correct(ana, "ill", "leave", february("02T09:00"), february("02T14:36")),
     )
+    try_moving(beto, "outage")
     worlds.also_get(reports)
   })
 }
@@ -1841,6 +1926,7 @@ test "nobody else learns more of a member's late time than its weighted minutes"
     )
     expect close(tere, 2026, []).status() == 200
     expect tere.delete("/agreements/{agree(tere, "2027-03-02").text_at("id")}").status() == 204
+    for outsider in [tere, beto] { try_moving(outsider, "late") }
     worlds.also_get(reports + ["/years/2026/share", "/years/2026/chores"])
   })
 }
