@@ -1,6 +1,7 @@
 // Runs the built server at its limits, on real sockets and files: 1,000 agreements, every year
 // closed since 1970, and a member with 100,000 timers in one leap year. A thousand of them have all
-// 50 events, or as many as the setting FULL_TIMERS says. slow/run.sh fills every one.
+// 50 events, or as many as the setting FULL_TIMERS says. A tenth as many of the long ones are
+// filled with moves and confirmations. slow/run.sh fills every one.
 import exec
 import json { Json }
 import settings
@@ -58,6 +59,27 @@ fn post_timer(tere: web.Client, n: Int, events: Int) {
   }
 }
 
+data Press is Json { device: Text, at: Moment, kind: Text? = none, start: Moment? = none }
+
+// This makes the same long timer as `post_timer`, in the way that takes the most work to count.
+// Each confirmation has to be compared with the moves before it, and only the last goes back far
+// enough.
+fn post_moved_timer(tere: web.Client, n: Int) {
+  press = Press { device: "d".repeat(64), at: minute(year_minutes) }
+  kind = if n % 2 == 0 { "on_call" } else { "leave" }
+  events = [("start", Press { ..press, kind })][..]
+    + List.filled_by(23, i => ("move", Press { ..press, start: minute(i) }))
+    + List.filled_by(24, i => ("confirm", Press { ..press, at: press.at + 1m * i }))
+    + [
+      ("move", Press { ..press, start: minute(-earlier_days * 24 * 60) }),
+      ("confirm", Press { ..press, at: press.at + 1h }),
+    ]
+
+  for (event, body) in events {
+    _ = tere.post("/timers/{n.zero_pad(64)}/{event}", :json(json.encode(body)))
+  }
+}
+
 fn timed_get(tere: web.Client, path: Url) -> json.Doc {
   began = Clock.monotonic()
   reply = tere.request(path, web.Request { max_body: 100_000_000 })
@@ -93,7 +115,11 @@ fn main() {
   for year in 1970..2024 { _ = close(tere, year, 0, Map()) }
   _ = tasks.map_index(devices, device => {
     for n in device..all_timers by devices {
-      post_timer(tere, n, if n < full_timers { max_events } else { 1 })
+      if short_timers <= n < short_timers + full_timers / 10 {
+        post_moved_timer(tere, n)
+      } else {
+        post_timer(tere, n, if n < full_timers { max_events } else { 1 })
+      }
     }
   })
 
