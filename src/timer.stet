@@ -146,6 +146,15 @@ pub fn Timer.pressed_start(self) -> Start? {
 
 // Returns the start that counts, which is the one that was pressed unless it's been moved.
 pub fn Timer.start(self) -> Start? {
+  claim if @pressed_start() is some(pressed) {
+    result is some(found)
+      and found.kind == pressed.kind
+      and (is_moved_to(@events, none, found.at)
+        or (is_moved_to(@events, none, none) and found.at == pressed.at))
+  } else {
+    result is none
+  }
+
   pressed = try @pressed_start()
   Start { ..pressed, at: moved_start(@events) else pressed.at }
 }
@@ -153,8 +162,20 @@ pub fn Timer.start(self) -> Start? {
 // Returns where the latest move put the start, leaving out any that was made after `made_by`. Of
 // two that were made at the same time, the latest is the one that arrived last.
 fn moved_start(events: [Event], made_by: Moment? = none) -> Moment? {
+  claim is_moved_to(events, made_by, result)
+
   var latest: (Moment, Moment)? = none
-  for event in events {
+  for at, event in events {
+    invariant if latest is some((made, to)) {
+      any best in 0..at {
+        is_last_move(events[..at], made_by, best)
+          and events[best].action == :move(to)
+          and events[best].at == made
+      }
+    } else {
+      events[..at].all(it => not is_move_by(it, made_by))
+    }
+
     :move(start) = event.action else continue
     if made_by is some(cutoff) and event.at > cutoff { continue }
     if latest is some((made, _)) and made > event.at { continue }
@@ -162,6 +183,26 @@ fn moved_start(events: [Event], made_by: Moment? = none) -> Moment? {
   }
 
   (try latest).1
+}
+
+spec fn is_move_by(event: Event, made_by: Moment?) -> Bool {
+  event.action is :move(_) and event.at <= (made_by else event.at)
+}
+
+// Whether this event is a move, and no other has taken its place.
+spec fn is_last_move(events: [Event], made_by: Moment?, at: Int) -> Bool {
+  made = events[at].at
+  is_move_by(events[at], made_by) and every i, other in events {
+    not is_move_by(other, made_by) or other.at < made or (other.at == made and i <= at)
+  }
+}
+
+// Whether the last move is to `start`, or there's neither.
+spec fn is_moved_to(events: [Event], made_by: Moment?, start: Moment?) -> Bool {
+  to = start else return events.all(it => not is_move_by(it, made_by))
+  any at in 0..events.size {
+    is_last_move(events, made_by, at) and events[at].action == :move(to)
+  }
 }
 
 // Several devices may stop a timer, and it ended when the first of them did.
@@ -185,6 +226,8 @@ spec fn is_earliest_stop(events: [Event], stop: Moment?) -> Bool {
 // Whether its owner has vouched for the timer as far back as `start`. A confirmation goes back only
 // to the start that they could have seen, so a later move can't stretch it.
 fn Timer.is_confirmed_from(self, start: Moment) -> Bool {
+  claim result == any at in 0..@events.size { @vouches_from(at, start) }
+
   pressed = @pressed_start() else return false
   for at, event in @events {
     if event.action is not :confirm { continue }
@@ -194,6 +237,13 @@ fn Timer.is_confirmed_from(self, start: Moment) -> Bool {
   }
 
   false
+}
+
+// Whether this event is a confirmation, of a timer that then started no later than `start`.
+spec fn Timer.vouches_from(self, at: Int, start: Moment) -> Bool {
+  @events[at].action is :confirm
+    and @pressed_start() is some(pressed)
+    and (moved_start(@events[..at], @events[at].at) else pressed.at) <= start
 }
 
 // Returns the latest correction or discard. Of two that were made at the same time, that's the one
@@ -231,13 +281,14 @@ pub type Status = running | held(Doubt) | counted(Work) | discarded
 
 pub fn Timer.status(self, now: Moment) -> Status {
   // A timer earns only what its owner corrected it to, or the time from its start to a stop. Past
-  // the limit, that takes a confirmation, which can't cover any time after it was made.
+  // the limit, that takes a confirmation, which can't cover any time after it was made, or
+  // before the start that it saw.
   claim if result is :counted(work) {
     @events.any(it => it.action == :correct(work))
-      or (@events.any(it => it.action == :start(work.kind) and it.at == work.start)
+      or (@start() == Start { kind: work.kind, at: work.start }
         and @events.any(it => it.action is :stop | :confirm and it.at == work.end)
         and (work.end - work.start <= 1m * @limit_minutes
-          or @events.any(it => it.action is :confirm and it.at >= work.end)))
+          or any at, event in @events { @vouches_from(at, work.start) and event.at >= work.end }))
   }
 
   // And a timer that was stopped in time, or confirmed, does earn what it measured.
@@ -245,7 +296,7 @@ pub fn Timer.status(self, now: Moment) -> Status {
       and @start() is some(start)
       and @stopped_at() is some(end)
       and start.at <= end
-      and (end - start.at <= 1m * @limit_minutes or @events.any(it => it.action is :confirm)) {
+      and (end - start.at <= 1m * @limit_minutes or @is_confirmed_from(start.at)) {
     result == :counted(Work { kind: start.kind, start: start.at, end })
   }
 
@@ -269,14 +320,14 @@ pub fn Timer.status(self, now: Moment) -> Status {
   }
 
   // A forgotten timer is shown as held, so that its owner knows to clarify it.
-  claim if @events.all(it => it.action is not :correct(_) | :discard | :confirm)
-      and @start() is some(start) {
-    (result == :held(:past_limit)) == ((@stopped_at() else now) - start.at > 1m * @limit_minutes)
+  claim if @events.all(it => it.action is not :correct(_) | :discard) and @start() is some(start) {
+    is_past_limit = (@stopped_at() else now) - start.at > 1m * @limit_minutes
+    (result == :held(:past_limit)) == (is_past_limit and not @is_confirmed_from(start.at))
   }
 
   // So is any other that earns nothing, unless it's discarded, or has started and not been stopped.
   claim if result is :running {
-    has_started(@events) and @events.all(it => it.action is :start(_))
+    has_started(@events) and @events.all(it => it.action is :start(_) | :move(_))
   }
 
   if @last_word() is some(event) {
@@ -316,7 +367,8 @@ pub fn correction_releases(
   held.status(now) == :counted(work)
 }
 
-// A confirmation releases a timer that ran past its limit, up to that moment or an earlier stop.
+// A confirmation releases a timer that ran past its limit, up to that moment or an earlier stop. If
+// the timer's been moved, that takes a new confirmation, made no earlier than its moves.
 pub fn confirmation_releases(
   edit held: Timer,
   at: Moment,
@@ -330,8 +382,12 @@ pub fn confirmation_releases(
   start = held.start() else return false
   if at < start.at { return true }
 
+  confirmation = Event { action: :confirm, at, device }
+  is_repeat = held.events.has(confirmation)
+  if held.events.any(it => it.action is :move(_) and (is_repeat or it.at > at)) { return true }
+
   end = min(held.stopped_at() else at, at)
-  held.record(Event { action: :confirm, at, device }, limit_minutes)
+  held.record(confirmation, limit_minutes)
   held.status(now) == :counted(Work { kind: start.kind, start: start.at, end })
 }
 
@@ -360,7 +416,7 @@ pub data Sent { event: Event, limit_minutes: LimitMinutes, is_confirmed: Bool }
 // Returns what becomes of a new timer, whatever it's sent. Nothing calls this.
 pub fn after_receiving(all_sent: [Sent], now: Moment) -> Timer {
   // It earns for longer than its limit only if its owner vouched for that, in the correction itself
-  // or when its start was already on record.
+  // or when its start was already on record. No move adds time to what they vouched for.
   claim if result.status(now) is :counted(work) {
     if result.events.any(it => it.action is :correct(_)) {
       any at, event in result.events {
@@ -368,7 +424,9 @@ pub fn after_receiving(all_sent: [Sent], now: Moment) -> Timer {
       }
     } else {
       work.end - work.start <= 1m * result.limit_minutes or any at, event in result.events {
-        event.action is :confirm and has_started(result.events[..at])
+        event.action is :confirm
+          and has_started(result.events[..at])
+          and result.events[..at].any(it => it.at <= event.at and reaches_back_to(it, work.start))
       }
     }
   }
@@ -385,6 +443,15 @@ pub fn after_receiving(all_sent: [Sent], now: Moment) -> Timer {
   }
 
   timer
+}
+
+// Whether this event has the timer start no later than `start`.
+spec fn reaches_back_to(event: Event, start: Moment) -> Bool {
+  if event.action is :move(to) {
+    to <= start
+  } else {
+    event.action is :start(_) and event.at <= start
+  }
 }
 
 // Whether the event at this position, if it's a correction, was confirmed or within the limit. That
