@@ -84,6 +84,17 @@ pub fn Timer.record(
     == if succeeds and is_first_start { limit_minutes } else { old @limit_minutes }
   claim @follows_from(old self)
 
+  // A move changes neither its end nor its kind.
+  claim if (old event).action is :move(_) {
+    @stopped_at() == (old self).stopped_at() and @start()?.kind == (old self).start()?.kind
+  }
+
+  // The start is where a new move says, unless another was made later.
+  claim if succeeds and not (old @events).has(event) and event.action is :move(to) {
+    is_outdated = (old @events).any(it => it.action is :move(_) and it.at > event.at)
+    @start()?.at == if is_outdated { (old self).start()?.at } else { to }
+  }
+
   if @events.has(event) { return }
 
   var next = self
@@ -412,6 +423,32 @@ pub fn discard_takes_back(
 
 // An event as a device sent it, with the limit in force on the date that it's about.
 pub data Sent { event: Event, limit_minutes: LimitMinutes, is_confirmed: Bool }
+
+// A move never stops a timer, so it can't cut a day short, or make a timer earn that hasn't ended.
+// Nor does it undo a correction or a discard. Nothing calls this.
+pub fn move_only_moves(
+  edit moved: Timer,
+  to: Moment,
+  at: Moment,
+  device: Device,
+  limit_minutes: LimitMinutes,
+  now: Moment,
+) -> Bool {
+  claim result
+
+  before = moved.status(now)
+  is_settled = moved.events.any(it => it.action is :correct(_) | :discard)
+  moved.record(Event { action: :move(to), at, device }, limit_minutes) catch _ {}
+  after = moved.status(now)
+  if is_settled { return after == before }
+
+  match (before, after) {
+    (:running, _) => after is :running | :held(:past_limit) and moved.stopped_at() is none
+    (:counted(was), :counted(work)) => work.end == was.end and work.kind == was.kind
+    (:counted(_), _) => after is :held(_)
+    else => true
+  }
+}
 
 // Returns what becomes of a new timer, whatever it's sent. Nothing calls this.
 pub fn after_receiving(all_sent: [Sent], now: Moment) -> Timer {
