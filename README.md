@@ -39,6 +39,21 @@ call $ana /years/2026/share
 call $tere /years/2026/chores
 ```
 
+## Moving a timer's start
+If you remember the timer only after you've begun, say when you really began, and carry on. A correction needs an end, but a move leaves the timer running. This goes on from the example above. Its day is long past, so the timer shows as held until the stop arrives.
+
+```sh
+call $ana /timers/t4/start --json '{"device": "laptop", "at": "2026-05-06T09:30:00-03:00", "kind": "client"}'
+call $ana /timers/t4/move --json '{"device": "laptop", "at": "2026-05-06T10:00:00-03:00", "start": "2026-05-06T09:00:00-03:00"}'
+call $ana /timers/t4/stop --json '{"device": "laptop", "at": "2026-05-06T17:00:00-03:00"}'   # 09:00 to 17:00, so 480 minutes
+call $ana /timers/t4   # Its events have the start as it was pressed, and the move.
+```
+
+- The timer is then treated as if you had pressed start at `start`, which may be earlier or later than before, but not after `at`. It keeps its kind and any end, so you can move a stopped timer too. One whose start hasn't arrived gets 409 `never_started`.
+- Of several moves, the one with the latest `at` counts, and in a tie the one that arrived later. A correction or discard overrides them all.
+- **It keeps its limit,** even if you move it to a date that has another.
+- **A confirmation doesn't cover time that a later move adds.** If that leaves the timer past its limit, it's held until you send a new confirmation. A move is later if it arrived after the confirmation, or was made after it.
+
 ## Closing a year
 A year's shares keep moving until the treasurer closes it. Once it has ended, record its surplus, which is 0 after a loss, and take its report to the assembly. Then send the approved amounts by member id, **before you pay them**. To go on from the example above:
 
@@ -102,8 +117,8 @@ Bodies and replies are JSON, times are RFC 3339, and a refusal is `{"error": COD
 The device chooses a timer's id, such as a UUID, and `at` is when its owner pressed the button. So it can queue events while it's offline, and send any of them again.
 
 ## How time is counted
-- A timer is `running`, `counted`, `held` or `discarded`, and only a counted one earns. It runs from its start to the earliest of its stops and confirmations. The latest correction or discard overrides all of those.
-- A timer is held if it's `past_limit` and unconfirmed, by the limit in force on the date that it started. It's also held if it was `never_started` or `stopped_before_start`, which a confirmation doesn't cure. Confirming one that's `never_started` gets 409, so confirm it once its start has arrived. `GET /timers?status=held` lists the held ones.
+- A timer is `running`, `counted`, `held` or `discarded`, and only a counted one earns. It runs from its start, or where that was moved to, to the earliest of its stops and confirmations. The latest correction or discard overrides all of those.
+- A timer is held if it's `past_limit` and unconfirmed, by the limit in force on the date that its start was pressed. It's also held if it was `never_started` or `stopped_before_start`, which a confirmation doesn't cure. Confirming one that's `never_started` gets 409, so confirm it once its start has arrived. `GET /timers?status=held` lists the held ones.
 - A correction that's longer than the limit gets 409 `past_limit`, unless it has `"confirmed": true`. The limit is the timer's own if its start has arrived, and otherwise the one in force on the date of the correction's `start`. A repeat of one that was accepted gets 200, with or without `confirmed`.
 - A counted timer covers each of its minutes. But on a date whose agreement has `leave_hours`, leave covers only those from `from` up to `to`, and only on the `days` that it lists. Outside them it earns nothing and displaces nothing, though all of its length still counts toward the limit. Days go from 1 for Monday to 7 for Sunday, with at least one and none twice. Times are HH:MM, `from` is before `to`, and `to` may be 24:00.
 - Each minute goes to one kind of time: the first in that date's priorities that has a timer covering it. It's then multiplied by that date's weight for the kind.
@@ -118,15 +133,16 @@ NOTES.md has the open questions and the smaller rules.
 - **No minute is credited twice.** Days and years meet without a gap or an overlap. A minute is credited if and only if a counted timer covers it, and it goes to the kind that comes first in that day's priorities.
 - **Leave** earns only within the hours agreed for its date. Outside them it takes no minute from any other timer, and with no agreed hours it covers the whole day.
 - **A member's yearly totals** come from all of their own timers and no others. They take each day of the year once, and each of its minutes once, at the weight in the latest agreement that had begun by that date.
-- **A forgotten timer** is held, and isn't counted without a correction, or a confirmation that was made no earlier than its end. Any correction that's confirmed or within the limit releases it, and so does any confirmation that isn't dated before its start. A timer that was stopped in time or confirmed, and never corrected or discarded, is counted in full, unless it has no start or was stopped before it. It's then held.
-- **A new timer earns for longer than its limit only if its owner vouched for it,** whatever events it's sent and in whatever order. That takes a confirmation that arrived after its start, or `confirmed` on the correction that counts. A correction is measured against the limit as it was when it arrived.
+- **A moved timer** starts where its latest move says, and the rules below measure it from there. A move never stops a timer, changes its end, kind or limit, or undoes a correction or a discard.
+- **A forgotten timer** is held, and isn't counted without a correction, or a confirmation that was made no earlier than its end. Any correction that's confirmed or within the limit releases it, and so does any confirmation that isn't dated before its start. If it's been moved, that has to be a new confirmation, dated no earlier than its moves. A timer that was stopped in time or confirmed as far back as its start, and never corrected or discarded, is counted in full, unless it has no start or was stopped before it. It's then held.
+- **A new timer earns for longer than its limit only if its owner vouched for it,** whatever events it's sent and in whatever order. That takes a confirmation that arrived after its start, or `confirmed` on the correction that counts. No move that arrived or was made after a confirmation adds to the time that it covers. A correction is measured against the limit as it was when it arrived.
 - **The latest correction or discard** decides a timer's status, so what was discarded or replaced earns nothing. Any timer can be taken back, by a discard that's dated after its corrections.
 - **The shares** in the treasurer's report add up to the surplus exactly, none is negative, and each is less than a cent from its member's exact part. Leftover cents go to the largest remainders, and in a tie to the member who is listed first. Everyone has a share whenever there's a surplus and someone has payable minutes. A member is given their own line of the division that the treasurer gets.
 - **Closing a year** succeeds only if each member's share is the approved amount, and changes nothing in its shares report but `closed`. A refusal or a repeat saves nothing.
 - **A closed year's three reports** depend on nothing but what was saved at closing. No route can change or remove that, record the year's surplus, or add an agreement that's dated in or before it. Only the treasurer can close a year, and only in order.
 - **No late minute is lost or paid twice.** Over the closed years and the next one, a member's payable minutes add up to at least what their timers now earn in them. They add up to more only if the closed years already paid for more, and the member then has none in the next.
-- **A timer takes each new event** until it has 50, except a second start, an unconfirmed correction that's past the limit, and a confirmation while it's held as `never_started`. It never has more than 53, and a repeat changes nothing.
-- **No route can** change another member's timer, remove a timer, or drop or reorder its events. None can start one under any limit but the one in force on its date, or change that limit afterward. Only the treasurer can change agreements or a surplus, and nobody can edit or remove an agreement that has begun.
+- **A timer takes each new event** until it has 50, except a second start, an unconfirmed correction that's past the limit, a move before its start has arrived, and a confirmation while it's held as `never_started`. It never has more than 53, and a repeat changes nothing.
+- **No route can** change another member's timer, remove a timer, or drop or reorder its events. None can start one under any limit but the one in force on the date that start was pressed, or change that limit afterward. Only the treasurer can change agreements or a surplus, and nobody can edit or remove an agreement that has begun.
 - **A stored timer can be opened** only for its owner, or by the one function that adds up yearly totals.
 - **An open year's reports** depend on nothing in the timers but each member's minutes of each kind, weighted minutes, carried minutes and number of held timers. A member's own share depends only on their own totals and on the others' payable minutes.
 
@@ -141,6 +157,7 @@ NOTES.md has the open questions and the smaller rules.
 - That days change at midnight in Buenos Aires, and so which date a moment has and when an agreement has begun or a year is over. Likewise, which minute a time such as 09:00 is on a date.
 - The arithmetic of the chores report, the count of held timers, and that members are listed oldest first.
 - That the handlers pass the right events, callers, members and dates to the proved functions, save each event that they accept, and show the answers to the right people. The timeline is put together in its handler. Timelines and shares are compared with a plain model of five members that goes hour by hour, and each route is tried as each kind of caller.
+- That a move's `start` can't be after its `at`, and that replies, timelines and histories show it. The plain model moves timers too, and moves are raced against each other, stops and confirmations.
 - That a correction whose timer has no start is measured by the limit of the date that it begins.
 - That no other route gives away a member's timers. The treasurer and another member call the routes in two worlds where only those timers differ, and have to get the same replies.
 - That a closing with the right amounts is accepted, which refusal any other gets, and how its amounts are read. Likewise, that the chores report is the same just after closing as before, and that `?surplus` is refused for a closed year. The plain model closes years too, and closings are raced against timers, agreements, surpluses and crashes.
