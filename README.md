@@ -164,4 +164,4 @@ NOTES.md has the open questions and the smaller rules.
 - That data from before years could be closed opens with the same shares (test/old_data.stet).
 - That there's just one treasurer, through restarts and handovers.
 - That accepted events survive crashes, power failures and devices that post at the same time.
-- Size. test/run.stet gives the built server a member with 100,000 timers in one year, of which a thousand have all 50 events. slow/run.sh fills every one, and isn't part of the gate. By hand, with those five million events, a projection took 0.25 s and a year's timeline 0.75 s. The server took 680 MB, and 1.2 GB with 20 timelines at once. A projection for 50 members with a million timers, of one event each, took 0.3 s. The year after the latest closed one takes longer with each year that's closed. With 100,000 timers that each ran through all of 56 closed years, a projection took 2 s and a closing 3.5 s, during which other writes wait. With those 50 members and 55 closed years, each took under a second.
+- Size. test/run.stet gives the built server a member with 100,000 timers in one year, of which 1,100 have all 50 events. slow/run.sh fills every one, and isn't part of the gate. By hand, with those five million events, a projection took 0.25 s and a year's timeline 0.75 s. The server took 680 MB, and 1.2 GB with 20 timelines at once. A projection for 50 members with a million timers, of one event each, took 0.3 s. The year after the latest closed one takes longer with each year that's closed. With 100,000 timers that each ran through all of 56 closed years, a projection took 2 s and a closing 3.5 s, during which other writes wait. With those 50 members and 55 closed years, each took under a second. With 100,000 timers that were each full of moves and confirmations, a year's timeline took 1 s, and a projection after 54 closed years 2.7 s.
