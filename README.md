@@ -132,24 +132,29 @@ NOTES.md has the open questions and the smaller rules.
 **Proved,** for every input:
 - **No minute is credited twice.** Days and years meet without a gap or an overlap. A minute is credited if and only if a counted timer covers it, and it goes to the kind that comes first in that day's priorities.
 - **Leave** earns only within the hours agreed for its date. Outside them it takes no minute from any other timer, and with no agreed hours it covers the whole day.
-- **A member's yearly totals** come from all of their own timers and no others. They take each day of the year once, and each of its minutes once, at the weight in the latest agreement that had begun by that date.
+- **A member's totals for an open year** come from all of their own timers and no others. Each minute counts once, at the weight in force on its date.
 - **A moved timer** starts where its latest move says, and the rules below measure it from there. A move never stops a timer, changes its end, kind or limit, or undoes a correction or a discard.
-- **A forgotten timer** is held, and isn't counted without a correction, or a confirmation that was made no earlier than its end. Any correction that's confirmed or within the limit releases it, and so does any confirmation that isn't dated before its start. If it's been moved, that has to be a new confirmation, dated no earlier than its moves. A timer that was stopped in time or confirmed as far back as its start, and never corrected or discarded, is counted in full, unless it has no start or was stopped before it. It's then held.
-- **A new timer earns for longer than its limit only if its owner vouched for it,** whatever events it's sent and in whatever order. That takes a confirmation that arrived after its start, or `confirmed` on the correction that counts. No move that arrived or was made after a confirmation adds to the time that it covers. A correction is measured against the limit as it was when it arrived.
+- **A forgotten timer** is held while it's past its limit, until it's confirmed, corrected or discarded. A move or a late stop that brings it within the limit also releases it, with no confirmation.
+- **Its owner can always release it,** by a correction that's confirmed or within the limit, or by a new confirmation that's dated no earlier than its start and its moves.
+- **A timer that was stopped within its limit, or confirmed, counts in full,** unless it's corrected or discarded. But it's held if it has no start, was stopped before its start, or is past its limit and begins earlier than what was confirmed.
+- **A timer earns for longer than its limit only if its owner vouched for it,** whatever order its events arrive in. That takes a confirmation that arrived after its start, or `confirmed` on the correction that counts. A correction is measured against the limit as it was when it arrived.
+- **A confirmation** covers no time after it was made. It goes back to the timer's start, leaving out any move that arrived or was made after the confirmation.
 - **The latest correction or discard** decides a timer's status, so what was discarded or replaced earns nothing. Any timer can be taken back, by a discard that's dated after its corrections.
 - **The shares** in the treasurer's report add up to the surplus exactly, none is negative, and each is less than a cent from its member's exact part. Leftover cents go to the largest remainders, and in a tie to the member who is listed first. Everyone has a share whenever there's a surplus and someone has payable minutes. A member is given their own line of the division that the treasurer gets.
 - **Closing a year** succeeds only if each member's share is the approved amount, and changes nothing in its shares report but `closed`. A refusal or a repeat saves nothing.
 - **A closed year's three reports** depend on nothing but what was saved at closing. No route can change or remove that, record the year's surplus, or add an agreement that's dated in or before it. Only the treasurer can close a year, and only in order.
-- **No late minute is lost or paid twice.** Over the closed years and the next one, a member's payable minutes add up to at least what their timers now earn in them. They add up to more only if the closed years already paid for more, and the member then has none in the next.
-- **A timer takes each new event** until it has 50, except a second start, an unconfirmed correction that's past the limit, a move before its start has arrived, and a confirmation while it's held as `never_started`. It never has more than 53, and a repeat changes nothing.
+- **No late minute is lost or paid twice,** from the first closed year on. Over the closed years and the next one, a member's payable minutes add up to what their timers now earn in them. If the closed years have already paid for more than that, the member has none in the next. This counts minutes and not pesos, so a late minute is worth what the next year's minutes are, which may be nothing.
+- **A timer takes each new event** until it has 50, except a second start, an unconfirmed correction that's past the limit, a move before its start has arrived, and a confirmation while it's held as `never_started`. It never has more than 53. A repeat, with the same `device`, `at` and contents, changes nothing.
 - **No route can** change another member's timer, remove a timer, or drop or reorder its events. None can start one under any limit but the one in force on the date that start was pressed, or change that limit afterward. Only the treasurer can change agreements or a surplus, and nobody can edit or remove an agreement that has begun.
 - **A stored timer can be opened** only for its owner, or by the one function that adds up yearly totals.
 - **An open year's reports** depend on nothing in the timers but each member's minutes of each kind, weighted minutes, carried minutes and number of held timers. A member's own share depends only on their own totals and on the others' payable minutes.
 
 **Where the proofs stop:**
 - They trust the library's store, sign-in and time zone, and they don't rule out a panic, which fails that request.
+- Those about a timer's events begin once the request has been checked. Which requests get 400 or 404 is only tested.
+- The one about vouching leaves out events that an earlier version saved. A long correction from then, or a confirmation that came before its start, still counts.
 - Those about shares end at the reply's fields, before they're written as JSON. The timeline, the chores report and the rounded `hours` are made from proved totals by code that's only tested.
-- Those about the reports take one reply at a time, and leave out how long it takes. NOTES.md says what several replies together can give away.
+- Those about what a report gives away take one reply at a time, and leave out how long it takes. From several replies, a member can work out the others' yearly minutes, and the treasurer a member's minutes on a date.
 
 **Checked at every write:** the rules about what a route can change, again, and the quotas of timers and agreements, which aren't proved.
 
