@@ -20,3 +20,23 @@ These follow README.md or NOTES.md, or are the library's way, but could hurt som
 7. **Are totals private enough?** In a cooperative of three, nine tries of `?surplus` gave a member both colleagues' exact minutes, though not whose were whose. Two backdated agreements gave the treasurer everyone's minutes on one date.
 8. **Should the founding terms have leave hours?** A week off with both weekends earned 232 hours. Discarded after the year had closed, it left 13,920 minutes to take back.
 9. **Keep backups.** After a kill, a data file that was cut to half its data opened with one line in the log. It had lost 118 of 200 timers, and the closed year was open again. After a clean stop, the server refuses such a file.
+
+## 2027-01-08, second review, at 89ea77d
+**No bug found.** This one looked where the first didn't, also on the built server:
+- Data saved by builds of four earlier versions (a51b5a5, 5e0942a, 18a3896 and 49e3de0), with about 15,000 random events. It was upgraded directly and a version at a time, after stops and kills. Timers, reports, sessions and invitations were kept, and sending every event again changed nothing. So were the totals of 100,000 timers, with 16 kills timed across their upgrade. The old builds refused the new data and left it usable.
+- 170,000 events through eight kills, which was enough for the data file to be rewritten several times. Also writes with no room left, a flipped bit, a missing file, and a file or folder replaced while in use. Nothing was lost silently.
+- Requests whose bodies were still arriving during a logout, a password change, a shutting out or a handover. All were refused.
+- Idempotency keys reused across members and routes, other HTTP methods, wrong passwords, and restarts with a member's or an invitee's name as `TREASURER_NAME`.
+- 100,000 timers with the longest ids, which cut a year into 200,000 spans. The timeline was 42 MB and took 0.7 s, and paging listed each timer once. With 40 such timelines at once, another member's events took under 0.3 s.
+
+### For the owner to decide
+Like those above, these follow README.md or NOTES.md, but could hurt someone.
+
+10. **Should a year that paid nothing have minutes taken back?** Ana entered 8 hours of 2026-01-05 under 2025 by mistake, and 2025 closed with 0. She then corrected the year, and had 480 minutes in 2026, -480 carried and none payable. Beto worked the same 8 hours and got all 1,000 pesos. It goes the other way too: she kept 500 pesos of 2024 for time that she then discarded, since it was taken back in a year that closed with 0. The ticket settles that late time ignores the surplus, but the first case is work of a year that has one.
+11. **Should a forgotten password have a reset?** Inviting Ana again got 409, so her only way back was a second account. She entered a day there that the first already had, and it was paid to both, even with the first shut out. She got 600 pesos and Beto 300, for the same 8 hours. Nobody can discard or confirm the first account's timers.
+12. **Should a new member be able to claim a closed year?** Caro was invited after 2026 had closed, and entered 8 hours on 2026-01-06. She got 480 carried minutes in 2027.
+13. **Should a discard wait for its start, as a stop does?** A phone's discard got 404, and an offline laptop then sent the start and stop, which were made earlier. The 8 hours counted. Devices have to send such a discard again.
+14. **Should a confirmation end a shift that's still going?** On call from 08:00, Ana confirmed at 20:30, when the timer was past its limit, and stopped it at 08:00 the next day. The stop got 200, and 12.5 of the 24 hours counted. It's the trap that the ticket describes for corrections.
+15. **Should the treasurer be able to mend a mistyped limit?** An agreement had 7,200 minutes for 720, and was replaced after a timer's start had arrived. That timer ran from Friday to Monday, and counted for 72 hours unconfirmed.
+16. **Should long timers from earlier versions be checked before a closing?** A correction with a mistyped year, saved by 5e0942a, still earned 8,768 hours after the upgrade, and wasn't among the held timers. A confirmation from that version also released 72 hours for a start that arrived after the upgrade.
+17. **Should the chores report allow for how much each member worked?** Someone with one minute on call in the year was counted as owing a full even part of the chores.
