@@ -1103,6 +1103,88 @@ test "a year whose time is all taken back has no shares" with scenarios {
   })
 }
 
+// ## A year that closed with 0
+
+// Returns Tere, Ana and Beto, who have no time yet. The surplus of 2026 is 1,000.
+fn new_cooperative() -> (TestClient, TestClient, TestClient) {
+  tere = log_in("tere")
+  _ = set_surplus(tere, 2026, "1000.00")
+  (tere, new_member(tere, "ana"), new_member(tere, "beto"))
+}
+
+fn work_from_nine(member: TestClient, id: Str, date: Str, hours: Int) {
+  enter_client_work(member, id, "{date}T09:00", "{date}T{9 + hours}:00")
+}
+
+fn close_with_surplus(treasurer: TestClient, year: Int, surplus: Str, amounts: [Text] = []) {
+  expect set_surplus(treasurer, year, surplus).status() == 204
+  expect close(treasurer, year, amounts).status() == 200
+}
+
+test "time that's corrected out of a year that closed with 0 isn't taken back" with scenarios {
+  with_server(() => {
+    (tere, ana, beto) = new_cooperative()
+    work_from_nine(ana, "t", "2025-01-05", hours: 8)
+    work_from_nine(beto, "t", "2026-01-05", hours: 8)
+    close_with_surplus(tere, 2025, "0")
+    at_closing = reports_of([tere, ana, beto], 2025)
+
+    work_from_nine(ana, "t", "2026-01-05", hours: 8)
+    expect reports_of([tere, ana, beto], 2025) == at_closing
+    for member in [ana, beto] {
+      expect line_of(member, 2026) == ["480.00", "0.00", "480.00", "500.00"]
+    }
+  })
+}
+
+test "late time is carried from a year that paid a cent, but not from one that closed with 0"
+    with scenarios {
+  surplus = each("0", "0.01")
+  with_server(() => {
+    (tere, ana, beto) = new_cooperative()
+    work_from_nine(beto, "on_time", "2025-03-04", hours: 8)
+    for member in [ana, beto] { work_from_nine(member, "t", "2026-01-05", hours: 8) }
+    close_with_surplus(tere, 2025, surplus, ["", "", surplus])
+
+    for (member, hours) in [(ana, 8), (new_member(tere, "caro"), 4)] {
+      work_from_nine(member, "late", "2025-03-04", hours)
+      shown = member.get("/timeline?from=2025-03-04&to=2025-03-04")
+      expect shown.int_at("total.minutes.client") == 60 * hours
+    }
+
+    (carried, shares) = (column(tere, 2026, "carried_minutes"), column(tere, 2026, "share"))
+    if surplus == "0" {
+      expect carried == ["0.00", "0.00", "0.00", "0.00"]
+      expect shares == ["0.00", "500.00", "500.00", "0.00"]
+    } else {
+      expect carried == ["0.00", "480.00", "0.00", "240.00"]
+      expect shares == ["0.00", "571.43", "285.71", "142.86"]
+    }
+  })
+}
+
+test "changes to an earlier year are carried into and past one that closed with 0" with scenarios {
+  with_server(() => {
+    (tere, ana, beto) = new_cooperative()
+    for (year, hours) in [(2024, 10), (2025, 2), (2026, 10)] {
+      work_from_nine(ana, "{year}", "{year}-03-04", hours)
+    }
+
+    work_from_nine(beto, "2026", "2026-03-04", hours: 6)
+    close_with_surplus(tere, 2024, "1000.00", ["", "1000.00"])
+    _ = press(ana, "2024", "discard", "{Clock.now()}")
+    close_with_surplus(tere, 2025, "0")
+    expect line_of(ana, 2026) == ["600.00", "-480.00", "120.00", "250.00"]
+
+    expect press(ana, "2025", "discard", "{Clock.now()}").text_at("status") == "discarded"
+    expect line_of(ana, 2026) == ["600.00", "-480.00", "120.00", "250.00"]
+
+    work_from_nine(beto, "late", "2024-03-05", hours: 2)
+    expect line_of(beto, 2026) == ["360.00", "120.00", "480.00", "800.00"]
+    expect share_in_2026(ana) == "200.00"
+  })
+}
+
 // ## Moving a start
 
 fn move_start(member: TestClient, id: Str, to: Str, at: Str, device: Str = "laptop") -> Reply {
@@ -1261,18 +1343,19 @@ test "a move that's refused saves nothing" with scenarios {
   })
 }
 
-test "time that's moved into a closed year is carried into the next" with scenarios {
+test "time that's moved into a closed year is carried into the next, unless it closed with 0"
+    with scenarios {
+  (surplus, carried, payable) = each(("0.01", "30.00", "150.00"), ("0", "0.00", "120.00"))
   with_server(() => {
-    tere = log_in("tere")
-    ana = new_member(tere, "ana")
+    (tere, ana, beto) = new_cooperative()
     run_timer(ana, "t", "client", in_2026("01-01T00:30"), in_2026("01-01T02:00"))
-    _ = set_surplus(tere, 2025, "0")
-    expect close(tere, 2025, []).status() == 200
+    if surplus != "0" { work_from_nine(beto, "t", "2025-03-04", hours: 1) }
+    close_with_surplus(tere, 2025, surplus, ["", "", surplus])
     at_closing = reports_of([tere, ana], 2025)
 
     expect move_start(ana, "t", local("2025-12-31T23:30"), at: "{Clock.now()}").status() == 200
     expect reports_of([tere, ana], 2025) == at_closing
-    expect line_of(ana, 2026) == ["120.00", "30.00", "150.00", "null"]
+    expect line_of(ana, 2026) == ["120.00", carried, payable, "1000.00"]
   })
 }
 

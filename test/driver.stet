@@ -1,10 +1,9 @@
 // What the scripts that run the built server share.
 import error
 import exec
+import json
 import settings
 import web
-
-const login = `{"name":"tere","password":"a long password"}`
 
 // Starts the server, and waits until it says that it's ready.
 pub fn start() -> exec.Child {
@@ -24,13 +23,14 @@ pub fn start() -> exec.Child {
   server
 }
 
-// Returns the treasurer's client.
-pub fn log_in() -> web.Client {
+// Returns a member's client. Tere is the treasurer.
+pub fn log_in(name: Str = "tere") -> web.Client {
   url = settings.url("URL") else panic("URL isn't set")
-  var tere = web.Client { site: web.site(url) }
-  token = tere.post("/login", :json(login)).json().at("token").text()
-  tere.auth = web.bearer_from_secret(copy token, url)
-  tere
+  login = json.object().put("name", name).put("password", "a long password").finish()
+  var member = web.Client { site: web.site(url) }
+  token = member.post("/login", :json(login)).json().at("token").text()
+  member.auth = web.bearer_from_secret(copy token, url)
+  member
 }
 
 pub fn check(holds: Bool, what: Literal) {

@@ -1,10 +1,27 @@
-// Opens before_closing/, which the last version that couldn't close a year saved. It has the
-// cooperative of `three_years_of_work` in src/main.tests, and these are the shares that it gave.
+// Has the built server open data that earlier versions saved.
 import exec
 import io
 import ./driver { check, log_in, start }
 
-const saved_files = embed "before_closing/"
+fn main() {
+  with_saved(before_closing, check_same_shares)
+  with_saved(docked_year, check_given_back)
+}
+
+// Runs `checks` on a server that starts with just these files.
+fn with_saved<E>(files: [(Str, [u8])], checks: fn() fails E) {
+  io.make_folders("data")
+  for (name, bytes) in files { io.save("data/{name}", bytes) }
+
+  server = start()
+  checks()
+  check(exec.stop(server, :term, 10s) is :exited(0), "how the server stopped")
+  for name in io.list_names("data") { io.remove("data/{name}") }
+}
+
+// The last version that couldn't close a year saved this. It has the cooperative of
+// `three_years_of_work` in src/main.tests, and these are the shares that it gave.
+const before_closing = embed "before_closing/"
 
 const old_shares = [
   (2024, ["0.00", "666.67", "333.33"]),
@@ -12,11 +29,7 @@ const old_shares = [
   (2026, ["0.00", "625.00", "375.00"]),
 ]
 
-fn main() {
-  io.make_folders("data")
-  for (name, bytes) in saved_files { io.save("data/{name}", bytes) }
-
-  server = start()
+fn check_same_shares() {
   tere = log_in()
   for (year, shares) in old_shares {
     report = tere.get("/years/{year}/shares").json()
@@ -29,6 +42,31 @@ fn main() {
       check(member.at("payable_minutes").json().text() == weighted.text(), "the payable minutes")
     }
   }
+}
 
-  check(exec.stop(server, :term, 10s) is :exited(0), "how the server stopped")
+// A version that carried time from a year that had closed with 0 saved this, and gave these
+// reports. Ana corrected 8 hours from 2025 to 2026, and then 2026 closed with nothing for her.
+const docked_year = embed "docked_year/"
+const docked_year_reports: Str = embed "docked_year_reports.txt"
+
+fn check_given_back() {
+  (tere, ana) = (log_in(), log_in("ana"))
+  var reports = ""
+  for year in [2025, 2026] {
+    replies = [
+      tere.get("/years/{year}/shares"),
+      tere.get("/years/{year}/chores"),
+      ana.get("/years/{year}/share"),
+    ]
+
+    for reply in replies { reports += reply.full_body().utf8_lossy() + "\n" }
+  }
+
+  check(reports == docked_year_reports, "the closed years' reports")
+
+  next = tere.get("/years/2027/shares").json()
+  for at, carried in ["0.00", "480.00", "0.00"] {
+    member = next.at("members").item(at)
+    check(member.at("carried_minutes").json().text() == carried, "what's given back")
+  }
 }
