@@ -131,7 +131,8 @@ fn totals_for(
       and totals.tally.is_earned_by(statuses, days)
       and totals.held_timers == statuses.count(it => it is :held(_))
       and totals.carried.units
-        == carry.units_earned(statuses, paid_years) - carry.units_paid(totals.id, paid_years)
+        == carry.units_earned(totals.id, statuses, paid_years)
+          - carry.units_paid(totals.id, paid_years)
   }
 
   days = state.days_in(year)
@@ -155,7 +156,7 @@ fn totals_to_pay(state: State, everyone: [Member], year: Year, now: Moment) -> L
   spec paid_years = carry.years_carried_into(state, year)
   claim every at, totals in result {
     statuses = own_statuses(state, Viewer { reader: private_rows.read_as(joined[at].id) }, now)
-    earned = carry.units_earned(statuses, paid_years) + totals.tally.weighted.units
+    earned = carry.units_earned(totals.id, statuses, paid_years) + totals.tally.weighted.units
     paid = carry.units_paid(totals.id, paid_years) + totals.payable().units
     paid == earned or (paid > earned and totals.payable() == 0)
   }

@@ -30,8 +30,8 @@ pub fn years_carried_into(state: State, year: Year) -> List<PaidYear> {
 
 // Returns the minutes that the owner of these timers is owed, or if it's negative, owes.
 pub fn carried(owner: Viewer, statuses: [Status], paid_years: [PaidYear]) -> WeightedMinutes {
-  claim result.units
-    == units_earned(statuses, paid_years) - units_paid(owner.member_id(), paid_years)
+  spec id = owner.member_id()
+  claim result.units == units_earned(id, statuses, paid_years) - units_paid(id, paid_years)
 
   var balance: WeightedMinutes = 0
   for paid in paid_years {
@@ -41,11 +41,35 @@ pub fn carried(owner: Viewer, statuses: [Status], paid_years: [PaidYear]) -> Wei
   balance
 }
 
-// What these timers now earn in those years, minute by minute, in hundredths.
-pub spec fn units_earned(statuses: [Status], paid_years: [PaidYear]) -> Int {
-  paid_years.sum(paid => paid.days.sum(day => hours.weighted_earned(statuses, day)))
+// What a member's timers earn in those years, in hundredths. A year that closed with 0 counts as it
+// stood at closing, and any other as it now stands, minute by minute.
+pub spec fn units_earned(id: Str, statuses: [Status], paid_years: [PaidYear]) -> Int {
+  paid_years.sum(paid => if paid.closed.surplus == 0 {
+    paid.closed.units_shown(id)
+  } else {
+    paid.days.sum(day => hours.weighted_earned(statuses, day))
+  })
 }
 
 pub spec fn units_paid(id: Str, paid_years: [PaidYear]) -> Int {
   paid_years.sum(paid => paid.closed.units_paid(id))
+}
+
+// Nobody gains or loses by changing their time in years that had nothing to share. Nothing calls
+// this.
+pub fn unpaid_time_carries_nothing(
+  owner: Viewer,
+  before: [Status],
+  after: [Status],
+  paid_years: [PaidYear],
+) -> Bool {
+  spec only_unpaid_time_changed = every paid in paid_years {
+    paid.closed.surplus == 0
+      or paid.days.sum(day => hours.weighted_earned(before, day))
+        == paid.days.sum(day => hours.weighted_earned(after, day))
+  }
+
+  claim if only_unpaid_time_changed { result }
+
+  carried(owner, before, paid_years) == carried(owner, after, paid_years)
 }

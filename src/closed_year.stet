@@ -47,4 +47,10 @@ pub spec fn ClosedYear.units_paid(self, id: Str) -> Int {
   max(totals.tally.weighted.units + totals.carried.units, 0)
 }
 
+// The weighted minutes that this year's report shows for a member, in hundredths.
+pub spec fn ClosedYear.units_shown(self, id: Str) -> Int {
+  at = @division.members.find_where(it => it.totals.id == id) else return 0
+  @division.members[at].totals.tally.weighted.units
+}
+
 pub fn ClosedYear.total_weighted(self) -> WeightedMinutes { @division.total_weighted }

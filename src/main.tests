@@ -1654,7 +1654,8 @@ data Model {
   monday: Date,
   slots: List<ModelTimer> = List.filled(owners.size, ModelTimer {}),
   adopted: List<ModelTerms> = [],
-  paid: Map<Int, List<Int>> = Map(),  // each member's payable minutes, by closed year
+  paid: Map<Int, List<Int>> = Map(),    // each member's payable minutes, by closed year
+  unpaid: Map<Int, List<Int>> = Map(),  // their weighted minutes at closing, if it closed with 0
 }
 
 fn Model.date_at(self, hour: Int) -> Date {
@@ -1690,10 +1691,14 @@ fn Model.totals(self, member: Int, year: Int) -> ([Int; 4], Int) {
   (minutes, weighted)
 }
 
+fn Model.earned(self, member: Int, year: Int) -> Int {
+  if @unpaid.get(year) is some(at_closing) { at_closing[member] } else { @totals(member, year).1 }
+}
+
 fn Model.carried(self, member: Int, year: Int) -> Int {
   if @paid.has(year) or not @paid.has(year - 1) { return 0 }
 
-  @paid.map((closed, payable) => @totals(member, closed).1 - payable[member]).sum()
+  @paid.map((closed, payable) => @earned(member, closed) - payable[member]).sum()
 }
 
 // Returns a member's share as JSON. They get a leftover cent if too few are ahead of them to use
@@ -1878,11 +1883,12 @@ fn Model.check_open_year(self, people: [TestClient], year: Int, cents: Int) -> L
 type FewSteps = List<Step> where it.size <= 12
 
 // The model's Monday and Tuesday are in 2024, and its other days in 2025. A year is closed after
-// each round of steps, though 2024 may be left open.
+// each round of steps, though 2024 may be left open. Any of them may have made a loss.
 test "closed years and late time agree with the plain model" (
   rounds: [FewSteps; 3],
   first_work: [ModelWork; 9],
   closes_2024: Bool,
+  made_a_loss: [Bool; 3],
   cents: u32,
 ) with scenarios {
   set_time_limit(120s)
@@ -1902,8 +1908,13 @@ test "closed years and late time agree with the plain model" (
       _ = model.check_open_year(people, year + 1, cents)
       if year == 2024 and not closes_2024 { continue }
 
-      if payable.sum() == 0 { _ = set_surplus(tere, year, "0") }
-      shares = List.filled_by(people.size, member => model_share(cents, payable, member))
+      paid_out = if made_a_loss[at] or payable.sum() == 0 { 0 } else { cents }
+      if paid_out == 0 {
+        _ = set_surplus(tere, year, "0")
+        model.unpaid[year] = List.filled_by(people.size, member => model.totals(member, year).1)
+      }
+
+      shares = List.filled_by(people.size, member => model_share(paid_out, payable, member))
       expect close(tere, year, shares).status() == 200
       model.paid[year] = payable
       at_closing[year] = reports_of(people, year)
