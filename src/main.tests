@@ -1941,12 +1941,12 @@ const reports: List<Text> = [
 ]
 
 // Returns Tere, Ana and Beto, under an agreement and with a surplus. Tere and Beto have worked,
-// and 2026 is closed.
+// and 2026 is closed. It paid something, so its late time is carried.
 fn cooperative_at_work() -> (TestClient, TestClient, TestClient) {
   tere = log_in("tere")
   (ana, beto) = (new_member(tere, "ana"), new_member(tere, "beto"))
-  _ = set_surplus(tere, 2026, "0")
-  expect close(tere, 2026, []).status() == 200
+  work_from_nine(beto, "eve", "2026-12-31", hours: 1)
+  close_with_surplus(tere, 2026, "1", ["", "", "1"])
   _ = agree(tere, "2027-02-01")
   _ = set_surplus(tere, 2027, "1000")
   _ = correct(tere, "t", "internal", february("01T09:00"), february("01T10:00"))
@@ -2018,7 +2018,8 @@ test "nobody else learns more of a member's late time than its weighted minutes"
       () => correct(ana, "late", "client", in_2026("12-31T09:00"), in_2026("12-31T10:00")),
       () => correct(ana, "books", "internal", in_2026("12-30T20:00"), in_2026("12-30T21:00")),
     )
-    expect close(tere, 2026, []).status() == 200
+    expect column(tere, 2027, "carried_minutes") == ["0.00", "60.00", "0.00"]
+    expect close(tere, 2026, ["", "", "1"]).status() == 200
     expect tere.delete("/agreements/{agree(tere, "2027-03-02").text_at("id")}").status() == 204
     for outsider in [tere, beto] { try_moving(outsider, "late") }
     worlds.also_get(reports + ["/years/2026/share", "/years/2026/chores"])

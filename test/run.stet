@@ -13,7 +13,8 @@ import ./driver { check, log_in, start }
 const terms = `{"limit_minutes":600,"priorities":["leave","client","internal","on_call"],"weights":{"client":1,"internal":0.8,"on_call":0.25,"leave":0.5},"leave_hours":{"days":[1,2,3,4,5,6,7],"from":"09:00","to":"17:00"}}`
 
 const year_minutes = 366 * 24 * 60
-const earlier_days = 19_723  // from 1970 through 2023
+const earlier_years = 54     // from 1970 through 2023
+const earlier_days = 19_723  // in those years
 const agreed_days = 634      // the last of those, which have an agreement
 const short_timers = 90_000
 const all_timers = 100_000
@@ -97,8 +98,29 @@ fn close(tere: web.Client, year: Int, amount: Pesos, shares: Map<Text, Pesos>) -
   tere.post("/years/{year}/close", :json(json.encode(Approval { shares }))).json()
 }
 
+// Late time is carried only from a year that paid something, so each of these pays for a minute.
+// That minute is the first event of a full timer, whose later events replace it.
+fn close_earlier_years(tere: web.Client) {
+  id = copy tere.get("/members").json().at("members").item(0).at("id").text()
+  peso: Pesos = 1
+  for n in 0..earlier_years {
+    noon = time.parse("{1970 + n}-06-01T12:00:00-03:00") else panic("that's a time")
+    body = Correction {
+      device: "d",
+      at: noon,
+      kind: "client",
+      start: noon - 1m,
+      end: noon,
+      confirmed: false,
+    }
+
+    _ = tere.post("/timers/{n.zero_pad(64)}/correct", :json(json.encode(body)))
+    _ = close(tere, 1970 + n, peso, Map.of_pairs([(id, peso)]))
+  }
+}
+
 fn main() {
-  full_timers = settings.int("FULL_TIMERS", min: 1, max: all_timers) else 1_000
+  full_timers = settings.int("FULL_TIMERS", min: earlier_years, max: all_timers) else 1_000
   var server = start()
   tere = log_in()
 
@@ -112,11 +134,13 @@ fn main() {
     }
   })
 
-  for year in 1970..2024 { _ = close(tere, year, 0, Map()) }
+  close_earlier_years(tere)
   _ = tasks.map_index(devices, device => {
     for n in device..all_timers by devices {
       if short_timers <= n < short_timers + full_timers / 10 {
         post_moved_timer(tere, n)
+      } else if n < earlier_years {
+        post_timer(tere, n, max_events - 1)
       } else {
         post_timer(tere, n, if n < full_timers { max_events } else { 1 })
       }
@@ -146,8 +170,9 @@ fn main() {
   check(timed_get(tere, "/years/2024/chores").at("chore_minutes").int() == 0, "the chores")
   check(timed_get(tere, "/timers?status=held").at("timers").items().count() == 0, "the held timers")
 
-  // All of the time before 2024 is late. Under an agreement, a day of it weighs 480 minutes.
-  late = (earlier_days - agreed_days) * 24 * 60 + agreed_days * 480
+  // All but a minute of each year before 2024 is late. Under an agreement, a day weighs 480
+  // minutes.
+  late = (earlier_days - agreed_days) * 24 * 60 + agreed_days * 480 - earlier_years
   check(own.at("carried_minutes").json().text() == "{late}.00", "the late time")
   largest: Pesos = 9_999_999_999_999.99
   closed = close(tere, 2024, largest, Map.of_pairs([(copy own.at("id").text(), largest)]))
