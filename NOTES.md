@@ -18,10 +18,10 @@ Each has the answer that the program gives today.
 8. My timer's limit is the one in force on the date that it started, and it's fixed once the start has arrived.
 9. Time that I've discarded or replaced by a later correction earns nothing.
 10. Leave earns only within the hours agreed for its date, and displaces nothing outside them. Any other minute that a counted timer of mine covers is credited exactly once.
-11. What an earlier version saved keeps its status, its minutes and its shares.
+11. What an earlier version saved keeps its status, its minutes and its shares. The only exception is that rule 14 holds of it too.
 12. No new timer earns for longer than its limit unless I vouched for it, when its start was already on record or in the correction itself. For a correction, that's the limit when it arrived.
 13. Once a year is closed, its surplus, totals and shares never change, whatever anyone does.
-14. No minute of mine is paid twice or lost. Over the closed years and the next one, my payable minutes add up to what my timers now earn in them, plus only what's still to be taken back.
+14. No minute of mine is paid twice or lost. Over the closed years and the next one, my payable minutes add up to what my timers earn in them, plus only what's still to be taken back. A year that closed with 0 counts as it stood at closing, and any other as it now stands.
 15. Moving my timer's start never stops it, or changes its end or its kind.
 16. Sending a move again, or the start that it replaced, changes nothing.
 
@@ -31,7 +31,8 @@ Each has the answer that the program gives today.
 - The unbilled chores are the internal duties. On-call time isn't one.
 - A year is a calendar year in Buenos Aires. Until it's closed, a late correction still moves its shares.
 - Minutes that can't be taken back are never written off. Someone who was paid for time that they later discard, and who then works no more, keeps negative `carried_minutes` in each following year.
-- Late time is carried into the next year whatever that year's surplus is. If that year closes with 0, those minutes count as paid, like the year's own.
+- Late time is carried into the next year whatever that year's surplus is. If that year closes with 0, those minutes count as paid or taken back, like the year's own.
+- If an earlier version carried time from a year that closed with 0, and then closed the year that it went to, that's undone in the next open year. What was taken back is given back, and what was paid is taken back.
 - In a closing, a null counts as 0.00 both in the approved amounts and in the report. An id that isn't in the report is refused even with 0.00, so in a repeat it gets `year_closed`.
 - A closing's body may have 2 MB, which is room for over 30,000 members. Other writes wait while it's checked.
 - A repeat of a closing gets the first reply even if it comes from a later treasurer.

@@ -84,6 +84,8 @@ A closed year's shares and chores stay as they were, and both share reports have
 
 **Late time** goes to the year after the latest closed one. There, a member's `carried_minutes` is the weighted minutes that their timers now earn in all closed years, less their `payable_minutes` in those years. It may be negative, and in any other open year it's 0. `payable_minutes` is the year's own weighted minutes plus those, but never below 0, so what can't be taken back in one year is taken back in the next. `time` and the chores report leave carried time out.
 
+**Once a year has closed with 0,** changes to the time on its dates carry nothing, up or down. For `carried_minutes`, a member's timers earn in it just the weighted minutes that its report shows for them, or none if they aren't in it. Changes to other closed years are still carried into it and past it.
+
 ## Routes
 Bodies and replies are JSON, times are RFC 3339, and a refusal is `{"error": CODE, "message": …}`. All but /join, /login and /healthz need `Authorization: Bearer TOKEN`. Those marked T are for the treasurer.
 
@@ -143,7 +145,7 @@ NOTES.md has the open questions and the smaller rules.
 - **The shares** in the treasurer's report add up to the surplus exactly, none is negative, and each is less than a cent from its member's exact part. Leftover cents go to the largest remainders, and in a tie to the member who is listed first. Everyone has a share whenever there's a surplus and someone has payable minutes. A member is given their own line of the division that the treasurer gets.
 - **Closing a year** succeeds only if each member's share is the approved amount, and changes nothing in its shares report but `closed`. A refusal or a repeat saves nothing.
 - **A closed year's three reports** depend on nothing but what was saved at closing. No route can change or remove that, record the year's surplus, or add an agreement that's dated in or before it. Only the treasurer can close a year, and only in order.
-- **No late minute is lost or paid twice,** from the first closed year on. Over the closed years and the next one, a member's payable minutes add up to what their timers now earn in them. If the closed years have already paid for more than that, the member has none in the next. This counts minutes and not pesos, so a late minute is worth what the next year's minutes are, which may be nothing.
+- **No late minute is lost or paid twice,** from the first closed year on. Over the closed years and the next one, a member's payable minutes add up to what their timers earn in them. A year that closed with 0 counts as it stood at closing, so changes to its time carry nothing, and any other counts as it now stands. If the closed years have already paid for more than that, the member has none in the next. This counts minutes and not pesos, so a late minute is worth what the next year's minutes are, which may be nothing.
 - **A timer takes each new event** until it has 50, except a second start, an unconfirmed correction that's past the limit, a move before its start has arrived, and a confirmation while it's held as `never_started`. It never has more than 53. A repeat, with the same `device`, `at` and contents, changes nothing.
 - **No route can** change another member's timer, remove a timer, or drop or reorder its events. None can start one under any limit but the one in force on the date that start was pressed, or change that limit afterward. Only the treasurer can change agreements or a surplus, and nobody can edit or remove an agreement that has begun.
 - **A stored timer can be opened** only for its owner, or by the one function that adds up yearly totals.

@@ -1,7 +1,8 @@
-// Late time: what a member's timers now earn in the closed years, less what those years paid for.
+// Late time: what a member's timers earn in the closed years, less what those years paid for.
 //
 // It's worked out afresh from the timers, so it doesn't matter how often or in what order they
-// were changed.
+// were changed. But a year that closed with 0 had nothing to share, so changes to its time carry
+// nothing.
 import ./access { Viewer }
 import ./calendar { Year }
 import ./closed_year { ClosedYear }
@@ -35,7 +36,13 @@ pub fn carried(owner: Viewer, statuses: [Status], paid_years: [PaidYear]) -> Wei
 
   var balance: WeightedMinutes = 0
   for paid in paid_years {
-    balance += hours.earned(statuses, paid.days).weighted - paid.closed.payable_to(owner)
+    earned = if paid.closed.surplus == 0 {
+      paid.closed.weighted_for(owner)
+    } else {
+      hours.earned(statuses, paid.days).weighted
+    }
+
+    balance += earned - paid.closed.payable_to(owner)
   }
 
   balance

@@ -47,6 +47,12 @@ pub spec fn ClosedYear.units_paid(self, id: Str) -> Int {
   max(totals.tally.weighted.units + totals.carried.units, 0)
 }
 
+pub fn ClosedYear.weighted_for(self, viewer: Viewer) -> WeightedMinutes {
+  claim result.units == @units_shown(viewer.member_id())
+
+  if @own_share(viewer) is some(own) { own.totals.tally.weighted } else { 0 }
+}
+
 // The weighted minutes that this year's report shows for a member, in hundredths.
 pub spec fn ClosedYear.units_shown(self, id: Str) -> Int {
   at = @division.members.find_where(it => it.totals.id == id) else return 0
