@@ -1374,6 +1374,32 @@ test "a move with a mistyped year holds a timer, even one that was confirmed" wi
   })
 }
 
+// `time` is a day and a time in June 2026 in Buenos Aires, such as "08T09:00".
+fn june(time: Str) -> Text { in_2026("06-{time}") }
+
+test "a confirmation covers only what its reply showed, though another device's clock is ahead"
+    with scenarios {
+  with_server(() => {
+    ana = new_member(log_in("tere"), "ana")
+    (pressed, confirmed) = (june("08T09:00"), june("11T10:01"))
+    run_timer(ana, "t", "client", pressed, june("11T09:00"))
+    expect move_start(ana, "t", june("10T20:00"), at: june("11T10:04")).text_at("status") == "held"
+    expect press(ana, "t", "confirm", confirmed).text_at("start") == june("10T20:00")
+    expect client_minutes(ana, 2026) == 780
+
+    expect move_start(ana, "t", pressed, at: june("11T11:00")).text_at("status") == "held"
+    expect ana.get("/timers/t").text_at("timer.reason") == "past_limit"
+    expect press(ana, "t", "confirm", confirmed).text_at("reason") == "past_limit"
+    expect client_minutes(ana, 2026) == 0
+
+    expect move_start(ana, "t", june("10T20:30"), at: june("11T11:30")).status() == 200
+    expect client_minutes(ana, 2026) == 750
+    expect move_start(ana, "t", pressed, at: june("11T12:00")).text_at("status") == "held"
+    expect press(ana, "t", "confirm", june("11T12:05")).status() == 200
+    expect client_minutes(ana, 2026) == 4_320
+  })
+}
+
 test "a timer that's moved to another date keeps its limit" with scenarios {
   with_server(() => {
     tere = log_in("tere")

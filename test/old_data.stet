@@ -6,6 +6,7 @@ import ./driver { check, log_in, start }
 fn main() {
   with_saved(before_closing, check_same_shares)
   with_saved(docked_year, check_given_back)
+  with_saved(grown_confirmation, check_held)
 }
 
 // Runs `checks` on a server that starts with just these files.
@@ -69,4 +70,18 @@ fn check_given_back() {
     member = next.at("members").item(at)
     check(member.at("carried_minutes").json().text() == carried, "what's given back")
   }
+}
+
+// A version that let a confirmation grow saved this. Ana confirmed 13 hours of her timer, then
+// moved its start back, and all 72 counted.
+const grown_confirmation = embed "grown_confirmation/"
+
+fn check_held() {
+  ana = log_in("ana")
+  history = ana.get("/timers/t").json()
+  check(history.at("events").items().count() == 5, "the events")
+  check(history.at("timer").at("status").text() == "held", "that the timer is held")
+
+  own = ana.get("/years/2026/share").json()
+  check(own.at("member").at("payable_minutes").json().text() == "0.00", "what it earns")
 }

@@ -1,0 +1,1 @@
+ê4 5XX¿pé¥•Ãç’Æ'ywñ¯×!òïÝåp£ôÖ‹
