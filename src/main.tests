@@ -1653,7 +1653,7 @@ data ModelTimer {
   limit: Int = 0,
   ends: List<Int> = [],
   moves: List<(Int, Int)> = [],           // when each was made, and its start
-  confirmed_from: Map<Int, Int> = Map(),  // the start that each confirmation saw, by its hour
+  confirmed_from: Map<Int, Int> = Map(),  // how far back each confirmation goes, by its hour
   correction: ModelWork? = none,
   is_discarded: Bool = false,
 }
@@ -1775,13 +1775,16 @@ fn Model.take_step(edit self, step: Step, people: [TestClient]) {
       @slots[slot].ends.push(hour)
     }
     :vouch(slot, hour) => {
-      status = press(people[owners[slot]], "t{slot % 3}", "confirm", @at_hour(hour)).status()
-      timer = @slots[slot]
+      reply = press(people[owners[slot]], "t{slot % 3}", "confirm", @at_hour(hour))
+      (status, timer) = (reply.status(), @slots[slot])
       has_only_stops = timer.start is none and timer.correction is none and not timer.is_discarded
       expect status == if not timer.exists { 404 } else if has_only_stops { 409 } else { 200 }
       if status == 200 {
-        if timer.start_by(hour) is some(seen) and not timer.confirmed_from.has(hour) {
-          @slots[slot].confirmed_from[hour] = seen
+        if timer.start_by(hour) is some(when_made)
+            and timer.start_by(Int.max_value()) is some(shown)
+            and not timer.confirmed_from.has(hour) {
+          if timer.correction is none { expect reply.text_at("start") == @at_hour(shown) }
+          @slots[slot].confirmed_from[hour] = max(when_made, shown)
         }
 
         @slots[slot].ends.push(hour)

@@ -482,6 +482,30 @@ pub fn after_receiving(all_sent: [Sent], now: Moment) -> Timer {
   timer
 }
 
+// Whatever a new timer is sent, what it measures past its limit earns only from a start that was
+// shown in a confirmation's first reply, or from a later one. Nothing calls this.
+pub fn confirmation_never_grows(all_sent: [Sent], now: Moment) -> Bool {
+  claim result
+
+  var timer = Timer(), shown = List<Moment>()
+  for sent in all_sent {
+    invariant timer.events.any(it => it.action is :correct(_) | :discard)
+      or every at, event in timer.events {
+        event.action is not :confirm
+          or (timer.pressed_start() is some(pressed)
+            and shown.has(moved_start(timer.events[..at]) else pressed.at))
+      }
+
+    is_new_confirmation = sent.event.action is :confirm and not timer.events.has(sent.event)
+    timer.record(sent.event, sent.limit_minutes, sent.is_confirmed) catch _ { continue }
+    if is_new_confirmation and timer.start() is some(start) { shown.push(start.at) }
+  }
+
+  if timer.events.any(it => it.action is :correct(_)) { return true }
+  :counted(work) = timer.status(now) else return true
+  work.end - work.start <= 1m * timer.limit_minutes or shown.any(start => start <= work.start)
+}
+
 // Whether this event has the timer start no later than `start`.
 spec fn reaches_back_to(event: Event, start: Moment) -> Bool {
   if event.action is :move(to) {
