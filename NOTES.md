@@ -18,12 +18,13 @@ Each has the answer that the program gives today.
 8. My timer's limit is the one in force on the date that it started, and it's fixed once the start has arrived.
 9. Time that I've discarded or replaced by a later correction earns nothing.
 10. Leave earns only within the hours agreed for its date, and displaces nothing outside them. Any other minute that a counted timer of mine covers is credited exactly once.
-11. What an earlier version saved keeps its status, its minutes and its shares. The only exception is that rule 14 holds of it too.
+11. What an earlier version saved keeps its status, its minutes and its shares. The only exception is that rules 14 and 17 hold of it too.
 12. No new timer earns for longer than its limit unless I vouched for it, when its start was already on record or in the correction itself. For a correction, that's the limit when it arrived.
 13. Once a year is closed, its surplus, totals and shares never change, whatever anyone does.
 14. No minute of mine is paid twice or lost. Over the closed years and the next one, my payable minutes add up to what my timers earn in them, plus only what's still to be taken back. A year that closed with 0 counts as it stood at closing, and any other as it now stands.
 15. Moving my timer's start never stops it, or changes its end or its kind.
 16. Sending a move again, or the start that it replaced, changes nothing.
+17. A confirmation never vouches for time before the start that its first reply showed.
 
 ## Other rules
 - Before the first agreement, every kind of time weighs 1, the priorities are client work, internal duties, on-call time and leave, the limit is 12 hours, and leave counts around the clock.
@@ -45,7 +46,7 @@ Each has the answer that the program gives today.
 - An agreement that's recorded after a timer's start has arrived neither holds nor releases it.
 - A correction is measured once, when it arrives. It still counts if its timer's start comes later and brings a lower limit.
 - A second, different start for a timer gets 409. Confirming or discarding an unknown timer gets 404.
-- A confirmation vouches for the start as its owner could have seen it, and for any later one. That leaves out a move that arrived after the confirmation, or was made after it.
+- A timer that an earlier version counted against rule 17 is now held. If a closed year paid for it, all of its minutes there are taken back, until its owner releases it.
 - A confirmation that an earlier version saved before its timer's start still vouches for that start as it was pressed, even if it only arrives now.
 - A move whose `start` is after its `at` gets 400 `starts_after_move`. A discarded timer still shows its moved start.
 - Of two corrections or discards with the same `at`, the one that arrives later wins. Only a correction brings back a discarded timer.

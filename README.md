@@ -52,7 +52,7 @@ call $ana /timers/t4   # Its events have the start as it was pressed, and the mo
 - The timer is then treated as if you had pressed start at `start`, which may be earlier or later than before, but not after `at`. It keeps its kind and any end, so you can move a stopped timer too. One whose start hasn't arrived gets 409 `never_started`.
 - Of several moves, the one with the latest `at` counts, and in a tie the one that arrived later. A correction or discard overrides them all.
 - **It keeps its limit,** even if you move it to a date that has another.
-- **A confirmation doesn't cover time that a later move adds.** If that leaves the timer past its limit, it's held until you send a new confirmation. A move is later if it arrived after the confirmation, or was made after it.
+- **A confirmation doesn't cover time that a later move adds.** If that leaves the timer past its limit, it's held until you send a new confirmation. A move is later if it arrived after the confirmation, or was made after it. Whatever your devices' clocks say, a confirmation goes back no further than the start that its first reply showed.
 
 ## Closing a year
 A year's shares keep moving until the treasurer closes it. Once it has ended, record its surplus, which is 0 after a loss, and take its report to the assembly. Then send the approved amounts by member id, **before you pay them**. To go on from the example above:
@@ -140,7 +140,7 @@ NOTES.md has the open questions and the smaller rules.
 - **Its owner can always release it,** by a correction that's confirmed or within the limit, or by a new confirmation that's dated no earlier than its start and its moves.
 - **A timer that was stopped within its limit, or confirmed, counts in full,** unless it's corrected or discarded. But it's held if it has no start, was stopped before its start, or is past its limit and begins earlier than what was confirmed.
 - **A timer earns for longer than its limit only if its owner vouched for it,** whatever order its events arrive in. That takes a confirmation that arrived after its start, or `confirmed` on the correction that counts. A correction is measured against the limit as it was when it arrived.
-- **A confirmation** covers no time after it was made. It goes back to the timer's start, leaving out any move that arrived or was made after the confirmation.
+- **A confirmation** covers no time after it was made. It goes back no further than the start that the timer had when it arrived, whatever the devices' clocks say. Nor does it cover time that's added by a move that was made after it.
 - **The latest correction or discard** decides a timer's status, so what was discarded or replaced earns nothing. Any timer can be taken back, by a discard that's dated after its corrections.
 - **The shares** in the treasurer's report add up to the surplus exactly, none is negative, and each is less than a cent from its member's exact part. Leftover cents go to the largest remainders, and in a tie to the member who is listed first. Everyone has a share whenever there's a surplus and someone has payable minutes. A member is given their own line of the division that the treasurer gets.
 - **Closing a year** succeeds only if each member's share is the approved amount, and changes nothing in its shares report but `closed`. A refusal or a repeat saves nothing.
@@ -154,7 +154,7 @@ NOTES.md has the open questions and the smaller rules.
 **Where the proofs stop:**
 - They trust the library's store, sign-in and time zone, and they don't rule out a panic, which fails that request.
 - Those about a timer's events begin once the request has been checked. Which requests get 400 or 404 is only tested.
-- The one about vouching leaves out events that an earlier version saved. A long correction from then, or a confirmation that came before its start, still counts.
+- The one about vouching leaves out events that an earlier version saved. A long correction from then, or a confirmation that came before its start, still counts. The bound of 53 events leaves them out too, since a full timer that was counted then and is held now may be released once more.
 - Those about shares end at the reply's fields, before they're written as JSON. The timeline, the chores report and the rounded `hours` are made from proved totals by code that's only tested.
 - Those about what a report gives away take one reply at a time, and leave out how long it takes. From several replies, a member can work out the others' yearly minutes, and the treasurer a member's minutes on a date.
 
@@ -164,7 +164,7 @@ NOTES.md has the open questions and the smaller rules.
 - That days change at midnight in Buenos Aires, and so which date a moment has and when an agreement has begun or a year is over. Likewise, which minute a time such as 09:00 is on a date.
 - The arithmetic of the chores report, the count of held timers, and that members are listed oldest first.
 - That the handlers pass the right events, callers, members and dates to the proved functions, save each event that they accept, and show the answers to the right people. The timeline is put together in its handler. Timelines and shares are compared with a plain model of five members that goes hour by hour, and each route is tried as each kind of caller.
-- That a move's `start` can't be after its `at`, and that replies, timelines and histories show it. The plain model moves timers too, and moves are raced against each other, stops and confirmations.
+- That a move's `start` can't be after its `at`, and that replies, timelines and histories show it, including a confirmation's reply. The plain model moves timers too, and moves are raced against each other, stops and confirmations.
 - That a correction whose timer has no start is measured by the limit of the date that it begins.
 - That no other route gives away a member's timers. The treasurer and another member call the routes in two worlds where only those timers differ, and have to get the same replies.
 - That a closing with the right amounts is accepted, which refusal any other gets, and how its amounts are read. Likewise, that the chores report is the same just after closing as before, and that `?surplus` is refused for a closed year. The plain model closes years too, and closings are raced against timers, agreements, surpluses and crashes.

@@ -235,7 +235,8 @@ spec fn is_earliest_stop(events: [Event], stop: Moment?) -> Bool {
 }
 
 // Whether its owner has vouched for the timer as far back as `start`. A confirmation goes back only
-// to the start that they could have seen, so a later move can't stretch it.
+// to the start that its reply showed, and doesn't cover time added by a move that was made after
+// it.
 fn Timer.is_confirmed_from(self, start: Moment) -> Bool {
   claim result == any at in 0..@events.size { @vouches_from(at, start) }
 
@@ -243,17 +244,22 @@ fn Timer.is_confirmed_from(self, start: Moment) -> Bool {
   for at, event in @events {
     if event.action is not :confirm { continue }
 
-    seen = moved_start(@events[..at], made_by: event.at) else pressed.at
-    if seen <= start { return true }
+    shown = moved_start(@events[..at]) else pressed.at
+    if shown > start { continue }
+
+    when_made = moved_start(@events[..at], made_by: event.at) else pressed.at
+    if when_made <= start { return true }
   }
 
   false
 }
 
-// Whether this event is a confirmation, of a timer that then started no later than `start`.
+// Whether this event is a confirmation, of a timer that started no later than `start`, both when
+// it arrived and when it was made.
 spec fn Timer.vouches_from(self, at: Int, start: Moment) -> Bool {
   @events[at].action is :confirm
     and @pressed_start() is some(pressed)
+    and (moved_start(@events[..at]) else pressed.at) <= start
     and (moved_start(@events[..at], @events[at].at) else pressed.at) <= start
 }
 
