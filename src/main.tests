@@ -133,6 +133,52 @@ test "a new treasurer in the settings takes the office from the old one" with sc
   })
 }
 
+fn is_bad_code(code: Str) -> Bool {
+  reply = join(code, "any password")
+  reply.status() == 403 and reply.text_at("error") == "bad_code"
+}
+
+test "a handover ends unused codes for good, and changes nothing else about the members"
+    with scenarios {
+  with_server(() => {
+    (tere, ana, beto) = new_cooperative()
+    (caro, dani) = (invite(tere, "caro"), invite(tere, "dani"))
+    _ = set_access(tere, dani.text_at("id"), false)
+    before = tere.get("/members").body
+
+    expect hand_over(tere, member_id(tere, 1)).status() == 204
+    expect is_bad_code(caro.text_at("code"))
+    listed = beto.get("/members")
+    expect listed.text_at("members.3.standing") == "invited"
+    expect listed.text_at("members.4.standing") == "left"
+
+    expect hand_over(ana, member_id(tere, 0)).status() == 204
+    expect is_bad_code(caro.text_at("code"))
+    again = invite(tere, "caro")
+    expect again.text_at("id") == caro.text_at("id") and tere.get("/members").body == before
+
+    _ = set_access(tere, dani.text_at("id"), true)
+    expect is_bad_code(caro.text_at("code")) and is_bad_code(dani.text_at("code"))
+    expect join(again.text_at("code"), "caro password").status() == 204
+  })
+}
+
+test "a restart ends unused codes only with a new treasurer, and a refused handover ends none"
+    with scenarios {
+  with_server(() => {
+    (tere, _, _) = new_cooperative()
+    (caro, dani) = (invite(tere, "caro"), invite(tere, "dani"))
+    expect conflict(hand_over(tere, caro.text_at("id"))) == "not_active"
+    start_with_treasurer("tere")
+    expect join(caro.text_at("code"), "caro password").status() == 204
+
+    start_with_treasurer("nora")
+    expect is_bad_code(dani.text_at("code"))
+    expect log_in("caro").get("/members").status() == 200
+    expect join(invite(log_in("nora"), "dani").text_at("code"), "dani password").status() == 204
+  })
+}
+
 type Person = tere | ana | beto | nora | olga
 type OfficeStep = start_with(Person) | hand_to(Person)
 type OfficeSteps = List<OfficeStep> where it.size <= 6
