@@ -215,6 +215,100 @@ test "however the office changes hands, just one member has it" (steps: OfficeSt
   })
 }
 
+type CodeStep =
+  | invite(Person)
+  | use_code(Person)
+  | shut_out(Person)
+  | let_in(Person)
+  | hand_to(Person)
+  | start_with(Person)
+
+type CodeSteps = List<CodeStep> where it.size <= 10
+
+// A plain model of whose invitation works.
+data Roster {
+  people: List<Person> = [:tere],
+  joined: List<Person> = [:tere],
+  shut_out: List<Person> = [],
+  treasurer: Person = :tere,
+  issued: List<(Person, Text)> = [],
+  working: Map<Person, Text> = Map(),
+}
+
+// Takes a step in both the model and the server.
+fn Roster.take_step(edit self, step: CodeStep) {
+  treasurer = log_in(@treasurer.name)
+  match step {
+    :invite(person) => {
+      if @joined.has(person) or @shut_out.has(person) { return }
+      code = invite(treasurer, person.name).text_at("code")
+      @people.push_unique(person)
+      @issued.push((person, code))
+      @working[person] = code
+    }
+    :use_code(person) => {
+      (_, code) = @issued.last_where(it => it.0 == person) else return
+      @try_code(person, code)
+    }
+    :shut_out(person) => {
+      if person == @treasurer { return }
+      id = member_id(treasurer, @people.find(person) else return)
+      expect set_access(treasurer, id, false).status() == 204
+      @shut_out.push(person)
+      _ = @working.swap_remove(person)
+    }
+    :let_in(person) => {
+      if person == @treasurer { return }
+      id = member_id(treasurer, @people.find(person) else return)
+      expect set_access(treasurer, id, true).status() == 204
+      @shut_out.retain(it => it != person)
+    }
+    :hand_to(person) => {
+      id = member_id(treasurer, @people.find(person) else return)
+      is_active = @joined.has(person) and not @shut_out.has(person)
+      status = hand_over(treasurer, id).status()
+      expect status == if person == @treasurer { 403 } else if is_active { 204 } else { 409 }
+      if status == 204 { @give_office_to(person) }
+    }
+    :start_with(person) => {
+      kill()
+      start_with_treasurer(person.name)
+      if @people.has(person) { return }
+      @people.push(person)
+      @joined.push(person)
+      @give_office_to(person)
+    }
+  }
+}
+
+fn Roster.give_office_to(edit self, person: Person) {
+  @treasurer = person
+  @working.clear()
+}
+
+fn Roster.try_code(edit self, person: Person, code: Str) {
+  if @working.get(person) != code {
+    expect is_bad_code(code)
+    return
+  }
+
+  expect join(code, "{person.name} password").status() == 204
+  @joined.push(person)
+  _ = @working.swap_remove(person)
+}
+
+test "a code works until it's used, replaced or withdrawn, or the office changes hands" (
+  steps: CodeSteps,
+) with scenarios {
+  set_time_limit(120s)
+  with_server(() => {
+    var roster = Roster {}
+    first: List<CodeStep> = [:invite(:ana), :use_code(:ana), :invite(:beto)]
+    for step in first + steps { roster.take_step(step) }
+    for (person, code) in copy roster.issued { roster.try_code(person, code) }
+  })
+}
+
 test "changing a password ends the member's other sessions" with scenarios {
   with_server(() => {
     (phone, laptop) = (new_member(log_in("tere"), "ana"), log_in("ana"))
@@ -1562,6 +1656,38 @@ test "two handovers at the same time leave one treasurer" with scenarios {
     statuses = simulate(only: [], () => tasks.map_index(2, i => hand_over(tere, ids[i]).status()))
     expect statuses.sorted() == [204, 403]
     expect tere.get("/members").body.count(`"is_treasurer":true`) == 1
+  })
+}
+
+test "no code outlasts a handover that races its invitation or its use" with scenarios {
+  with_server(() => {
+    (tere, ana, _) = new_cooperative()
+    (code, successor) = (invite(tere, "caro").text_at("code"), member_id(tere, 1))
+    replies = simulate(only: [], () => tasks.map_index(3, i => match i {
+      0 => invite(tere, "dani")
+      1 => join(code, "caro password")
+      else => {
+        expect hand_over(tere, successor).status() == 204
+        ana.get("/members")
+      }
+    }))
+
+    // Caro is in only if she was by the time that the office had changed hands.
+    had_joined = replies[2].text_at("members.3.standing") == "active"
+    expect replies[1].status() == if had_joined { 204 } else { 403 }
+    expect replies[0].status() == 403 or is_bad_code(replies[0].text_at("code"))
+  })
+}
+
+test "whatever fails, a handover and the end of a code are saved together" with scenarios {
+  set_time_limit(120s)
+  with_server(() => {
+    (tere, ana, _) = new_cooperative()
+    (code, successor) = (invite(tere, "caro").text_at("code"), member_id(tere, 1))
+    reply = simulate(() => hand_over(tere, successor))
+    has_changed = ana.get("/members").json_at("members.1.is_treasurer") == "true"
+    if reply.end is :status(204) { expect has_changed }
+    expect join(code, "caro password").status() == if has_changed { 403 } else { 204 }
   })
 }
 
