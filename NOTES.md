@@ -6,6 +6,7 @@ Each has the answer that the program gives today.
 - **Should a confirmation cover a move that came after it?** Not if the move makes the timer start earlier than it did when it was confirmed. Past the limit, it's then held until it's confirmed anew. Treating it just as if start had been pressed there would break rule 12, and a mistyped year would earn a year.
 - **Should a move to another date bring that date's limit?** It doesn't, since rule 8 fixes the limit once the start has arrived. It stays that of the date on which start was pressed.
 - **Should a move release a forgotten timer?** It does if the timer is then within its limit, as if start had been pressed there. So rule 3 measures a timer from its moved start.
+- **Should the upgrade end codes whose treasurer had already gone?** It doesn't. Earlier versions didn't save who made a code, and a restart that leaves the same treasurer ends none. So rule 18 covers only changes of treasurer from this version on. An older code lasts out its seven days, unless the treasurer invites that name again.
 
 ## Rules that must always hold
 1. No minute of my time is credited twice. Where several of my timers cover a minute, it goes to the kind of time that we agreed comes first, and it isn't lost.
@@ -25,6 +26,7 @@ Each has the answer that the program gives today.
 15. Moving my timer's start never stops it, or changes its end or its kind.
 16. Sending a move again, or the start that it replaced, changes nothing.
 17. A confirmation never vouches for time before the start that its first reply showed.
+18. No invitation's code outlasts a change of treasurer.
 
 ## Other rules
 - Before the first agreement, every kind of time weighs 1, the priorities are client work, internal duties, on-call time and leave, the limit is 12 hours, and leave counts around the clock.

@@ -9,6 +9,8 @@ An HTTP service that resolves members' overlapping timer events into worked hour
 
 It listens on `HOST` and `PORT` (127.0.0.1:8080), and saves its data in the folder `DATA` (data/). The two settings above create the first treasurer. To replace one who can't or won't hand the office over, restart it with a name that no member has, and that new account takes the office.
 
+When the office changes hands, by a handover or by such a restart, every unused invitation code stops working for good, and joining with one gets 403 `bad_code`. Invitees keep their id, standing and place in ties, and the new treasurer invites them again for a new code.
+
 With curl and Python, in another shell:
 
 ```sh
@@ -111,7 +113,7 @@ Bodies and replies are JSON, times are RFC 3339, and a refusal is `{"error": COD
 | `GET /members` | | | The members |
 | `POST /members` | T | name | Invites one, and returns a `code` to hand to them |
 | `PUT /members/:id/access` | T | allowed | Shuts out someone who has left, or lets them back in |
-| `PUT /treasurer` | T | member | Hands the office to the member with that id |
+| `PUT /treasurer` | T | member | Hands the office to the member with that id, and ends every unused code |
 | `POST /join` | | code, password | Accepts an invitation |
 | `POST /login`, `POST /logout` | | name, password | Begins a session and returns its `token`, or ends it |
 | `PUT /password` | | old_password, new_password | Changes your password |
@@ -169,6 +171,6 @@ NOTES.md has the open questions and the smaller rules.
 - That no other route gives away a member's timers. The treasurer and another member call the routes in two worlds where only those timers differ, and have to get the same replies.
 - That a closing with the right amounts is accepted, which refusal any other gets, and how its amounts are read. Likewise, that the chores report is the same just after closing as before, and that `?surplus` is refused for a closed year. The plain model closes years too, and closings are raced against timers, agreements, surpluses and crashes.
 - That data from before years could be closed opens with the same shares (test/old_data.stet).
-- That there's just one treasurer, through restarts and handovers.
+- That there's just one treasurer, through restarts and handovers, and that no unused code outlasts a change of treasurer. Codes are compared with a plain model, and a handover is raced against invitations, joins and crashes.
 - That accepted events survive crashes, power failures and devices that post at the same time.
-- Size. test/run.stet gives the built server a member with 100,000 timers in one year, of which 1,100 have all 50 events. slow/run.sh fills every one, and isn't part of the gate. By hand, with those five million events, a projection took 0.25 s and a year's timeline 0.75 s. The server took 680 MB, and 1.2 GB with 20 timelines at once. A projection for 50 members with a million timers, of one event each, took 0.3 s. The year after the latest closed one takes longer with each year that's closed. With 100,000 timers that each ran through all of 56 closed years, a projection took 2 s and a closing 3.5 s, during which other writes wait. With those 50 members and 55 closed years, each took under a second. With 100,000 timers that were each full of moves and confirmations, a year's timeline took 1 s, and a projection after 54 closed years 2.7 s.
+- Size. test/run.stet gives the built server a member with 100,000 timers in one year, of which 1,100 have all 50 events. slow/run.sh fills every one, and isn't part of the gate. By hand, with those five million events, a projection took 0.25 s and a year's timeline 0.75 s. The server took 680 MB, and 1.2 GB with 20 timelines at once. A projection for 50 members with a million timers, of one event each, took 0.3 s. The year after the latest closed one takes longer with each year that's closed. With 100,000 timers that each ran through all of 56 closed years, a projection took 2 s and a closing 3.5 s, during which other writes wait. With those 50 members and 55 closed years, each took under a second. With 100,000 timers that were each full of moves and confirmations, a year's timeline took 1 s, and a projection after 54 closed years 2.7 s. A change of treasurer with 400,000 unused invitations took 7 s.

@@ -14,8 +14,12 @@ pub fn add_routes(edit router: http.Router<Text>) {
   router.read("GET /members", list)
   router.write("POST /members", invite)
   router.write("PUT /members/:id/access", set_access)
-  router.write("PUT /treasurer", hand_over)
   router.write("POST /logout", log_out)
+
+  // A handover ends every invitee's code inside its change, and there's no limit on invitees.
+  router.with(http.Options { time_limit: 60s, memory: 1 << 30 }, group => {
+    group.write("PUT /treasurer", hand_over)
+  })
 
   // These hash a password, so they get a longer time limit.
   router.with(members.slow, group => {
@@ -119,7 +123,7 @@ fn hand_over(treasurer: Staff<Text>, request: Request, successor: Successor) -> 
     }
 
     members.set_role(edit tx, member.id, treasurer_role, members.as_staff(treasurer), database)
-    unseat_all_but(edit tx, member.id)
+    end_previous_term(edit tx, member.id)
     http.empty(204)
   })
 }
@@ -131,15 +135,21 @@ pub fn add_treasurer_from_settings() {
     "TREASURER_PASSWORD",
     database,
     treasurer_role,
-    (draft, added) => unseat_all_but(edit draft.tx, added.id),
+    (draft, added) => end_previous_term(edit draft.tx, added.id),
   )
 }
 
 // There has to be just one treasurer, since neither of two could unseat or shut out the other.
-fn unseat_all_but(edit tx: Tx, treasurer_id: Str) {
+// And the last one could come back in with any code that's still unused.
+fn end_previous_term(edit tx: Tx, treasurer_id: Str) {
   for member in tx.members.list().items {
     if member.role >= treasurer_role and member.id != treasurer_id {
       members.set_role(edit tx, member.id, 0, members.allowed_by_app(), database)
+    }
+
+    // An invitee has no sessions, but signing them out ends their code.
+    if member.invited {
+      members.end_sessions(edit tx, member.id, members.allowed_by_app(), database)
     }
   }
 }
