@@ -3,20 +3,17 @@
 ## Open questions
 Each has the answer that the program gives today.
 
-- **Should a confirmation cover a move that came after it?** Not if the move makes the timer start earlier than it did when it was confirmed. Past the limit, it's then held until it's confirmed anew. Treating it just as if start had been pressed there would break rule 12, and a mistyped year would earn a year.
-- **Should a move to another date bring that date's limit?** It doesn't, since rule 8 fixes the limit once the start has arrived. It stays that of the date on which start was pressed.
-- **Should a move release a forgotten timer?** It does if the timer is then within its limit, as if start had been pressed there. So rule 3 measures a timer from its moved start.
 - **Should the upgrade end codes whose treasurer had already gone?** It doesn't. Earlier versions didn't save who made a code, and a restart that leaves the same treasurer ends none. So rule 18 covers only changes of treasurer from this version on. An older code lasts out its seven days, unless the treasurer invites that name again.
 
 ## Rules that must always hold
 1. No minute of my time is credited twice. Where several of my timers cover a minute, it goes to the kind of time that we agreed comes first, and it isn't lost.
 2. Every year's shares add up to its surplus exactly, none is negative, and leftover cents go to the largest remainders.
-3. A timer that I left running past the limit earns nothing until I confirm or correct it.
+3. A timer that I left running past the limit earns nothing until I confirm or correct it, or move its start so that it's within its limit. A confirmation doesn't cover time that a later move adds.
 4. Each of my minutes is weighed by the agreement in force on its date.
 5. Nobody else can read or change my timers. The treasurer sees only my yearly totals, and my carried and payable minutes are as private as those.
 6. Only the treasurer records agreements and the surplus or closes a year, and an agreement that has begun stays on record.
 7. An event that the service has accepted is never lost, and sending it again changes nothing.
-8. My timer's limit is the one in force on the date that it started, and it's fixed once the start has arrived.
+8. My timer's limit is the one in force on the date that I pressed start, and it's fixed once the start has arrived. A moved timer keeps its limit.
 9. Time that I've discarded or replaced by a later correction earns nothing.
 10. Leave earns only within the hours agreed for its date, and displaces nothing outside them. Any other minute that a counted timer of mine covers is credited exactly once.
 11. What an earlier version saved keeps its status, its minutes and its shares. The only exception is that rules 14 and 17 hold of it too.
