@@ -41,6 +41,17 @@ call $ana /years/2026/share
 call $tere /years/2026/chores
 ```
 
+## Keeping backups
+**The treasurer has to keep backups,** since the server makes none. A data file that's cut short after a crash opens without its latest changes, with at most a line in the log. Timers can then be missing, and a closed year open again.
+
+Make one every day, before an upgrade, and after closing a year or changing treasurer:
+1. Stop the server with `kill`, not `kill -9`, and wait until it has exited.
+2. Copy the whole data folder: `(umask 077; tar -czf backup-$(date +%F-%H%M).tar.gz data/.)`
+3. Start the server again. With `DATA_THERE=1`, it refuses to start if its data is missing.
+4. Move the copy to another machine, and keep the earlier ones too. Keep them private, since they have everyone's timers.
+
+After a crash, check that the latest timers and closings are still there. To go back to a backup, stop the server, move data/ aside, run `tar -xzf` on the backup, and start it again. Whatever came after that backup has to be done again, and devices can safely send all of their events again. The treasurer, passwords, sessions, codes and who is shut out also go back to what they were, so first repeat any change of treasurer, and then shut out whoever has left.
+
 ## Moving a timer's start
 If you remember the timer only after you've begun, say when you really began, and carry on. A correction needs an end, but a move leaves the timer running. This goes on from the example above. Its day is long past, so the timer shows as held until the stop arrives.
 
@@ -170,7 +181,7 @@ NOTES.md has the open questions and the smaller rules.
 - That a correction whose timer has no start is measured by the limit of the date that it begins.
 - That no other route gives away a member's timers. The treasurer and another member call the routes in two worlds where only those timers differ, and have to get the same replies.
 - That a closing with the right amounts is accepted, which refusal any other gets, and how its amounts are read. Likewise, that the chores report is the same just after closing as before, and that `?surplus` is refused for a closed year. The plain model closes years too, and closings are raced against timers, agreements, surpluses and crashes.
-- That data from before years could be closed opens with the same shares (test/old_data.stet).
+- That data from before years could be closed opens with the same shares, and that what earlier versions saved follows today's rules for a year that closed with 0 and for confirmations (test/old_data.stet).
 - That there's just one treasurer, through restarts and handovers, and that no unused code outlasts a change of treasurer. Codes are compared with a plain model, and a handover is raced against invitations, joins and crashes.
 - That accepted events survive crashes, power failures and devices that post at the same time.
 - Size. test/run.stet gives the built server a member with 100,000 timers in one year, of which 1,100 have all 50 events. slow/run.sh fills every one, and isn't part of the gate. By hand, with those five million events, a projection took 0.25 s and a year's timeline 0.75 s. The server took 680 MB, and 1.2 GB with 20 timelines at once. A projection for 50 members with a million timers, of one event each, took 0.3 s. The year after the latest closed one takes longer with each year that's closed. With 100,000 timers that each ran through all of 56 closed years, a projection took 2 s and a closing 3.5 s, during which other writes wait. With those 50 members and 55 closed years, each took under a second. With 100,000 timers that were each full of moves and confirmations, a year's timeline took 1 s, and a projection after 54 closed years 2.7 s. A change of treasurer with 400,000 unused invitations took 7 s.

@@ -1,4 +1,5 @@
 # Reviews
+The owner has decided points 1 to 17. The confirmation in 5, the code in 6 and the first case in 10 are mended, and README.md covers 9. The rest keep their answers.
 
 ## 2027-01-08, at 870bcc4
 **No bug found.** All of this was tried on the built server:
