@@ -63,18 +63,15 @@ fn post_timer(tere: web.Client, n: Int, events: Int) {
 data Press is Json { device: Text, at: Moment, kind: Text? = none, start: Moment? = none }
 
 // This makes the same long timer as `post_timer`, in the way that takes the most work to count.
-// Each confirmation has to be compared with the moves before it, and only the last goes back far
-// enough.
+// Each confirmation has to be compared with the moves twice, since all of them arrive after the
+// last move, and all but one were made before it.
 fn post_moved_timer(tere: web.Client, n: Int) {
   press = Press { device: "d".repeat(64), at: minute(year_minutes) }
   kind = if n % 2 == 0 { "on_call" } else { "leave" }
   events = [("start", Press { ..press, kind })][..]
     + List.filled_by(23, i => ("move", Press { ..press, start: minute(i) }))
-    + List.filled_by(24, i => ("confirm", Press { ..press, at: press.at + 1m * i }))
-    + [
-      ("move", Press { ..press, start: minute(-earlier_days * 24 * 60) }),
-      ("confirm", Press { ..press, at: press.at + 1h }),
-    ]
+    + [("move", Press { ..press, at: press.at + 24m, start: minute(-earlier_days * 24 * 60) })]
+    + List.filled_by(25, i => ("confirm", Press { ..press, at: press.at + 1m * i }))
 
   for (event, body) in events {
     _ = tere.post("/timers/{n.zero_pad(64)}/{event}", :json(json.encode(body)))
