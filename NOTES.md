@@ -31,7 +31,7 @@ Each has the answer that the program gives today.
 - The unbilled chores are the internal duties. On-call time isn't one.
 - A year is a calendar year in Buenos Aires. Until it's closed, a late correction still moves its shares.
 - Minutes that can't be taken back are never written off. Someone who was paid for time that they later discard, and who then works no more, keeps negative `carried_minutes` in each following year.
-- Late time is carried into the next year whatever that year's surplus is. If that year closes with 0, those minutes count as paid or taken back, like the year's own.
+- Minutes that are carried into a year that then closes with 0 count as paid or taken back, like the year's own.
 - If an earlier version carried time from a year that closed with 0, and then closed the year that it went to, that's undone in the next open year. What was taken back is given back, and what was paid is taken back.
 - In a closing, a null counts as 0.00 both in the approved amounts and in the report. An id that isn't in the report is refused even with 0.00, so in a repeat it gets `year_closed`.
 - A closing's body may have 2 MB, which is room for over 30,000 members. Other writes wait while it's checked.
