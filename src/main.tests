@@ -33,6 +33,9 @@ fn new_member(treasurer: TestClient, name: Str) -> TestClient {
   log_in(name)
 }
 
+// `time` is a date and a time in Buenos Aires, such as "2024-03-04T08:00".
+fn local(time: Str) -> Text { "{time}:00-03:00" }
+
 // ## Members
 
 // Tere is at position 0, and the others follow in the order that they were invited.
@@ -421,9 +424,6 @@ test "an agreement can be withdrawn until 23:55 on its eve in Buenos Aires" with
 
 // ## Timers
 
-// `time` is a day and a time in February 2027 in Buenos Aires, such as "01T09:30".
-fn february(time: Str) -> Text { "2027-02-{time}:00-03:00" }
-
 fn start_timer(member: TestClient, id: Str, kind: Str, at: Str) -> Reply {
   body = json.object().put("device", "laptop").put("at", at).put("kind", kind)
   member.post("/timers/{id}/start", body.finish())
@@ -454,11 +454,12 @@ test "a stop from one device may arrive before the start from another" with scen
     expect press(ana, "t", "stop", "2027-02-01T15:00:00Z").text_at("reason") == "never_started"
 
     for _ in 0..2 {
-      reply = start_timer(ana, "t", "client", february("01T09:00"))
-      expect reply.text_at("status") == "counted" and reply.text_at("end") == february("01T12:00")
+      reply = start_timer(ana, "t", "client", local("2027-02-01T09:00"))
+      expect reply.text_at("status") == "counted"
+        and reply.text_at("end") == local("2027-02-01T12:00")
     }
 
-    expect start_timer(ana, "t", "leave", february("01T09:00")).text_at("error")
+    expect start_timer(ana, "t", "leave", local("2027-02-01T09:00")).text_at("error")
       == "already_started"
     history = ana.get("/timers/t")
     expect history.int_at("events.size") == 2 and history.text_at("events.1.event") == "start"
@@ -490,10 +491,10 @@ test "a timer's limit is the one in force on the local date that it started" wit
   with_server(() => {
     tere = log_in("tere")
     _ = agree(tere, "2027-02-02", limit_minutes: 60)
-    _ = start_timer(tere, "before", "client", february("01T23:59"))
-    _ = start_timer(tere, "after", "client", february("02T00:00"))
-    expect press(tere, "before", "stop", february("02T03:00")).text_at("status") == "counted"
-    expect press(tere, "after", "stop", february("02T03:00")).text_at("status") == "held"
+    _ = start_timer(tere, "before", "client", local("2027-02-01T23:59"))
+    _ = start_timer(tere, "after", "client", local("2027-02-02T00:00"))
+    expect press(tere, "before", "stop", local("2027-02-02T03:00")).text_at("status") == "counted"
+    expect press(tere, "after", "stop", local("2027-02-02T03:00")).text_at("status") == "held"
   })
 }
 
@@ -536,8 +537,8 @@ test "around midnight, a timer is held just if it passes the limit that's on rec
 test "a correction enters time by hand, and a discard takes it back" with scenarios {
   with_server(() => {
     tere = log_in("tere")
-    entered =
-      correct(tere, "t", "on_call", february("06T00:00"), february("08T00:00"), confirmed: true)
+    (from, to) = (local("2027-02-06T00:00"), local("2027-02-08T00:00"))
+    entered = correct(tere, "t", "on_call", from, to, confirmed: true)
     expect entered.text_at("status") == "counted" and entered.text_at("kind") == "on_call"
     expect press(tere, "t", "discard", "{Clock.now()}").text_at("status") == "discarded"
     expect press(tere, "other", "discard", "{Clock.now()}").status() == 404
@@ -547,7 +548,7 @@ test "a correction enters time by hand, and a discard takes it back" with scenar
 test "a time that can't be right is refused" with scenarios {
   with_server(() => {
     tere = log_in("tere")
-    (soon, later, past) = ("{Clock.now() + 4m}", "{Clock.now() + 6m}", february("01T09:00"))
+    (soon, later, past) = ("{Clock.now() + 4m}", "{Clock.now() + 6m}", local("2027-02-01T09:00"))
     expect start_timer(tere, "t", "client", later).text_at("error") == "in_the_future"
     expect correct(tere, "t", "leave", past, later).text_at("error") == "in_the_future"
     expect correct(tere, "t", "leave", past, past).text_at("error") == "ends_before_start"
@@ -562,17 +563,18 @@ test "a timer's id never reaches another member's timer, even for the treasurer"
   with_server(() => {
     tere = log_in("tere")
     ana = new_member(tere, "ana")
-    _ = start_timer(ana, "t", "client", february("01T09:00"))
+    _ = start_timer(ana, "t", "client", local("2027-02-01T09:00"))
     before = ana.get("/timers/t").body
 
     expect tere.get("/timers/t").status() == 404
     for event in ["confirm", "discard"] {
-      expect press(tere, "t", event, february("01T10:00")).status() == 404
+      expect press(tere, "t", event, local("2027-02-01T10:00")).status() == 404
     }
 
-    expect press(tere, "t", "stop", february("01T10:00")).text_at("reason") == "never_started"
-    expect start_timer(tere, "t", "leave", february("01T08:00")).text_at("kind") == "leave"
-    expect correct(tere, "t", "leave", february("01T07:00"), february("01T08:00")).status() == 200
+    expect press(tere, "t", "stop", local("2027-02-01T10:00")).text_at("reason") == "never_started"
+    expect start_timer(tere, "t", "leave", local("2027-02-01T08:00")).text_at("kind") == "leave"
+    corrected = correct(tere, "t", "leave", local("2027-02-01T07:00"), local("2027-02-01T08:00"))
+    expect corrected.status() == 200
     expect press(tere, "t", "discard", "{Clock.now()}").status() == 200
     expect ana.get("/timers/t").body == before
   })
@@ -580,13 +582,13 @@ test "a timer's id never reaches another member's timer, even for the treasurer"
 
 test "a counted timer that has 50 events takes a stop only if it's a repeat" with scenarios {
   with_server(() => {
-    (tere, noon) = (log_in("tere"), february("01T12:00"))
-    _ = start_timer(tere, "t", "client", february("01T09:00"))
+    (tere, noon) = (log_in("tere"), local("2027-02-01T12:00"))
+    _ = start_timer(tere, "t", "client", local("2027-02-01T09:00"))
     for n in 1..50 {
       expect press(tere, "t", "stop", noon, "phone {n}").status() == 200
     }
 
-    refused = press(tere, "t", "stop", february("01T10:00"))
+    refused = press(tere, "t", "stop", local("2027-02-01T10:00"))
     expect refused.status() == 409 and refused.text_at("error") == "too_many_events"
     expect press(tere, "t", "stop", noon, "phone 49").text_at("end") == noon
     expect tere.get("/timers/t").int_at("events.size") == 50
@@ -597,18 +599,19 @@ test "a forgotten timer that has 50 events can still be confirmed, corrected and
     with scenarios {
   with_server(() => {
     tere = log_in("tere")
-    _ = start_timer(tere, "t", "client", february("01T09:00"))
+    _ = start_timer(tere, "t", "client", local("2027-02-01T09:00"))
 
     // The phone puts a new time on each retry.
     for n in 0..49 {
-      _ = press(tere, "t", "stop", february("02T09:{n.zero_pad(2)}"))
+      _ = press(tere, "t", "stop", local("2027-02-02T09:{n.zero_pad(2)}"))
     }
 
     expect client_minutes(tere) == 0
 
-    expect press(tere, "t", "confirm", february("02T10:00")).status() == 200
+    expect press(tere, "t", "confirm", local("2027-02-02T10:00")).status() == 200
     expect client_minutes(tere) == 24 * 60
-    expect correct(tere, "t", "client", february("01T09:00"), february("01T17:00")).status() == 200
+    corrected = correct(tere, "t", "client", local("2027-02-01T09:00"), local("2027-02-01T17:00"))
+    expect corrected.status() == 200
     expect client_minutes(tere) == 8 * 60
     expect press(tere, "t", "discard", "{Clock.now()}").status() == 200
     expect client_minutes(tere) == 0
@@ -618,7 +621,7 @@ test "a forgotten timer that has 50 events can still be confirmed, corrected and
 test "timers are listed a page at a time" with scenarios {
   with_server(() => {
     tere = log_in("tere")
-    for id in ["a", "b", "c"] { _ = press(tere, id, "stop", february("01T09:00")) }
+    for id in ["a", "b", "c"] { _ = press(tere, id, "stop", local("2027-02-01T09:00")) }
     cursor = tere.get("/timers?limit=2").text_at("next")
     expect tere.get("/timers?limit=2&cursor={cursor}").text_at("timers.0.id") == "c"
   })
@@ -633,10 +636,10 @@ test "a timeline untangles overlaps, and weighs each local date by its own agree
     ana = new_member(tere, "ana")
     _ = agree(tere, "2027-01-01")
     _ = agree(tere, "2027-02-02", weights: `{"client":2,"internal":1,"on_call":0.5,"leave":1}`)
-    _ = correct(ana, "pager", "on_call", february("01T20:00"), february("02T06:00"))
-    _ = correct(ana, "outage", "client", february("01T23:00"), february("02T00:30"))
-    _ = start_timer(ana, "forgotten", "internal", february("01T10:00"))
-    _ = correct(ana, "later", "client", february("03T00:00"), february("03T01:00"))
+    _ = correct(ana, "pager", "on_call", local("2027-02-01T20:00"), local("2027-02-02T06:00"))
+    _ = correct(ana, "outage", "client", local("2027-02-01T23:00"), local("2027-02-02T00:30"))
+    _ = start_timer(ana, "forgotten", "internal", local("2027-02-01T10:00"))
+    _ = correct(ana, "later", "client", local("2027-02-03T00:00"), local("2027-02-03T01:00"))
 
     shown = ana.get("/timeline?from=2027-02-01&to=2027-02-02")
     expect shown.json_at("total.minutes") == `{"client":90,"internal":0,"on_call":510,"leave":0}`
@@ -679,10 +682,10 @@ test "the surplus divides by weighted time, and a held timer joins in once it's 
     (ana, beto) = (new_member(tere, "ana"), new_member(tere, "beto"))
     _ = invite(tere, "caro")
     _ = agree(tere, "2027-01-01")
-    _ = correct(ana, "t", "client", february("01T09:00"), february("01T12:00"))
-    _ = correct(beto, "t", "on_call", february("01T09:00"), february("01T15:00"))
-    _ = start_timer(beto, "long", "on_call", february("02T00:00"))
-    _ = press(beto, "long", "stop", february("02T18:00"))
+    _ = correct(ana, "t", "client", local("2027-02-01T09:00"), local("2027-02-01T12:00"))
+    _ = correct(beto, "t", "on_call", local("2027-02-01T09:00"), local("2027-02-01T15:00"))
+    _ = start_timer(beto, "long", "on_call", local("2027-02-02T00:00"))
+    _ = press(beto, "long", "stop", local("2027-02-02T18:00"))
     expect set_surplus(ana, 2027, "1000").status() == 403
     expect set_surplus(tere, 2027, "1000").status() == 204
 
@@ -705,10 +708,13 @@ test "the surplus divides by weighted time, and a held timer joins in once it's 
 test "the reports count each held timer, of any year and whyever it's held" with scenarios {
   with_server(() => {
     tere = log_in("tere")
-    for id in ["forgotten", "twin"] { _ = start_timer(tere, id, "client", february("01T09:00")) }
+    for id in ["forgotten", "twin"] {
+      _ = start_timer(tere, id, "client", local("2027-02-01T09:00"))
+    }
+
     _ = press(tere, "stray", "stop", "2025-05-05T12:00:00Z")
     _ = start_timer(tere, "running", "client", "{Clock.now()}")
-    _ = correct(tere, "counted", "internal", february("01T09:00"), february("01T10:00"))
+    _ = correct(tere, "counted", "internal", local("2027-02-01T09:00"), local("2027-02-01T10:00"))
 
     expect tere.get("/years/2027/share").int_at("member.held_timers") == 3
     expect tere.get("/years/2027/shares").int_at("members.0.held_timers") == 3
@@ -723,7 +729,7 @@ test "a share needs a surplus and some work, and a member can try out any surplu
     expect ana.get("/years/2027/share?surplus=5").json_at("member.share") == "null"
 
     for member in [ana, tere] {
-      _ = correct(member, "t", "client", february("01T09:00"), february("01T10:00"))
+      _ = correct(member, "t", "client", local("2027-02-01T09:00"), local("2027-02-01T10:00"))
     }
 
     expect ana.get("/years/2027/share").json_at("member.share") == "null"
@@ -747,8 +753,8 @@ test "leftover cents go to the largest remainders, and in a tie to whoever was i
     (beto, ana) = (new_member(tere, "beto"), new_member(tere, "ana"))
     _ = join(code, "zoe password")
     people = [tere, log_in("zoe"), beto, ana]
-    for at, end in ["01T07:00", "01T01:00", "01T01:00", "01T01:00"] {
-      _ = correct(people[at], "t", "client", february("01T00:00"), february(end))
+    for at, end in ["07:00", "01:00", "01:00", "01:00"] {
+      _ = correct(people[at], "t", "client", local("2027-02-01T00:00"), local("2027-02-01T{end}"))
     }
 
     // The exact parts are 4.2, 0.6, 0.6 and 0.6 cents, so rounding each would pay out 7.
@@ -767,9 +773,9 @@ test "the treasurer sees how the credited chores are spread" with scenarios {
   with_server(() => {
     tere = log_in("tere")
     (ana, beto) = (new_member(tere, "ana"), new_member(tere, "beto"))
-    _ = correct(ana, "books", "internal", february("01T09:00"), february("01T11:00"))
-    _ = correct(ana, "call", "client", february("01T10:00"), february("01T11:00"))
-    _ = correct(beto, "servers", "internal", february("01T09:00"), february("01T12:00"))
+    _ = correct(ana, "books", "internal", local("2027-02-01T09:00"), local("2027-02-01T11:00"))
+    _ = correct(ana, "call", "client", local("2027-02-01T10:00"), local("2027-02-01T11:00"))
+    _ = correct(beto, "servers", "internal", local("2027-02-01T09:00"), local("2027-02-01T12:00"))
 
     spread = tere.get("/years/2027/chores")
     expect spread.int_at("chore_minutes") == 240 and spread.json_at("gini") == "0.250"
@@ -783,13 +789,10 @@ test "the treasurer sees how the credited chores are spread" with scenarios {
 
 // ## Time that nobody meant
 
-// `time` is a date and a time of 2026 in Buenos Aires, such as "03-02T09:30".
-fn in_2026(time: Str) -> Text { "2026-{time}:00-03:00" }
-
 test "a correction with a mistyped year is questioned, and saves nothing" with scenarios {
   with_server(() => {
     tere = log_in("tere")
-    refused = correct(tere, "t", "client", "2025-03-02T09:00:00-03:00", in_2026("03-02T17:00"))
+    refused = correct(tere, "t", "client", "2025-03-02T09:00:00-03:00", local("2026-03-02T17:00"))
     expect client_minutes(tere, 2025) == 0 and client_minutes(tere, 2026) == 0
     expect refused.status() == 409 and refused.text_at("error") == "past_limit"
     expect refused.text_at("message")
@@ -801,8 +804,8 @@ test "a correction with a mistyped year is questioned, and saves nothing" with s
 
 test "a correction that's past the limit counts only if it's confirmed" with scenarios {
   with_server(() => {
-    (tere, nine, late) = (log_in("tere"), in_2026("03-02T09:00"), in_2026("03-02T23:00"))
-    expect correct(tere, "t", "client", nine, in_2026("03-02T21:00")).status() == 200
+    (tere, nine, late) = (log_in("tere"), local("2026-03-02T09:00"), local("2026-03-02T23:00"))
+    expect correct(tere, "t", "client", nine, local("2026-03-02T21:00")).status() == 200
     refused = correct(tere, "t", "client", nine, "2026-03-02T21:00:01-03:00")
     expect refused.status() == 409 and refused.text_at("error") == "past_limit"
     expect refused.contains("lasts 720 minutes and 1s, and the limit is 720 minutes")
@@ -820,7 +823,7 @@ test "a correction that's past the limit counts only if it's confirmed" with sce
 test "a correction goes by its timer's limit, or with no start by that of the date it begins"
     with scenarios {
   with_server(() => {
-    (tere, eight, six) = (log_in("tere"), in_2026("04-01T08:00"), in_2026("04-01T18:00"))
+    (tere, eight, six) = (log_in("tere"), local("2026-04-01T08:00"), local("2026-04-01T18:00"))
     _ = start_timer(tere, "t", "client", eight)
     _ = agree(tere, "2026-01-01", limit_minutes: 480)
     expect correct(tere, "t", "client", eight, six).status() == 200
@@ -830,16 +833,16 @@ test "a correction goes by its timer's limit, or with no start by that of the da
     // Neither the date of its end nor the date that it's made matters.
     _ = agree(tere, "2026-04-02", limit_minutes: 6_000)
     _ = press(tere, "stray", "stop", six)
-    end = in_2026("04-02T20:00")
-    expect correct(tere, "stray", "client", in_2026("04-01T23:59"), end).contains("limit is 480")
-    expect correct(tere, "stray", "client", in_2026("04-02T00:00"), end).status() == 200
+    end = local("2026-04-02T20:00")
+    expect correct(tere, "stray", "client", local("2026-04-01T23:59"), end).contains("limit is 480")
+    expect correct(tere, "stray", "client", local("2026-04-02T00:00"), end).status() == 200
   })
 }
 
 test "a correction that was within the limit stays counted when a lower one arrives"
     with scenarios {
   with_server(() => {
-    (tere, eight, six) = (log_in("tere"), in_2026("04-01T08:00"), in_2026("04-01T18:00"))
+    (tere, eight, six) = (log_in("tere"), local("2026-04-01T08:00"), local("2026-04-01T18:00"))
     at = Clock.now()
     _ = correct(tere, "t", "client", eight, six, at: at)
     _ = agree(tere, "2026-01-01", limit_minutes: 480)
@@ -852,15 +855,15 @@ test "a correction that was within the limit stays counted when a lower one arri
 test "a confirmation doesn't vouch for a start that arrives after it" with scenarios {
   with_server(() => {
     tere = log_in("tere")
-    _ = press(tere, "t", "stop", in_2026("04-20T17:00"))
-    refused = press(tere, "t", "confirm", in_2026("04-20T17:01"))
-    started = start_timer(tere, "t", "client", in_2026("03-17T09:00"))
+    _ = press(tere, "t", "stop", local("2026-04-20T17:00"))
+    refused = press(tere, "t", "confirm", local("2026-04-20T17:01"))
+    started = start_timer(tere, "t", "client", local("2026-03-17T09:00"))
     expect client_minutes(tere, 2026) == 0
     expect refused.status() == 409 and refused.text_at("error") == "never_started"
     expect started.text_at("status") == "held" and started.text_at("reason") == "past_limit"
     expect tere.get("/timers/t").int_at("events.size") == 2
 
-    expect press(tere, "t", "confirm", in_2026("04-21T09:00")).status() == 200
+    expect press(tere, "t", "confirm", local("2026-04-21T09:00")).status() == 200
     expect client_minutes(tere, 2026) == 49_440
   })
 }
@@ -868,7 +871,7 @@ test "a confirmation doesn't vouch for a start that arrives after it" with scena
 test "a bad time or an unknown timer is reported before past_limit or never_started"
     with scenarios {
   with_server(() => {
-    (tere, past, later) = (log_in("tere"), in_2026("04-20T17:00"), "{Clock.now() + 6m}")
+    (tere, past, later) = (log_in("tere"), local("2026-04-20T17:00"), "{Clock.now() + 6m}")
     expect correct(tere, "t", "client", past, later).text_at("error") == "in_the_future"
     expect press(tere, "t", "confirm", past).status() == 404
     _ = press(tere, "t", "stop", past)
@@ -884,7 +887,7 @@ test "leave earns only in the hours agreed for each date, and displaces nothing 
     even = `{"client":1,"internal":1,"on_call":1,"leave":1}`
     _ = agree(tere, "2026-01-01", even, limit_minutes: 720, leave_hours: office_hours)
     _ = set_surplus(tere, 2026, "1000.00")
-    (left, back) = (in_2026("01-30T17:00"), in_2026("02-09T09:00"))
+    (left, back) = (local("2026-01-30T17:00"), local("2026-02-09T09:00"))
     entered = correct(ana, "away", "leave", left, back, confirmed: true)
     expect entered.text_at("start") == left and entered.text_at("end") == back
 
@@ -892,7 +895,7 @@ test "leave earns only in the hours agreed for each date, and displaces nothing 
     shown = ana.get(period)
     expect shown.int_at("total.minutes.leave") == 2_400
     for date in 2..=6 {
-      (from, to) = (in_2026("02-0{date}T09:00"), in_2026("02-0{date}T17:00"))
+      (from, to) = (local("2026-02-0{date}T09:00"), local("2026-02-0{date}T17:00"))
       span = json.object().put("kind", "leave").put("start", from).put("end", to).finish()
       expect shown.json_at("days.{date + 1}.credited") == "[{span}]"
       _ = correct(beto, "t{date}", "client", from, to)
@@ -900,8 +903,8 @@ test "leave earns only in the hours agreed for each date, and displaces nothing 
 
     expect [ana, beto].map(share_in_2026) == ["500.00", "500.00"]
 
-    _ = correct(ana, "tuesday", "client", in_2026("02-03T16:00"), in_2026("02-03T19:00"))
-    _ = correct(ana, "saturday", "client", in_2026("02-07T10:00"), in_2026("02-07T11:00"))
+    _ = correct(ana, "tuesday", "client", local("2026-02-03T16:00"), local("2026-02-03T19:00"))
+    _ = correct(ana, "saturday", "client", local("2026-02-07T10:00"), local("2026-02-07T11:00"))
     expect ana.get(period).json_at("total.minutes")
       == `{"client":180,"internal":0,"on_call":0,"leave":2400}`
     expect [ana, beto].map(share_in_2026) == ["518.07", "481.93"]
@@ -924,8 +927,8 @@ test "chores that are done during leave count outside its hours" with scenarios 
   with_server(() => {
     tere = log_in("tere")
     _ = agree(tere, "2027-01-01")
-    _ = correct(tere, "away", "leave", february("01T10:00"), february("01T20:00"))
-    _ = correct(tere, "books", "internal", february("01T16:00"), february("01T19:00"))
+    _ = correct(tere, "away", "leave", local("2027-02-01T10:00"), local("2027-02-01T20:00"))
+    _ = correct(tere, "books", "internal", local("2027-02-01T16:00"), local("2027-02-01T19:00"))
     expect tere.get("/years/2027/chores").int_at("chore_minutes") == 0
     _ = agree(tere, "2027-01-01", leave_hours: office_hours)
     expect tere.get("/years/2027/chores").int_at("chore_minutes") == 120
@@ -935,7 +938,7 @@ test "chores that are done during leave count outside its hours" with scenarios 
 test "all of a leave timer counts toward its limit, even outside the hours for leave"
     with scenarios {
   with_server(() => {
-    (tere, friday, monday) = (log_in("tere"), february("05T16:00"), february("08T10:00"))
+    (tere, friday, monday) = (log_in("tere"), local("2027-02-05T16:00"), local("2027-02-08T10:00"))
     _ = agree(tere, "2027-01-01", leave_hours: office_hours)
     expect correct(tere, "t", "leave", friday, monday).text_at("error") == "past_limit"
     _ = start_timer(tere, "t", "leave", friday)
@@ -952,9 +955,6 @@ const light_chores = `{"client":1,"internal":0.5,"on_call":1,"leave":1}`
 fn agree_weights(treasurer: TestClient, from: Str, weights: Str = even_weights) -> Reply {
   agree(treasurer, from, weights, priorities_from(0), 720)
 }
-
-// `time` is a date and a time in Buenos Aires, such as "2024-03-04T08:00".
-fn local(time: Str) -> Text { "{time}:00-03:00" }
 
 fn enter_client_work(member: TestClient, id: Str, from: Str, to: Str) {
   expect correct(member, id, "client", local(from), local(to)).status() == 200
@@ -1332,16 +1332,13 @@ fn move_start(member: TestClient, id: Str, to: Str, at: Str, device: Str = "lapt
   member.post("/timers/{id}/move", body.finish())
 }
 
-// `time` is a day and a time in May 2026 in Buenos Aires, such as "04T09:30".
-fn may(time: Str) -> Text { in_2026("05-{time}") }
-
 fn run_timer(member: TestClient, id: Str, kind: Str, from: Str, to: Str) {
   expect start_timer(member, id, kind, from).status() == 200
   expect press(member, id, "stop", to).status() == 200
 }
 
-fn day_in_may(member: TestClient, date: Str) -> Reply {
-  member.get("/timeline?from=2026-05-{date}&to=2026-05-{date}")
+fn timeline_on(member: TestClient, date: Str) -> Reply {
+  member.get("/timeline?from={date}&to={date}")
 }
 
 test "a running timer carries on from its moved start" with scenarios {
@@ -1361,9 +1358,10 @@ test "a running timer carries on from its moved start" with scenarios {
 // Returns Ana, whose laptop has sent what it queued on 2026-05-04.
 fn after_an_offline_day() -> TestClient {
   ana = new_member(log_in("tere"), "ana")
-  expect start_timer(ana, "t", "client", may("04T09:30")).status() == 200
-  expect move_start(ana, "t", may("04T09:00"), at: may("04T10:00")).status() == 200
-  expect press(ana, "t", "stop", may("04T17:00"), "laptop").status() == 200
+  expect start_timer(ana, "t", "client", local("2026-05-04T09:30")).status() == 200
+  moved = move_start(ana, "t", local("2026-05-04T09:00"), at: local("2026-05-04T10:00"))
+  expect moved.status() == 200
+  expect press(ana, "t", "stop", local("2026-05-04T17:00"), "laptop").status() == 200
   ana
 }
 
@@ -1372,19 +1370,21 @@ test "a move shows in the timeline and the history, and outlasts repeats and a r
   with_server(() => {
     ana = after_an_offline_day()
     for _ in 0..2 {
-      expect start_timer(ana, "t", "client", may("04T09:30")).status() == 200
-      expect move_start(ana, "t", may("04T09:00"), at: may("04T10:00")).status() == 200
-      expect conflict(start_timer(ana, "t", "client", may("04T09:00"))) == "already_started"
+      expect start_timer(ana, "t", "client", local("2026-05-04T09:30")).status() == 200
+      moved_again = move_start(ana, "t", local("2026-05-04T09:00"), at: local("2026-05-04T10:00"))
+      expect moved_again.status() == 200
+      expect conflict(start_timer(ana, "t", "client", local("2026-05-04T09:00")))
+        == "already_started"
 
-      shown = day_in_may(ana, "04")
+      shown = timeline_on(ana, "2026-05-04")
       expect shown.int_at("total.minutes.client") == 480
       expect shown.json_at("days.0.credited")
         == `[{"kind":"client","start":"2026-05-04T09:00:00-03:00","end":"2026-05-04T17:00:00-03:00"}]`
-      expect shown.text_at("timers.0.start") == may("04T09:00")
+      expect shown.text_at("timers.0.start") == local("2026-05-04T09:00")
 
       history = ana.get("/timers/t")
       expect history.int_at("events.size") == 3
-        and history.text_at("events.0.at") == may("04T09:30")
+        and history.text_at("events.0.at") == local("2026-05-04T09:30")
       expect history.json_at("events.1")
         == `{"event":"move","at":"2026-05-04T10:00:00-03:00","device":"laptop","start":"2026-05-04T09:00:00-03:00"}`
 
@@ -1397,17 +1397,18 @@ test "a move shows in the timeline and the history, and outlasts repeats and a r
 test "the move that was made last counts, and in a tie the one that arrived later" with scenarios {
   with_server(() => {
     ana = new_member(log_in("tere"), "ana")
-    run_timer(ana, "t", "client", may("05T09:30"), may("05T12:00"))
+    run_timer(ana, "t", "client", local("2026-05-05T09:30"), local("2026-05-05T12:00"))
     moves = [
-      ("05T11:00", "05T09:45", 135),
-      ("05T10:00", "05T09:00", 135),
-      ("05T11:00", "05T09:15", 165),
-      ("05T11:00", "05T09:45", 165),
+      ("11:00", "09:45", 135),
+      ("10:00", "09:00", 135),
+      ("11:00", "09:15", 165),
+      ("11:00", "09:45", 165),
     ]
 
     for (made, to, minutes) in moves {
-      expect move_start(ana, "t", may(to), at: may(made)).status() == 200
-      expect day_in_may(ana, "05").int_at("total.minutes.client") == minutes
+      moved = move_start(ana, "t", local("2026-05-05T{to}"), at: local("2026-05-05T{made}"))
+      expect moved.status() == 200
+      expect timeline_on(ana, "2026-05-05").int_at("total.minutes.client") == minutes
     }
   })
 }
@@ -1416,16 +1417,17 @@ test "a moved timer overlaps others by the priorities, and is held if it starts 
     with scenarios {
   with_server(() => {
     ana = new_member(log_in("tere"), "ana")
-    run_timer(ana, "books", "internal", may("06T08:00"), may("06T10:00"))
-    run_timer(ana, "t", "client", may("06T10:00"), may("06T12:00"))
-    _ = move_start(ana, "t", may("06T09:00"), at: may("06T13:00"))
-    expect day_in_may(ana, "06").json_at("total.minutes")
+    run_timer(ana, "books", "internal", local("2026-05-06T08:00"), local("2026-05-06T10:00"))
+    run_timer(ana, "t", "client", local("2026-05-06T10:00"), local("2026-05-06T12:00"))
+    _ = move_start(ana, "t", local("2026-05-06T09:00"), at: local("2026-05-06T13:00"))
+    expect timeline_on(ana, "2026-05-06").json_at("total.minutes")
       == `{"client":180,"internal":60,"on_call":0,"leave":0}`
 
-    held = move_start(ana, "t", may("06T12:30"), at: may("06T14:00"))
+    held = move_start(ana, "t", local("2026-05-06T12:30"), at: local("2026-05-06T14:00"))
     expect held.text_at("status") == "held" and held.text_at("reason") == "stopped_before_start"
-    expect held.text_at("start") == may("06T12:30") and held.text_at("end") == may("06T12:00")
-    expect day_in_may(ana, "06").json_at("total.minutes")
+    expect held.text_at("start") == local("2026-05-06T12:30")
+      and held.text_at("end") == local("2026-05-06T12:00")
+    expect timeline_on(ana, "2026-05-06").json_at("total.minutes")
       == `{"client":0,"internal":120,"on_call":0,"leave":0}`
   })
 }
@@ -1437,15 +1439,17 @@ test "a correction or a discard overrides even a later move" with scenarios {
       ana,
       "t",
       "client",
-      may("04T10:00"),
-      may("04T16:00"),
-      at: time.parse(may("04T18:00")),
+      local("2026-05-04T10:00"),
+      local("2026-05-04T16:00"),
+      at: time.parse(local("2026-05-04T18:00")),
     )
-    expect move_start(ana, "t", may("04T08:00"), at: may("04T19:00")).status() == 200
-    expect day_in_may(ana, "04").int_at("total.minutes.client") == 360
+    after_correction =
+      move_start(ana, "t", local("2026-05-04T08:00"), at: local("2026-05-04T19:00"))
+    expect after_correction.status() == 200
+    expect timeline_on(ana, "2026-05-04").int_at("total.minutes.client") == 360
 
-    _ = press(ana, "t", "discard", may("04T20:00"))
-    moved = move_start(ana, "t", may("04T08:30"), at: may("04T21:00"))
+    _ = press(ana, "t", "discard", local("2026-05-04T20:00"))
+    moved = move_start(ana, "t", local("2026-05-04T08:30"), at: local("2026-05-04T21:00"))
     expect moved.status() == 200 and moved.text_at("status") == "discarded"
   })
 }
@@ -1454,8 +1458,8 @@ test "a move that's refused saves nothing" with scenarios {
   with_server(() => {
     tere = log_in("tere")
     (ana, beto) = (new_member(tere, "ana"), new_member(tere, "beto"))
-    (nine, ten) = (may("07T09:00"), may("07T10:00"))
-    _ = start_timer(ana, "t", "client", may("07T09:30"))
+    (nine, ten) = (local("2026-05-07T09:00"), local("2026-05-07T10:00"))
+    _ = start_timer(ana, "t", "client", local("2026-05-07T09:30"))
     _ = press(ana, "stray", "stop", ten)
     _ = correct(ana, "by_hand", "client", nine, ten)
     paths = ["/timers", "/timers/t", "/timers/stray", "/timers/by_hand"]
@@ -1488,7 +1492,7 @@ test "time that's moved into a closed year is carried into the next, unless it c
   (surplus, carried, payable) = each(("0.01", "30.00", "150.00"), ("0", "0.00", "120.00"))
   with_server(() => {
     (tere, ana, beto) = new_cooperative()
-    run_timer(ana, "t", "client", in_2026("01-01T00:30"), in_2026("01-01T02:00"))
+    run_timer(ana, "t", "client", local("2026-01-01T00:30"), local("2026-01-01T02:00"))
     if surplus != "0" { work_from_nine(beto, "t", "2025-03-04", hours: 1) }
     close_with_surplus(tere, 2025, surplus, ["", "", surplus])
     at_closing = reports_of([tere, ana], 2025)
@@ -1503,39 +1507,38 @@ test "a move with a mistyped year holds a timer, even one that was confirmed" wi
   ending = each("stop", "confirm")
   with_server(() => {
     tere = log_in("tere")
-    _ = start_timer(tere, "t", "client", may("04T09:30"))
-    _ = press(tere, "t", ending, may("04T17:00"))
-    mistyped = move_start(tere, "t", local("2025-05-04T09:00"), at: may("04T18:00"))
+    _ = start_timer(tere, "t", "client", local("2026-05-04T09:30"))
+    _ = press(tere, "t", ending, local("2026-05-04T17:00"))
+    mistyped = move_start(tere, "t", local("2025-05-04T09:00"), at: local("2026-05-04T18:00"))
     expect mistyped.status() == 200 and mistyped.text_at("reason") == "past_limit"
     expect client_minutes(tere, 2025) == 0 and client_minutes(tere, 2026) == 0
 
-    _ = move_start(tere, "t", may("04T09:00"), at: may("04T18:01"))
+    _ = move_start(tere, "t", local("2026-05-04T09:00"), at: local("2026-05-04T18:01"))
     expect client_minutes(tere, 2026) == 480
   })
 }
-
-// `time` is a day and a time in June 2026 in Buenos Aires, such as "08T09:00".
-fn june(time: Str) -> Text { in_2026("06-{time}") }
 
 test "a confirmation covers only what its reply showed, though another device's clock is ahead"
     with scenarios {
   with_server(() => {
     ana = new_member(log_in("tere"), "ana")
-    (pressed, confirmed) = (june("08T09:00"), june("11T10:01"))
-    run_timer(ana, "t", "client", pressed, june("11T09:00"))
-    expect move_start(ana, "t", june("10T20:00"), at: june("11T10:04")).text_at("status") == "held"
-    expect press(ana, "t", "confirm", confirmed).text_at("start") == june("10T20:00")
+    (pressed, confirmed) = (local("2026-06-08T09:00"), local("2026-06-11T10:01"))
+    run_timer(ana, "t", "client", pressed, local("2026-06-11T09:00"))
+    ahead = move_start(ana, "t", local("2026-06-10T20:00"), at: local("2026-06-11T10:04"))
+    expect ahead.text_at("status") == "held"
+    expect press(ana, "t", "confirm", confirmed).text_at("start") == local("2026-06-10T20:00")
     expect client_minutes(ana, 2026) == 780
 
-    expect move_start(ana, "t", pressed, at: june("11T11:00")).text_at("status") == "held"
+    expect move_start(ana, "t", pressed, at: local("2026-06-11T11:00")).text_at("status") == "held"
     expect ana.get("/timers/t").text_at("timer.reason") == "past_limit"
     expect press(ana, "t", "confirm", confirmed).text_at("reason") == "past_limit"
     expect client_minutes(ana, 2026) == 0
 
-    expect move_start(ana, "t", june("10T20:30"), at: june("11T11:30")).status() == 200
+    within = move_start(ana, "t", local("2026-06-10T20:30"), at: local("2026-06-11T11:30"))
+    expect within.status() == 200
     expect client_minutes(ana, 2026) == 750
-    expect move_start(ana, "t", pressed, at: june("11T12:00")).text_at("status") == "held"
-    expect press(ana, "t", "confirm", june("11T12:05")).status() == 200
+    expect move_start(ana, "t", pressed, at: local("2026-06-11T12:00")).text_at("status") == "held"
+    expect press(ana, "t", "confirm", local("2026-06-11T12:05")).status() == 200
     expect client_minutes(ana, 2026) == 4_320
   })
 }
@@ -1545,24 +1548,24 @@ test "a timer that's moved to another date keeps its limit" with scenarios {
     tere = log_in("tere")
     _ = agree(tere, "2026-05-04", limit_minutes: 6_000)
     _ = agree(tere, "2026-05-05", limit_minutes: 120)
-    run_timer(tere, "short", "client", may("05T00:30"), may("05T02:00"))
-    expect move_start(tere, "short", may("04T23:00"), at: may("05T09:00")).text_at("reason")
-      == "past_limit"
-    expect press(tere, "short", "confirm", may("05T09:01")).text_at("status") == "counted"
+    run_timer(tere, "short", "client", local("2026-05-05T00:30"), local("2026-05-05T02:00"))
+    short = move_start(tere, "short", local("2026-05-04T23:00"), at: local("2026-05-05T09:00"))
+    expect short.text_at("reason") == "past_limit"
+    expect press(tere, "short", "confirm", local("2026-05-05T09:01")).text_at("status") == "counted"
 
-    run_timer(tere, "long", "client", may("04T23:00"), may("05T08:00"))
-    expect move_start(tere, "long", may("05T01:00"), at: may("05T09:00")).text_at("status")
-      == "counted"
+    run_timer(tere, "long", "client", local("2026-05-04T23:00"), local("2026-05-05T08:00"))
+    long = move_start(tere, "long", local("2026-05-05T01:00"), at: local("2026-05-05T09:00"))
+    expect long.text_at("status") == "counted"
   })
 }
 
 test "a timer that's still running is listed on the days that it's moved to" with scenarios {
   with_server(() => {
     tere = log_in("tere")
-    _ = start_timer(tere, "t", "client", may("05T00:30"))
-    expect day_in_may(tere, "04").int_at("timers.size") == 0
-    _ = move_start(tere, "t", may("04T23:30"), at: may("05T01:00"))
-    expect day_in_may(tere, "04").text_at("timers.0.start") == may("04T23:30")
+    _ = start_timer(tere, "t", "client", local("2026-05-05T00:30"))
+    expect timeline_on(tere, "2026-05-04").int_at("timers.size") == 0
+    _ = move_start(tere, "t", local("2026-05-04T23:30"), at: local("2026-05-05T01:00"))
+    expect timeline_on(tere, "2026-05-04").text_at("timers.0.start") == local("2026-05-04T23:30")
   })
 }
 
@@ -1571,9 +1574,9 @@ test "a timer that's still running is listed on the days that it's moved to" wit
 // Three devices each send one event for the same timer.
 fn send_event(member: TestClient, device: Int) -> Reply {
   match device {
-    0 => start_timer(member, "t", "client", february("01T09:00"))
-    1 => press(member, "t", "stop", february("01T12:00"), "phone")
-    else => press(member, "t", "stop", february("01T11:00"), "tablet")
+    0 => start_timer(member, "t", "client", local("2027-02-01T09:00"))
+    1 => press(member, "t", "stop", local("2027-02-01T12:00"), "phone")
+    else => press(member, "t", "stop", local("2027-02-01T11:00"), "tablet")
   }
 }
 
@@ -1594,7 +1597,7 @@ test "of two different starts at the same time, only one is taken" with scenario
   with_server(() => {
     (tere, kinds) = (log_in("tere"), ["client", "leave"])
     statuses = simulate(only: [], () => {
-      tasks.map_index(2, i => start_timer(tere, "t", kinds[i], february("01T09:00")).status())
+      tasks.map_index(2, i => start_timer(tere, "t", kinds[i], local("2027-02-01T09:00")).status())
     })
 
     expect statuses.sorted() == [200, 409]
@@ -1605,11 +1608,11 @@ test "of two different starts at the same time, only one is taken" with scenario
 
 test "a confirmation that races its start counts only if the start was saved first" with scenarios {
   with_server(() => {
-    (tere, end) = (log_in("tere"), february("02T09:00"))
+    (tere, end) = (log_in("tere"), local("2027-02-02T09:00"))
     _ = press(tere, "t", "stop", end)
     replies = simulate(only: [], () => tasks.map_index(2, i => match i {
       0 => press(tere, "t", "confirm", end)
-      else => start_timer(tere, "t", "client", february("01T09:00"))
+      else => start_timer(tere, "t", "client", local("2027-02-01T09:00"))
     }))
 
     expect replies[1].text_at("reason") == "past_limit"
@@ -1620,11 +1623,12 @@ test "a confirmation that races its start counts only if the start was saved fir
 test "moves that race each other and a stop leave the latest start, and the end" with scenarios {
   with_server(() => {
     tere = log_in("tere")
-    _ = start_timer(tere, "t", "client", may("04T09:30"))
+    _ = start_timer(tere, "t", "client", local("2026-05-04T09:30"))
+    (eight, nine) = (local("2026-05-04T08:00"), local("2026-05-04T09:00"))
     replies = simulate(only: [], () => tasks.map_index(5, i => match i {
-      0 | 1 => move_start(tere, "t", may("04T09:00"), at: may("04T11:00"))
-      2 | 3 => move_start(tere, "t", may("04T08:00"), at: may("04T10:00"), device: "tablet")
-      else => press(tere, "t", "stop", may("04T17:00"))
+      0 | 1 => move_start(tere, "t", nine, at: local("2026-05-04T11:00"))
+      2 | 3 => move_start(tere, "t", eight, at: local("2026-05-04T10:00"), device: "tablet")
+      else => press(tere, "t", "stop", local("2026-05-04T17:00"))
     }))
 
     expect replies.all(reply => reply.status() == 200)
@@ -1636,10 +1640,10 @@ test "a confirmation that races a move vouches for it only if the move was saved
     with scenarios {
   with_server(() => {
     tere = log_in("tere")
-    _ = start_timer(tere, "t", "client", may("04T09:00"))
+    _ = start_timer(tere, "t", "client", local("2026-05-04T09:00"))
     replies = simulate(only: [], () => tasks.map_index(2, i => match i {
-      0 => press(tere, "t", "confirm", may("04T17:00"))
-      else => move_start(tere, "t", may("03T17:00"), at: may("04T10:00"))
+      0 => press(tere, "t", "confirm", local("2026-05-04T17:00"))
+      else => move_start(tere, "t", local("2026-05-03T17:00"), at: local("2026-05-04T10:00"))
     }))
 
     expect replies.all(reply => reply.status() == 200)
@@ -1696,7 +1700,7 @@ test "time that races a closing is paid just once" with scenarios {
     (tere, _, beto) = three_years_of_work()
     body = approval(tere, approved_for_2024)
     replies = simulate(only: [], () => tasks.map_index(3, i => match i {
-      0 => press(beto, "held", "confirm", february("01T09:00"))
+      0 => press(beto, "held", "confirm", local("2027-02-01T09:00"))
       else => tere.post("/years/2024/close", body)
     }))
 
@@ -2150,32 +2154,33 @@ fn cooperative_at_work() -> (TestClient, TestClient, TestClient) {
   close_with_surplus(tere, 2026, "1", ["", "", "1"])
   _ = agree(tere, "2027-02-01")
   _ = set_surplus(tere, 2027, "1000")
-  _ = correct(tere, "t", "internal", february("01T09:00"), february("01T10:00"))
-  _ = correct(beto, "t", "client", february("01T09:00"), february("01T16:00"))
+  _ = correct(tere, "t", "internal", local("2027-02-01T09:00"), local("2027-02-01T10:00"))
+  _ = correct(beto, "t", "client", local("2027-02-01T09:00"), local("2027-02-01T16:00"))
   (tere, ana, beto)
 }
 
 // This and the next each come to two hours of client work, one of chores and a held timer.
 fn work_one_morning(member: TestClient) -> Reply {
-  _ = correct(member, "t", "client", february("01T09:00"), february("01T11:00"))
-  _ = correct(member, "books", "internal", february("01T11:00"), february("01T12:00"))
-  start_timer(member, "forgotten", "client", february("01T12:00"))
+  _ = correct(member, "t", "client", local("2027-02-01T09:00"), local("2027-02-01T11:00"))
+  _ = correct(member, "books", "internal", local("2027-02-01T11:00"), local("2027-02-01T12:00"))
+  start_timer(member, "forgotten", "client", local("2027-02-01T12:00"))
 }
 
 fn work_one_night(member: TestClient) -> Reply {
-  _ = start_timer(member, "outage", "client", february("01T23:45"))
-  _ = move_start(member, "outage", february("01T23:30"), at: february("01T23:50"))
-  _ = press(member, "outage", "stop", february("02T01:00"), "tablet")
-  _ = correct(member, "servers", "internal", february("02T00:00"), february("02T02:00"))
-  _ = correct(member, "call", "client", february("02T03:00"), february("02T03:30"))
-  _ = correct(member, "doctor", "leave", february("02T09:00"), february("02T12:00"))
+  _ = start_timer(member, "outage", "client", local("2027-02-01T23:45"))
+  _ = move_start(member, "outage", local("2027-02-01T23:30"), at: local("2027-02-01T23:50"))
+  _ = press(member, "outage", "stop", local("2027-02-02T01:00"), "tablet")
+  _ = correct(member, "servers", "internal", local("2027-02-02T00:00"), local("2027-02-02T02:00"))
+  _ = correct(member, "call", "client", local("2027-02-02T03:00"), local("2027-02-02T03:30"))
+  _ = correct(member, "doctor", "leave", local("2027-02-02T09:00"), local("2027-02-02T12:00"))
   _ = press(member, "doctor", "discard", "{Clock.now()}")
-  press(member, "stray", "stop", february("02T09:00"))
+  press(member, "stray", "stop", local("2027-02-02T09:00"))
 }
 
 // Ana has a timer with this id in just one of the worlds.
 fn try_moving(outsider: TestClient, id: Str) {
-  expect move_start(outsider, id, february("01T23:00"), at: february("02T09:00")).status() == 404
+  moved = move_start(outsider, id, local("2027-02-01T23:00"), at: local("2027-02-02T09:00"))
+  expect moved.status() == 404
 }
 
 test "the treasurer learns no more of a member's timers than their yearly totals" with scenarios {
@@ -2202,7 +2207,7 @@ test "another member learns nothing of them but what they add to the weighted ti
       owner: ana,
       outsiders: [beto],
       () => work_one_night(ana),  // 120 * 1 + 60 * 0.8 = 336 * 0.5
-      () => correct(ana, "ill", "leave", february("02T09:00"), february("02T14:36")),
+      () => correct(ana, "ill", "leave", local("2027-02-02T09:00"), local("2027-02-02T14:36")),
     )
     try_moving(beto, "outage")
     worlds.also_get(reports)
@@ -2216,8 +2221,8 @@ test "nobody else learns more of a member's late time than its weighted minutes"
     _ = worlds.secretly_either(
       owner: ana,
       outsiders: [tere, beto],
-      () => correct(ana, "late", "client", in_2026("12-31T09:00"), in_2026("12-31T10:00")),
-      () => correct(ana, "books", "internal", in_2026("12-30T20:00"), in_2026("12-30T21:00")),
+      () => correct(ana, "late", "client", local("2026-12-31T09:00"), local("2026-12-31T10:00")),
+      () => correct(ana, "books", "internal", local("2026-12-30T20:00"), local("2026-12-30T21:00")),
     )
     expect column(tere, 2027, "carried_minutes") == ["0.00", "60.00", "0.00"]
     expect close(tere, 2026, ["", "", "1"]).status() == 200
@@ -2236,18 +2241,19 @@ fn set_up_member(name: Str) -> Customer {
   _ = agree(tere, "2027-01-01", leave_hours: office_hours)
   for first, kind in kind_names {
     _ = agree(tere, "2026-01-01", priorities: priorities_from(first))
-    _ = start_timer(member, "{name}-{kind}", kind, february("02T09:00"))
-    _ = correct(member, "{name}-{kind}", kind, february("02T09:00"), february("02T10:00"))
+    _ = start_timer(member, "{name}-{kind}", kind, local("2027-02-02T09:00"))
+    _ = correct(member, "{name}-{kind}", kind, local("2027-02-02T09:00"), local("2027-02-02T10:00"))
   }
 
   _ = tere.delete("/agreements/{agree(tere, "2028-01-01").text_at("id")}")
-  _ = start_timer(member, "{name}-1", "client", february("01T09:00"))
-  _ = move_start(member, "{name}-1", february("01T08:30"), at: february("01T10:00"), device: name)
-  _ = press(member, "{name}-1", "stop", february("01T23:00"), name)
-  _ = press(member, "{name}-1", "confirm", february("02T09:00"), name)
-  _ = correct(member, "{name}-2", "internal", february("01T08:00"), february("01T10:00"))
-  _ = start_timer(member, "{name}-3", "on_call", february("03T09:00"))
-  _ = press(member, "{name}-3", "discard", february("03T10:00"), name)
+  _ = start_timer(member, "{name}-1", "client", local("2027-02-01T09:00"))
+  earlier = local("2027-02-01T08:30")
+  _ = move_start(member, "{name}-1", earlier, at: local("2027-02-01T10:00"), device: name)
+  _ = press(member, "{name}-1", "stop", local("2027-02-01T23:00"), name)
+  _ = press(member, "{name}-1", "confirm", local("2027-02-02T09:00"), name)
+  _ = correct(member, "{name}-2", "internal", local("2027-02-01T08:00"), local("2027-02-01T10:00"))
+  _ = start_timer(member, "{name}-3", "on_call", local("2027-02-03T09:00"))
+  _ = press(member, "{name}-3", "discard", local("2027-02-03T10:00"), name)
   _ = set_surplus(tere, 2027, "1000")
 
   // Each member's set-up closes another year, and leaves the one after it ready to close.
