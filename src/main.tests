@@ -33,6 +33,12 @@ fn new_member(treasurer: TestClient, name: Str) -> TestClient {
   log_in(name)
 }
 
+// Returns Tere, Ana and Beto, who joined in that order and have no time yet.
+fn new_cooperative() -> (TestClient, TestClient, TestClient) {
+  tere = log_in("tere")
+  (tere, new_member(tere, "ana"), new_member(tere, "beto"))
+}
+
 // `time` is a date and a time in Buenos Aires, such as "2024-03-04T08:00".
 fn local(time: Str) -> Text { "{time}:00-03:00" }
 
@@ -190,9 +196,9 @@ test "however the office changes hands, just one member has it" (steps: OfficeSt
     with scenarios {
   set_time_limit(120s)
   with_server(() => {
-    tere = log_in("tere")
+    (tere, ana, beto) = new_cooperative()
     var people: List<Person> = [:tere, :ana, :beto], holder = 0
-    var clients: List<TestClient> = [tere, new_member(tere, "ana"), new_member(tere, "beto")]
+    var clients: List<TestClient> = [tere, ana, beto]
     for step in steps {
       match step {
         :start_with(person) => {
@@ -678,8 +684,7 @@ fn set_surplus(treasurer: TestClient, year: Int, amount: Str) -> Reply {
 test "the surplus divides by weighted time, and a held timer joins in once it's confirmed"
     with scenarios {
   with_server(() => {
-    tere = log_in("tere")
-    (ana, beto) = (new_member(tere, "ana"), new_member(tere, "beto"))
+    (tere, ana, beto) = new_cooperative()
     _ = invite(tere, "caro")
     _ = agree(tere, "2027-01-01")
     _ = correct(ana, "t", "client", local("2027-02-01T09:00"), local("2027-02-01T12:00"))
@@ -771,8 +776,7 @@ test "leftover cents go to the largest remainders, and in a tie to whoever was i
 
 test "the treasurer sees how the credited chores are spread" with scenarios {
   with_server(() => {
-    tere = log_in("tere")
-    (ana, beto) = (new_member(tere, "ana"), new_member(tere, "beto"))
+    (tere, ana, beto) = new_cooperative()
     _ = correct(ana, "books", "internal", local("2027-02-01T09:00"), local("2027-02-01T11:00"))
     _ = correct(ana, "call", "client", local("2027-02-01T10:00"), local("2027-02-01T11:00"))
     _ = correct(beto, "servers", "internal", local("2027-02-01T09:00"), local("2027-02-01T12:00"))
@@ -882,10 +886,8 @@ test "a bad time or an unknown timer is reported before past_limit or never_star
 test "leave earns only in the hours agreed for each date, and displaces nothing outside them"
     with scenarios {
   with_server(() => {
-    tere = log_in("tere")
-    (ana, beto) = (new_member(tere, "ana"), new_member(tere, "beto"))
-    even = `{"client":1,"internal":1,"on_call":1,"leave":1}`
-    _ = agree(tere, "2026-01-01", even, limit_minutes: 720, leave_hours: office_hours)
+    (tere, ana, beto) = new_cooperative()
+    _ = agree(tere, "2026-01-01", even_weights, limit_minutes: 720, leave_hours: office_hours)
     _ = set_surplus(tere, 2026, "1000.00")
     (left, back) = (local("2026-01-30T17:00"), local("2026-02-09T09:00"))
     entered = correct(ana, "away", "leave", left, back, confirmed: true)
@@ -910,7 +912,7 @@ test "leave earns only in the hours agreed for each date, and displaces nothing 
     expect [ana, beto].map(share_in_2026) == ["518.07", "481.93"]
 
     // From Thursday on, leave counts around the clock.
-    _ = agree(tere, "2026-02-05", even, limit_minutes: 720)
+    _ = agree(tere, "2026-02-05", even_weights, limit_minutes: 720)
     minutes = `{"client":120,"internal":0,"on_call":0,"leave":7740}`
     expect ana.get(period).json_at("total.minutes") == minutes
     kill()
@@ -963,8 +965,7 @@ fn enter_client_work(member: TestClient, id: Str, from: Str, to: Str) {
 // Returns Tere, Ana and Beto, with a surplus of 1,000 in each year from 2024 to 2026. Ana and Beto
 // have a timer in each, whose id is the year. Beto also has 14 hours of chores in 2024, held.
 fn three_years_of_work() -> (TestClient, TestClient, TestClient) {
-  tere = log_in("tere")
-  (ana, beto) = (new_member(tere, "ana"), new_member(tere, "beto"))
+  (tere, ana, beto) = new_cooperative()
   _ = agree_weights(tere, "2024-01-01", light_chores)
   _ = agree_weights(tere, "2025-01-01")
   for (year, ana_until, beto_until) in [(2024, 18, 13), (2025, 10, 11), (2026, 18, 14)] {
@@ -1245,13 +1246,6 @@ test "a year whose time is all taken back has no shares" with scenarios {
 
 // ## A year that closed with 0
 
-// Returns Tere, Ana and Beto, who have no time yet. The surplus of 2026 is 1,000.
-fn new_cooperative() -> (TestClient, TestClient, TestClient) {
-  tere = log_in("tere")
-  _ = set_surplus(tere, 2026, "1000.00")
-  (tere, new_member(tere, "ana"), new_member(tere, "beto"))
-}
-
 fn work_from_nine(member: TestClient, id: Str, date: Str, hours: Int) {
   enter_client_work(member, id, "{date}T09:00", "{date}T{9 + hours}:00")
 }
@@ -1264,6 +1258,7 @@ fn close_with_surplus(treasurer: TestClient, year: Int, surplus: Str, amounts: [
 test "time that's corrected out of a year that closed with 0 isn't taken back" with scenarios {
   with_server(() => {
     (tere, ana, beto) = new_cooperative()
+    _ = set_surplus(tere, 2026, "1000.00")
     work_from_nine(ana, "t", "2025-01-05", hours: 8)
     work_from_nine(beto, "t", "2026-01-05", hours: 8)
     close_with_surplus(tere, 2025, "0")
@@ -1282,6 +1277,7 @@ test "late time is carried from a year that paid a cent, but not from one that c
   surplus = each("0", "0.01")
   with_server(() => {
     (tere, ana, beto) = new_cooperative()
+    _ = set_surplus(tere, 2026, "1000.00")
     work_from_nine(beto, "on_time", "2025-03-04", hours: 8)
     for member in [ana, beto] { work_from_nine(member, "t", "2026-01-05", hours: 8) }
     close_with_surplus(tere, 2025, surplus, ["", "", surplus])
@@ -1306,6 +1302,7 @@ test "late time is carried from a year that paid a cent, but not from one that c
 test "changes to an earlier year are carried into and past one that closed with 0" with scenarios {
   with_server(() => {
     (tere, ana, beto) = new_cooperative()
+    _ = set_surplus(tere, 2026, "1000.00")
     for (year, hours) in [(2024, 10), (2025, 2), (2026, 10)] {
       work_from_nine(ana, "{year}", "{year}-03-04", hours)
     }
@@ -1456,8 +1453,7 @@ test "a correction or a discard overrides even a later move" with scenarios {
 
 test "a move that's refused saves nothing" with scenarios {
   with_server(() => {
-    tere = log_in("tere")
-    (ana, beto) = (new_member(tere, "ana"), new_member(tere, "beto"))
+    (_, ana, beto) = new_cooperative()
     (nine, ten) = (local("2026-05-07T09:00"), local("2026-05-07T10:00"))
     _ = start_timer(ana, "t", "client", local("2026-05-07T09:30"))
     _ = press(ana, "stray", "stop", ten)
@@ -1492,6 +1488,7 @@ test "time that's moved into a closed year is carried into the next, unless it c
   (surplus, carried, payable) = each(("0.01", "30.00", "150.00"), ("0", "0.00", "120.00"))
   with_server(() => {
     (tere, ana, beto) = new_cooperative()
+    _ = set_surplus(tere, 2026, "1000.00")
     run_timer(ana, "t", "client", local("2026-01-01T00:30"), local("2026-01-01T02:00"))
     if surplus != "0" { work_from_nine(beto, "t", "2025-03-04", hours: 1) }
     close_with_surplus(tere, 2025, surplus, ["", "", surplus])
@@ -2148,8 +2145,7 @@ const reports: List<Text> = [
 // Returns Tere, Ana and Beto, under an agreement and with a surplus. Tere and Beto have worked,
 // and 2026 is closed. It paid something, so its late time is carried.
 fn cooperative_at_work() -> (TestClient, TestClient, TestClient) {
-  tere = log_in("tere")
-  (ana, beto) = (new_member(tere, "ana"), new_member(tere, "beto"))
+  (tere, ana, beto) = new_cooperative()
   work_from_nine(beto, "eve", "2026-12-31", hours: 1)
   close_with_surplus(tere, 2026, "1", ["", "", "1"])
   _ = agree(tere, "2027-02-01")
