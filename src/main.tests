@@ -7,6 +7,14 @@ import server/access_test { Customer }
 import server/request_search
 import server/scenarios { Reply, TestClient, anonymous, as_user, day, kill, start, wait }
 import server/two_worlds
+import ./scenes/common {
+  agree, agree_weights, approval, approved_for_2024, client_minutes, close, close_with_surplus,
+  column, conflict, correct, enter_client_work, even_weights, hand_over, hours_json, invite,
+  is_bad_code, join, kind_names, line_of, local, log_in, member_id, move_start, new_cooperative,
+  new_member, office_hours, press, priorities_from, reports_of, run_timer, set_access, set_surplus,
+  share_in_2026, start_timer, start_with_treasurer, three_years_of_work, timeline_on,
+  work_from_nine,
+}
 import ./helpers
 
 // Tere is the treasurer.
@@ -15,47 +23,7 @@ fn with_server(scene: fn()) {
   scenarios.run(main, settings: settings, scene)
 }
 
-fn log_in(name: Str) -> TestClient {
-  as_user(name)
-    .with_login(anonymous().post("/login", "name={name}&password={name}+password", :form))
-}
-
-fn invite(treasurer: TestClient, name: Str) -> Reply {
-  treasurer.post("/members", json.object().put("name", name).finish())
-}
-
-fn join(code: Str, password: Str) -> Reply {
-  anonymous().post("/join", json.object().put("code", code).put("password", password).finish())
-}
-
-fn new_member(treasurer: TestClient, name: Str) -> TestClient {
-  expect join(invite(treasurer, name).text_at("code"), "{name} password").status() == 204
-  log_in(name)
-}
-
-// Returns Tere, Ana and Beto, who joined in that order and have no time yet.
-fn new_cooperative() -> (TestClient, TestClient, TestClient) {
-  tere = log_in("tere")
-  (tere, new_member(tere, "ana"), new_member(tere, "beto"))
-}
-
-// `time` is a date and a time in Buenos Aires, such as "2024-03-04T08:00".
-fn local(time: Str) -> Text { "{time}:00-03:00" }
-
 // ## Members
-
-// Tere is at position 0, and the others follow in the order that they were invited.
-fn member_id(client: TestClient, position: Int) -> Text {
-  client.get("/members").text_at("members.{position}.id")
-}
-
-fn set_access(treasurer: TestClient, id: Str, allowed: Bool) -> Reply {
-  treasurer.put("/members/{id}/access", json.object().put("allowed", allowed).finish())
-}
-
-fn hand_over(treasurer: TestClient, id: Str) -> Reply {
-  treasurer.put("/treasurer", json.object().put("member", id).finish())
-}
 
 test "only the treasurer invites, and a code works once" with scenarios {
   with_server(() => {
@@ -126,11 +94,6 @@ test "the treasurer hands the office over, but only to another active member" wi
   })
 }
 
-// Restarts the server with this treasurer in its settings.
-fn start_with_treasurer(name: Str) {
-  start(["TREASURER_NAME={name}", "TREASURER_PASSWORD={name} password"])
-}
-
 test "a new treasurer in the settings takes the office from the old one" with scenarios {
   with_server(() => {
     tere = log_in("tere")
@@ -140,11 +103,6 @@ test "a new treasurer in the settings takes the office from the old one" with sc
     nora = log_in("nora")
     expect set_access(nora, member_id(nora, 0), false).status() == 204
   })
-}
-
-fn is_bad_code(code: Str) -> Bool {
-  reply = join(code, "any password")
-  reply.status() == 403 and reply.text_at("error") == "bad_code"
 }
 
 test "a handover ends unused codes for good, and changes nothing else about the members"
@@ -330,23 +288,6 @@ test "changing a password ends the member's other sessions" with scenarios {
 
 // ## Agreements
 
-const usual_weights = `{"client":1,"internal":0.8,"on_call":0.25,"leave":0.5}`
-const usual_priorities = `["leave","client","internal","on_call"]`
-const office_hours = `{"days":[1,2,3,4,5],"from":"09:00","to":"17:00"}`
-
-fn agree(
-  treasurer: TestClient,
-  from: Str,
-  weights: Str = usual_weights,
-  priorities: Str = usual_priorities,
-  limit_minutes: Int = 600,
-  leave_hours: Text? = none,
-) -> Reply {
-  var terms = "\"weights\":{weights},\"priorities\":{priorities},\"limit_minutes\":{limit_minutes}"
-  if leave_hours is some(hours) { terms += ",\"leave_hours\":{hours}" }
-  treasurer.post("/agreements", "\{\"from\":\"{from}\",\"terms\":\{{terms}}}")
-}
-
 test "the treasurer records an agreement, which every member sees after a crash" with scenarios {
   with_server(() => {
     tere = log_in("tere")
@@ -380,10 +321,6 @@ test "an agreement needs a weight and a priority for each kind of time, and a li
 
     for reply in refused { expect reply.status() == 400 }
   })
-}
-
-fn hours_json(days: [Int], from: Str, to: Str) -> Text {
-  json.object().put("days", copy days).put("from", from).put("to", to).finish()
 }
 
 test "leave hours are checked, and then shown as they were given" with scenarios {
@@ -429,30 +366,6 @@ test "an agreement can be withdrawn until 23:55 on its eve in Buenos Aires" with
 }
 
 // ## Timers
-
-fn start_timer(member: TestClient, id: Str, kind: Str, at: Str) -> Reply {
-  body = json.object().put("device", "laptop").put("at", at).put("kind", kind)
-  member.post("/timers/{id}/start", body.finish())
-}
-
-// `event` is stop, confirm or discard.
-fn press(member: TestClient, id: Str, event: Str, at: Str, device: Str = "phone") -> Reply {
-  member.post("/timers/{id}/{event}", json.object().put("device", device).put("at", at).finish())
-}
-
-fn correct(
-  member: TestClient,
-  id: Str,
-  kind: Str,
-  from: Str,
-  to: Str,
-  confirmed: Bool? = none,
-  at: Moment? = none,
-) -> Reply {
-  var body = json.object().put("device", "laptop").put("at", at else Clock.now()).put("kind", kind)
-  if confirmed is some(value) { body = body.put("confirmed", value) }
-  member.post("/timers/{id}/correct", body.put("start", from).put("end", to).finish())
-}
 
 test "a stop from one device may arrive before the start from another" with scenarios {
   with_server(() => {
@@ -676,10 +589,6 @@ test "a timeline covers from one day to a leap year" with scenarios {
 }
 
 // ## Shares
-
-fn set_surplus(treasurer: TestClient, year: Int, amount: Str) -> Reply {
-  treasurer.put("/years/{year}/surplus", `{"amount":` + amount + "}")
-}
 
 test "the surplus divides by weighted time, and a held timer joins in once it's confirmed"
     with scenarios {
@@ -921,10 +830,6 @@ test "leave earns only in the hours agreed for each date, and displaces nothing 
   })
 }
 
-fn share_in_2026(member: TestClient) -> Text {
-  member.get("/years/2026/share").json_at("member.share")
-}
-
 test "chores that are done during leave count outside its hours" with scenarios {
   with_server(() => {
     tere = log_in("tere")
@@ -949,71 +854,6 @@ test "all of a leave timer counts toward its limit, even outside the hours for l
 }
 
 // ## Closing a year
-
-const even_weights = `{"client":1,"internal":1,"on_call":1,"leave":1}`
-const light_chores = `{"client":1,"internal":0.5,"on_call":1,"leave":1}`
-
-// Records the founding terms, with these weights.
-fn agree_weights(treasurer: TestClient, from: Str, weights: Str = even_weights) -> Reply {
-  agree(treasurer, from, weights, priorities_from(0), 720)
-}
-
-fn enter_client_work(member: TestClient, id: Str, from: Str, to: Str) {
-  expect correct(member, id, "client", local(from), local(to)).status() == 200
-}
-
-// Returns Tere, Ana and Beto, with a surplus of 1,000 in each year from 2024 to 2026. Ana and Beto
-// have a timer in each, whose id is the year. Beto also has 14 hours of chores in 2024, held.
-fn three_years_of_work() -> (TestClient, TestClient, TestClient) {
-  (tere, ana, beto) = new_cooperative()
-  _ = agree_weights(tere, "2024-01-01", light_chores)
-  _ = agree_weights(tere, "2025-01-01")
-  for (year, ana_until, beto_until) in [(2024, 18, 13), (2025, 10, 11), (2026, 18, 14)] {
-    _ = set_surplus(tere, year, "1000.00")
-    enter_client_work(ana, "{year}", "{year}-03-04T08:00", "{year}-03-04T{ana_until}:00")
-    enter_client_work(beto, "{year}", "{year}-03-04T08:00", "{year}-03-04T{beto_until}:00")
-  }
-
-  _ = start_timer(beto, "held", "internal", local("2024-03-05T08:00"))
-  _ = press(beto, "held", "stop", local("2024-03-05T22:00"))
-  (tere, ana, beto)
-}
-
-// `amounts` are in the order of the members, from Tere on, and "" leaves one out.
-fn approval(client: TestClient, amounts: [Text]) -> Text {
-  var entries = List<Text>()
-  for at, amount in amounts {
-    if amount != "" { entries.push("\"{member_id(client, at)}\":{amount}") }
-  }
-
-  `{"shares":{` + entries.join(",") + "}}"
-}
-
-fn close(treasurer: TestClient, year: Int, amounts: [Text]) -> Reply {
-  treasurer.post("/years/{year}/close", approval(treasurer, amounts))
-}
-
-const approved_for_2024: List<Text> = ["", "666.67", "333.33"]
-
-// Returns the code of a 409.
-fn conflict(reply: Reply) -> Text {
-  expect reply.status() == 409
-  reply.text_at("error")
-}
-
-// Returns one field of each member in a year's shares report.
-fn column(treasurer: TestClient, year: Int, field: Str) -> List<Text> {
-  all = treasurer.get("/years/{year}/shares")
-  List.filled_by(all.int_at("members.size"), at => all.json_at("members.{at}.{field}"))
-}
-
-// Returns the treasurer's reports of a year, and each person's own. `people` begins with her.
-fn reports_of(people: [TestClient], year: Int) -> List<Text> {
-  replies = ["shares", "chores"].map(report => people[0].get("/years/{year}/{report}"))
-    + people.map(it => it.get("/years/{year}/share"))
-  expect replies.all(it => it.status() == 200)
-  replies.map(it => it.body)
-}
 
 test "the treasurer closes a year with the shares in its report, and may send that again"
     with scenarios {
@@ -1157,13 +997,6 @@ test "a closed year's reports stay as they were, while its timelines change" wit
 
 // ## Late time
 
-// Returns a member's weighted, carried and payable minutes, and their share.
-fn line_of(member: TestClient, year: Int) -> List<Text> {
-  own = member.get("/years/{year}/share")
-  fields = ["time.weighted_minutes", "carried_minutes", "payable_minutes", "share"]
-  fields.map(field => own.json_at("member.{field}"))
-}
-
 test "late time is paid or taken back in the year after the latest closed one" with scenarios {
   with_server(() => {
     (tere, ana, beto) = three_years_of_work()
@@ -1246,15 +1079,6 @@ test "a year whose time is all taken back has no shares" with scenarios {
 
 // ## A year that closed with 0
 
-fn work_from_nine(member: TestClient, id: Str, date: Str, hours: Int) {
-  enter_client_work(member, id, "{date}T09:00", "{date}T{9 + hours}:00")
-}
-
-fn close_with_surplus(treasurer: TestClient, year: Int, surplus: Str, amounts: [Text] = []) {
-  expect set_surplus(treasurer, year, surplus).status() == 204
-  expect close(treasurer, year, amounts).status() == 200
-}
-
 test "time that's corrected out of a year that closed with 0 isn't taken back" with scenarios {
   with_server(() => {
     (tere, ana, beto) = new_cooperative()
@@ -1323,20 +1147,6 @@ test "changes to an earlier year are carried into and past one that closed with 
 }
 
 // ## Moving a start
-
-fn move_start(member: TestClient, id: Str, to: Str, at: Str, device: Str = "laptop") -> Reply {
-  body = json.object().put("device", device).put("at", at).put("start", to)
-  member.post("/timers/{id}/move", body.finish())
-}
-
-fn run_timer(member: TestClient, id: Str, kind: Str, from: Str, to: Str) {
-  expect start_timer(member, id, kind, from).status() == 200
-  expect press(member, id, "stop", to).status() == 200
-}
-
-fn timeline_on(member: TestClient, date: Str) -> Reply {
-  member.get("/timeline?from={date}&to={date}")
-}
 
 test "a running timer carries on from its moved start" with scenarios {
   with_server(() => {
@@ -1577,10 +1387,6 @@ fn send_event(member: TestClient, device: Int) -> Reply {
   }
 }
 
-fn client_minutes(member: TestClient, year: Int = 2027) -> Int {
-  member.get("/years/{year}/share").int_at("member.time.minutes.client")
-}
-
 test "devices that post at the same time, and twice, are each recorded once" with scenarios {
   with_server(() => {
     tere = log_in("tere")
@@ -1813,12 +1619,6 @@ type Steps = List<Step> where it.size <= 36
 // Two members have timers enough to overlap. The other three are there for the leftover cents,
 // since between two the largest remainder method is just rounding.
 const owners = [0, 0, 0, 1, 1, 1, 2, 3, 4]
-
-const kind_names = ["client", "internal", "on_call", "leave"]
-
-fn priorities_from(first: Int) -> Text {
-  json.encode(List.filled_by(4, at => copy kind_names[(first + at) % 4]))
-}
 
 data ModelTimer {
   exists: Bool = false,

@@ -21,7 +21,7 @@ fn with_saved<E>(files: [(Str, [u8])], checks: fn() fails E) {
 }
 
 // The last version that couldn't close a year saved this. It has the cooperative of
-// `three_years_of_work` in src/main.tests, and these are the shares that it gave.
+// `three_years_of_work` in src/scenes/common.tests, and these are the shares that it gave.
 const before_closing = embed "before_closing/"
 
 const old_shares = [
