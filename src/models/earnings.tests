@@ -47,12 +47,12 @@ data ModelTerms {
 
 type Step =
   | measure(Slot, ModelWork)
-  | begin(Slot, KindIndex, Hour)
-  | shift(slot: Slot, to: Hour, made_after: Length)
-  | end(Slot, Hour)
-  | vouch(Slot, Hour)
-  | replace(slot: Slot, work: ModelWork, is_confirmed: Bool)
-  | drop(Slot)
+  | start(Slot, KindIndex, Hour)
+  | move(slot: Slot, to: Hour, made_after: Length)
+  | stop(Slot, Hour)
+  | confirm(Slot, Hour)
+  | correct(slot: Slot, work: ModelWork, is_confirmed: Bool)
+  | discard(Slot)
   | adopt(ModelTerms)
   | crash
 
@@ -163,10 +163,10 @@ fn Model.take_step(edit self, step: Step, people: [TestClient]) {
   wait(1s)  // so that a later correction or discard has a later time
   match step {
     :measure(slot, work) => {
-      @take_step(:end(slot, min(work.from + work.length, 71)), people)
-      @take_step(:begin(slot, work.kind, work.from), people)
+      @take_step(:stop(slot, min(work.from + work.length, 71)), people)
+      @take_step(:start(slot, work.kind, work.from), people)
     }
-    :begin(slot, kind, hour) => {
+    :start(slot, kind, hour) => {
       status =
         start_timer(people[owners[slot]], "t{slot % 3}", kind_names[kind], @at_hour(hour)).status()
       if @slots[slot].start is some(earlier) {
@@ -177,19 +177,19 @@ fn Model.take_step(edit self, step: Step, people: [TestClient]) {
         @slots[slot] = ModelTimer { ..@slots[slot], exists: true, start: (kind, hour), limit }
       }
     }
-    :shift(slot, to, made_after) => {
+    :move(slot, to, made_after) => {
       (timer, made) = (@slots[slot], to + made_after)
       status =
         move_start(people[owners[slot]], "t{slot % 3}", @at_hour(to), at: @at_hour(made)).status()
       expect status == if not timer.exists { 404 } else if timer.start is none { 409 } else { 200 }
       if status == 200 { @slots[slot].moves.push_unique((made, to)) }
     }
-    :end(slot, hour) => {
+    :stop(slot, hour) => {
       expect press(people[owners[slot]], "t{slot % 3}", "stop", @at_hour(hour)).status() == 200
       @slots[slot].exists = true
       @slots[slot].ends.push(hour)
     }
-    :vouch(slot, hour) => {
+    :confirm(slot, hour) => {
       reply = press(people[owners[slot]], "t{slot % 3}", "confirm", @at_hour(hour))
       (status, timer) = (reply.status(), @slots[slot])
       has_only_stops = timer.start is none and timer.correction is none and not timer.is_discarded
@@ -205,7 +205,7 @@ fn Model.take_step(edit self, step: Step, people: [TestClient]) {
         @slots[slot].ends.push(hour)
       }
     }
-    :replace(slot, work, is_confirmed) => {
+    :correct(slot, work, is_confirmed) => {
       (from, to) = (@at_hour(work.from), @at_hour(work.from + work.length))
       reply =
         correct(people[owners[slot]], "t{slot % 3}", kind_names[work.kind], from, to, is_confirmed)
@@ -228,7 +228,7 @@ fn Model.take_step(edit self, step: Step, people: [TestClient]) {
         is_discarded: false,
       }
     }
-    :drop(slot) => {
+    :discard(slot) => {
       status = press(people[owners[slot]], "t{slot % 3}", "discard", "{Clock.now()}").status()
       expect status == if @slots[slot].exists { 200 } else { 404 }
       @slots[slot].is_discarded = status == 200
@@ -280,7 +280,7 @@ test "timelines and shares agree with the plain model" (
   })
 }
 
-type OneTimerStep = shift(to: HourOfDay, made_after: Length) | end(Hour) | vouch(Hour)
+type OneTimerStep = move(to: HourOfDay, made_after: Length) | stop(Hour) | confirm(Hour)
 type OneTimerSteps = List<OneTimerStep> where it.size <= 12
 
 // Above, a move and a confirmation seldom meet on a timer that's past its limit. Here they're all
@@ -292,13 +292,13 @@ test "moves and confirmations agree with the plain model" (began: HourOfDay, ste
     people = [log_in("tere")]
     var model = Model { monday: helpers.date("2027-02-01") }
     model.take_step(:adopt(ModelTerms { ..model.terms_at(0), limit: 2 }), people)
-    model.take_step(:begin(0, 0, began), people)
+    model.take_step(:start(0, 0, began), people)
     for step in steps {
       model.take_step(
         match step {
-          :shift(to, made_after) => :shift(0, to, made_after)
-          :end(hour) => :end(0, hour)
-          :vouch(hour) => :vouch(0, hour)
+          :move(to, made_after) => :move(0, to, made_after)
+          :stop(hour) => :stop(0, hour)
+          :confirm(hour) => :confirm(0, hour)
         },
         people,
       )
