@@ -38,6 +38,20 @@ test "an agreement needs a weight and a priority for each kind of time, and a li
   })
 }
 
+test "a weight goes up to 100, and a limit from a minute to 366 days" with scenarios {
+  with_server(() => {
+    tere = log_in("tere")
+    for (weight, status) in [("100", 201), ("100.01", 400)] {
+      weights = `{"internal":1,"on_call":1,"leave":1,"client":` + weight + "}"
+      expect agree(tere, "2027-01-01", weights).status() == status
+    }
+
+    for (limit, status) in [(1, 201), (527_040, 201), (527_041, 400)] {
+      expect agree(tere, "2027-01-01", limit_minutes: limit).status() == status
+    }
+  })
+}
+
 test "an agreement can be withdrawn until 23:55 on its eve in Buenos Aires" with scenarios {
   with_server(() => {
     tere = log_in("tere")

@@ -97,8 +97,14 @@ pub fn agree_weights(treasurer: TestClient, from: Str, weights: Str = even_weigh
 
 // ## Timers
 
-pub fn start_timer(member: TestClient, id: Str, kind: Str, at: Str) -> Reply {
-  body = json.object().put("device", "laptop").put("at", at).put("kind", kind)
+pub fn start_timer(
+  member: TestClient,
+  id: Str,
+  kind: Str,
+  at: Str,
+  device: Str = "laptop",
+) -> Reply {
+  body = json.object().put("device", device).put("at", at).put("kind", kind)
   member.post("/timers/{id}/start", body.finish())
 }
 

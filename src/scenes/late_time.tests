@@ -74,6 +74,23 @@ test "someone who has left is still paid for late time" with scenarios {
   })
 }
 
+test "minutes that can't be taken back are carried from year to year" with scenarios {
+  with_server(() => {
+    (tere, ana, beto) = new_cooperative()
+    work_from_nine(ana, "t", "2024-03-04", hours: 10)
+    for year in [2025, 2026] { work_from_nine(beto, "{year}", "{year}-03-04", hours: 1) }
+    close_with_surplus(tere, 2024, "1000.00", ["", "1000.00"])
+    _ = press(ana, "t", "discard", "{Clock.now()}")
+    for year in [2025, 2026] {
+      close_with_surplus(tere, year, "1000.00", ["", "", "1000.00"])
+    }
+
+    for (year, share) in [(2025, "0.00"), (2026, "0.00"), (2027, "null")] {
+      expect line_of(ana, year) == ["0.00", "-600.00", "0.00", share]
+    }
+  })
+}
+
 test "a year whose time is all taken back has no shares" with scenarios {
   with_server(() => {
     (tere, ana, beto) = three_years_of_work()
@@ -153,6 +170,23 @@ test "changes to an earlier year are carried into and past one that closed with 
     work_from_nine(beto, "late", "2024-03-05", hours: 2)
     expect line_of(beto, 2026) == ["360.00", "120.00", "480.00", "800.00"]
     expect share_in_2026(ana) == "200.00"
+  })
+}
+
+test "late time that's carried into a year that closes with 0 goes no further" with scenarios {
+  with_server(() => {
+    (tere, ana, beto) = new_cooperative()
+    work_from_nine(ana, "2024", "2024-03-04", hours: 10)
+    for member in [ana, beto] { work_from_nine(member, "2026", "2026-03-04", hours: 1) }
+    close_with_surplus(tere, 2024, "1000.00", ["", "1000.00"])
+    work_from_nine(beto, "late", "2024-03-05", hours: 2)
+    close_with_surplus(tere, 2025, "0")
+    expect line_of(beto, 2025) == ["0.00", "120.00", "120.00", "0.00"]
+
+    _ = set_surplus(tere, 2026, "1000.00")
+    for member in [ana, beto] {
+      expect line_of(member, 2026) == ["60.00", "0.00", "60.00", "500.00"]
+    }
   })
 }
 

@@ -3,8 +3,8 @@ import json
 import server/scenarios { kill, start }
 import ../main { with_server }
 import ./common {
-  agree, correct, even_weights, hours_json, local, log_in, new_cooperative, office_hours, press,
-  set_surplus, share_in_2026, start_timer,
+  agree, correct, enter_client_work, even_weights, hours_json, local, log_in, new_cooperative,
+  office_hours, press, set_surplus, share_in_2026, start_timer, timeline_on, work_from_nine,
 }
 
 test "leave hours are checked, and then shown as they were given" with scenarios {
@@ -91,5 +91,27 @@ test "all of a leave timer counts toward its limit, even outside the hours for l
     expect correct(tere, "t", "leave", friday, monday).text_at("error") == "past_limit"
     _ = start_timer(tere, "t", "leave", friday)
     expect press(tere, "t", "stop", monday).text_at("reason") == "past_limit"
+  })
+}
+
+test "leave that weighs 0 still takes the minutes of the work that it comes before" with scenarios {
+  with_server(() => {
+    (tere, ana, beto) = new_cooperative()
+    weights = `{"client":1,"internal":1,"on_call":1,"leave":0}`
+    _ = agree(tere, "2026-01-01", weights, `["leave","client","internal","on_call"]`)
+    _ = correct(ana, "away", "leave", local("2026-05-04T09:00"), local("2026-05-04T17:00"))
+    work_from_nine(ana, "t", "2026-05-04", hours: 2)
+
+    shown = timeline_on(ana, "2026-05-04")
+    expect shown.json_at("total.minutes") == `{"client":0,"internal":0,"on_call":0,"leave":480}`
+    expect shown.json_at("total.weighted_minutes") == "0.00"
+    before = tere.get("/years/2026/shares?surplus=1000")
+    for at in 0..3 { expect before.json_at("members.{at}.share") == "null" }
+
+    enter_client_work(beto, "t", "2026-05-04T09:00", "2026-05-04T09:01")
+    after = tere.get("/years/2026/shares?surplus=1000")
+    for at, share in ["0.00", "0.00", "1000.00"] {
+      expect after.json_at("members.{at}.share") == share
+    }
   })
 }

@@ -40,6 +40,21 @@ test "taking away an invitee's access withdraws their invitation" with scenarios
   })
 }
 
+test "an invitee who was shut out can be invited again only once they're let back in"
+    with scenarios {
+  with_server(() => {
+    (tere, _, _) = new_cooperative()
+    id = invite(tere, "caro").text_at("id")
+    _ = set_access(tere, id, false)
+    expect conflict(invite(tere, "caro")) == "taken"
+
+    _ = set_access(tere, id, true)
+    again = invite(tere, "caro")
+    expect again.status() == 201 and again.text_at("id") == id
+    expect join(again.text_at("code"), "caro password").status() == 204
+  })
+}
+
 test "a member who has left is shut out until they're let back in" with scenarios {
   with_server(() => {
     tere = log_in("tere")

@@ -120,6 +120,21 @@ test "a correction or a discard overrides even a later move" with scenarios {
   })
 }
 
+test "a discarded timer is listed from its moved start, and left out of the timeline"
+    with scenarios {
+  with_server(() => {
+    ana = after_an_offline_day()
+    _ = press(ana, "t", "discard", local("2026-05-04T18:00"))
+
+    listed = ana.get("/timers?status=discarded")
+    expect listed.int_at("timers.size") == 1
+    expect listed.text_at("timers.0.start") == local("2026-05-04T09:00")
+    expect listed.text_at("timers.0.end") == local("2026-05-04T17:00")
+    expect ana.get("/timers?status=counted").int_at("timers.size") == 0
+    expect timeline_on(ana, "2026-05-04").int_at("timers.size") == 0
+  })
+}
+
 test "a move that's refused saves nothing" with scenarios {
   with_server(() => {
     (_, ana, beto) = new_cooperative()

@@ -1,7 +1,9 @@
 // How a member's time is credited in their timeline.
 import server/scenarios
 import ../main { with_server }
-import ./common { agree, correct, local, log_in, new_member, start_timer }
+import ./common {
+  agree, correct, local, log_in, new_cooperative, new_member, run_timer, start_timer, timeline_on,
+}
 
 test "a timeline untangles overlaps, and weighs each local date by its own agreement"
     with scenarios {
@@ -28,6 +30,22 @@ test "a timeline untangles overlaps, and weighs each local date by its own agree
     expect shown.text_at("timers.0.id") == "forgotten"
       and shown.text_at("timers.0.status") == "held"
     expect tere.get("/timeline?from=2027-02-01&to=2027-02-02").int_at("timers.size") == 0
+  })
+}
+
+test "seconds are dropped from a timer's start and end, so a short one may earn nothing"
+    with scenarios {
+  with_server(() => {
+    (_, ana, _) = new_cooperative()
+    run_timer(ana, "first", "client", "2026-05-04T09:00:10.5-03:00", "2026-05-04T09:00:50-03:00")
+    run_timer(ana, "second", "client", "2026-05-04T10:00:50-03:00", "2026-05-04T10:01:10-03:00")
+
+    shown = timeline_on(ana, "2026-05-04")
+    expect shown.int_at("timers.size") == 2
+    for at in 0..2 { expect shown.text_at("timers.{at}.status") == "counted" }
+    expect shown.text_at("timers.0.start") == "2026-05-04T09:00:10-03:00"
+    expect shown.json_at("days.0.credited")
+      == `[{"kind":"client","start":"2026-05-04T10:00:00-03:00","end":"2026-05-04T10:01:00-03:00"}]`
   })
 }
 

@@ -57,6 +57,21 @@ test "a bad time or an unknown timer is reported before past_limit or never_star
   })
 }
 
+test "a timer's id and a device's name have at most 64 bytes" with scenarios {
+  with_server(() => {
+    (ana, nine) = (new_member(log_in("tere"), "ana"), local("2026-05-04T09:00"))
+    longest_id = "x".repeat(64)
+    expect start_timer(ana, longest_id, "client", nine).status() == 200
+    expect start_timer(ana, "x".repeat(65), "client", nine).status() == 404
+    expect start_timer(ana, "fits", "client", nine, device: "ñ".repeat(32)).status() == 200
+    expect start_timer(ana, "too_long", "client", nine, device: "ñ".repeat(33)).status() == 400
+
+    listed = ana.get("/timers")
+    expect listed.int_at("timers.size") == 2
+    expect listed.text_at("timers.0.id") == "fits" and listed.text_at("timers.1.id") == longest_id
+  })
+}
+
 test "a timer's id never reaches another member's timer, even for the treasurer" with scenarios {
   with_server(() => {
     tere = log_in("tere")
