@@ -38,6 +38,11 @@ pub fn read_timer(viewer: Viewer, stored: Private<Timer>) -> Timer? {
   stored.read(viewer.reader)
 }
 
+// Opens a timer that was found under the viewer's own id.
+pub fn open_own(viewer: Viewer, stored: Private<Timer>) -> Timer {
+  read_timer(viewer, stored) else panic("a timer is stored under its owner")
+}
+
 pub fn to_stored(viewer: Viewer, take own: Timer) -> Private<Timer> {
   claim identical(read_timer(viewer, result), some(own))
 
@@ -52,16 +57,14 @@ pub fn own_timer(state: State, viewer: Viewer, id: Str) -> Timer? {
   }
 
   stored = try state.timers.get((viewer.member_id(), id))
-  read_timer(viewer, stored) else panic("a timer is stored under its owner")
+  open_own(viewer, stored)
 }
 
 // Calls `f` on each of the viewer's timers and its id, one at a time, since all of their events
 // together may not fit in a request's memory.
 pub fn map_own_timers<T: Owned>(state: State, viewer: Viewer, f: fn(Str, Timer) -> T) -> List<T> {
-  state.timers.all().under(viewer.member_id()).map(row => {
-    own = read_timer(viewer, row.value()) else panic("a timer is stored under its owner")
-    f(row.key().1, own)
-  })
+  rows = state.timers.all().under(viewer.member_id())
+  rows.map(row => f(row.key().1, open_own(viewer, row.value())))
 }
 
 // Returns the status of each of the viewer's timers.
@@ -85,7 +88,7 @@ pub fn own_statuses(state: State, viewer: Viewer, now: Moment) -> List<Status> {
       if is_done and status_of(state, viewer, id, now) is some(status) { statuses.has(status) }
     }
 
-    own = read_timer(viewer, row.value()) else panic("a timer is stored under its owner")
+    own = open_own(viewer, row.value())
     prove status_of(state, viewer, row.key().1, now) == own.status(now)
     statuses.push(own.status(now))
   }

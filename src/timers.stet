@@ -210,8 +210,7 @@ fn list(caller: SignedIn<Text>, request: Request, wanted: Wanted) -> TimersReply
     viewer = access.viewer_for(caller)
     rows = state.timers.all().under(viewer.member_id())
     page = rows.page(wanted.cursor, wanted.limit, ((_, id), stored) => {
-      own = access.read_timer(viewer, stored) else panic("a timer is stored under its owner")
-      reply = reply_for(id, own, now)
+      reply = reply_for(id, access.open_own(viewer, stored), now)
       if wanted.status is none or wanted.status == reply.status { reply } else { none }
     })
 
