@@ -1,6 +1,6 @@
 // How evenly the unbilled chores, which are the internal duties, were spread over a year.
 import json { Json }
-import ./access { MemberTotals }
+import ./totals { MemberTotals }
 
 pub type Percent = Decimal(1)
 pub type Gini = Decimal(3)

@@ -1,5 +1,6 @@
 import ./hours { Tally }
 import ./kinds { PerKind }
+import ./totals
 
 test gini {
   [60, 60, 60]  => some(0)
@@ -24,9 +25,9 @@ fn member(
   chores: Int = 0,
   on_call: Int = 0,
   leave: Int = 0,
-) -> MemberTotals {
+) -> totals.MemberTotals {
   minutes = PerKind { client, internal: chores, on_call, leave }
-  MemberTotals { id: name, name, tally: Tally { minutes }, held_timers: 0 }
+  totals.MemberTotals { id: name, name, tally: Tally { minutes }, held_timers: 0 }
 }
 
 test "those who were at work are compared, even if they did no chores" {

@@ -4,7 +4,8 @@
 import json { Json }
 import server/http { Staff }
 import server/store
-import ./access { Division, MemberShare, Viewer }
+import ./access { Viewer }
+import ./division { Division, MemberShare }
 import ./hours { WeightedMinutes }
 import ./surplus { Surplus }
 

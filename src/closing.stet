@@ -4,9 +4,10 @@ import json { Json }
 import server/http { Request, Response, Staff }
 import server/members { Member }
 import server/verbs { Verbs }
-import ./access { Division }
 import ./calendar { Year }
 import ./closed_year { ClosedYear, Stamp }
+import ./division { Division }
+import ./open_year
 import ./state { database, State }
 import ./surplus { Surplus }
 import ./years { SharesReply, WhatIf }
@@ -83,7 +84,7 @@ fn close(
   if state.latest_closed() is some(latest) and year != latest + 1 { fail Refusal.out_of_order }
 
   amount = state.surpluses.get(year) else fail Refusal.no_surplus
-  division = access.all_shares(state, treasurer, everyone, year, amount, stamp.at)
+  division = open_year.all_shares(state, treasurer, everyone, year, amount, stamp.at)
   if not approval.matches(division) { fail Refusal.shares_differ }
 
   closed = ClosedYear.of(stamp, amount, division) else fail Refusal.shares_differ

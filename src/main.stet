@@ -14,6 +14,7 @@ import ./access
 import ./accounts
 import ./agreements
 import ./closing
+import ./open_year
 import ./privacy
 import ./state { database, treasurer_role }
 import ./timeline
@@ -25,7 +26,7 @@ import ./years
 claim never uses private_rows.read_as except [
   access.viewer_for,
   access.writer_for,
-  access.totals_for,
+  open_year.totals_for,
 ]
 
 // Any code can search an index, so nothing from inside a timer may go in one.

@@ -3,9 +3,10 @@
 // replies are the same too. Nothing calls this code.
 import server/http { SignedIn, Staff }
 import server/members { Member }
-import ./access { MemberTotals }
 import ./calendar { Year }
+import ./open_year
 import ./state { State }
+import ./totals { MemberTotals }
 import ./years { WhatIf }
 
 // What the treasurer may know of a member. The fields are named, so that a new one isn't let
@@ -30,8 +31,8 @@ pub fn treasurer_sees_only_totals(
 
   if a.is_closed(year) or b.is_closed(year) { return proof_only(true) }
 
-  in_a = access.all_totals_to_pay(a, treasurer, everyone, year, now)
-  in_b = access.all_totals_to_pay(b, treasurer, everyone, year, now)
+  in_a = open_year.all_totals_to_pay(a, treasurer, everyone, year, now)
+  in_b = open_year.all_totals_to_pay(b, treasurer, everyone, year, now)
   shares_a = years.shares_reply(a, treasurer, everyone, year, what_if, now)
   shares_b = years.shares_reply(b, treasurer, everyone, year, what_if, now)
   spec look_alike = identical(a.surpluses, b.surpluses)
@@ -52,8 +53,8 @@ pub fn chores_show_only_totals(
 
   if a.is_closed(year) or b.is_closed(year) { return proof_only(true) }
 
-  in_a = access.all_totals(a, treasurer, everyone, year, now)
-  in_b = access.all_totals(b, treasurer, everyone, year, now)
+  in_a = open_year.all_totals(a, treasurer, everyone, year, now)
+  in_b = open_year.all_totals(b, treasurer, everyone, year, now)
   chores_a = years.chores_reply(a, treasurer, everyone, year, now)
   chores_b = years.chores_reply(b, treasurer, everyone, year, now)
   spec look_alike = every at in 0..in_a.size { have_same_totals(in_a[at], in_b[at]) }
@@ -76,8 +77,8 @@ pub fn member_sees_only_payable_minutes(
 
   if a.is_closed(year) or b.is_closed(year) { return proof_only(true) }
 
-  in_a = access.all_totals_to_pay(a, treasurer, everyone, year, now)
-  in_b = access.all_totals_to_pay(b, treasurer, everyone, year, now)
+  in_a = open_year.all_totals_to_pay(a, treasurer, everyone, year, now)
+  in_b = open_year.all_totals_to_pay(b, treasurer, everyone, year, now)
   share_a = years.own_share_reply(a, caller, everyone, year, what_if, now)
   share_b = years.own_share_reply(b, caller, everyone, year, what_if, now)
   spec look_alike = identical(a.surpluses, b.surpluses) and every at in 0..in_a.size {

@@ -7,11 +7,13 @@ import json { Json }
 import server/http { Request, Response, SignedIn, Staff }
 import server/members { Member }
 import server/verbs { Verbs }
-import ./access { MemberShare }
+import ./access
 import ./calendar { Year }
 import ./chores { Spread }
 import ./closed_year { Stamp }
+import ./division { MemberShare }
 import ./hours { WeightedMinutes }
+import ./open_year
 import ./state { database, State }
 import ./surplus { Pesos, Surplus }
 import ./timeline { TallyReply }
@@ -114,7 +116,7 @@ pub fn shares_reply(
 
   // In an open year, each member is shown with their own totals, and the share that those earn.
   claim if record is none {
-    totals = access.all_totals_to_pay(state, treasurer, everyone, year, now)
+    totals = open_year.all_totals_to_pay(state, treasurer, everyone, year, now)
     result.members.size == totals.size and every at, member in result.members {
       member.id == totals[at].id
         and member.name == totals[at].name
@@ -127,7 +129,7 @@ pub fn shares_reply(
   }
 
   claim if record is none {
-    totals = access.all_totals_to_pay(state, treasurer, everyone, year, now)
+    totals = open_year.all_totals_to_pay(state, treasurer, everyone, year, now)
     if result.surplus is some(pesos)
         and surplus.divide(pesos, totals.map(it => it.payable())) is some(shares) {
       every at, member in result.members { member.share == shares[at] }
@@ -137,7 +139,7 @@ pub fn shares_reply(
   }
 
   amount = surplus_for(state, year, what_if)
-  division = access.all_shares(state, treasurer, everyone, year, amount, now)
+  division = open_year.all_shares(state, treasurer, everyone, year, amount, now)
   lines = division.members.map(reply_for)
   prove lines.sum(it => (it.share else 0).units)
     == division.members.sum(it => (it.share else 0).units)
@@ -184,7 +186,7 @@ pub fn own_share_reply(
 ) -> OwnShareReply? {
   amount = surplus_for(state, year, what_if)
   (own, total_weighted_minutes) =
-    try access.own_share(state, access.viewer_for(caller), everyone, year, amount, now)
+    try open_year.own_share(state, access.viewer_for(caller), everyone, year, amount, now)
   closed = state.closed_years.get(year)?.stamp
   OwnShareReply { year, closed, surplus: amount, total_weighted_minutes, member: reply_for(own) }
 }
@@ -224,5 +226,5 @@ pub fn chores_reply(
   year: Year,
   now: Moment,
 ) -> Spread {
-  chores.spread_of(access.all_totals(state, treasurer, everyone, year, now))
+  chores.spread_of(open_year.all_totals(state, treasurer, everyone, year, now))
 }
