@@ -60,4 +60,4 @@ pub spec fn ClosedYear.units_shown(self, id: Str) -> Int {
   @division.members[at].totals.tally.weighted.units
 }
 
-pub fn ClosedYear.total_weighted(self) -> WeightedMinutes { @division.total_weighted }
+pub fn ClosedYear.total_payable(self) -> WeightedMinutes { @division.total_payable }

@@ -1,11 +1,15 @@
 // Gives each member a share of the surplus, in proportion to their payable minutes.
+import server/store
 import ./hours { WeightedMinutes }
 import ./surplus { Pesos, Surplus }
 import ./totals { MemberTotals }
 
 // `share` is none if there's no surplus to divide, or no payable minutes to divide it by.
 pub data MemberShare { totals: MemberTotals, share: Pesos? }
-pub data Division { members: List<MemberShare>, total_weighted: WeightedMinutes }
+pub data Division { members: List<MemberShare>, total_payable: WeightedMinutes }
+
+// Closed years have been saved with that field under this name.
+pub Division is store.Row { total_payable as "total_weighted" }
 
 pub fn division_of(totals: [MemberTotals], amount: Surplus?) -> Division {
   // The shares that are shown add up to the surplus.
@@ -18,7 +22,7 @@ pub fn division_of(totals: [MemberTotals], amount: Surplus?) -> Division {
   // Everyone is listed once, with the share that their own payable minutes earn. They all have one
   // whenever there's a surplus and work to divide it by.
   claim result.members.size == totals.size
-  claim result.total_weighted.units == totals.sum(it => it.payable().units)
+  claim result.total_payable.units == totals.sum(it => it.payable().units)
   claim every at, member in result.members {
     member.totals == totals[at]
       and member.share
@@ -37,7 +41,7 @@ pub fn division_of(totals: [MemberTotals], amount: Surplus?) -> Division {
   // Nobody is shown a share that's a cent or more from their own part.
   claim every member in result.members {
     if amount is some(pesos) and member.share is some(share) {
-      whole = result.total_weighted.units
+      whole = result.total_payable.units
       -whole < share.units * whole - pesos.units * member.totals.payable().units < whole
     }
   }
@@ -49,6 +53,6 @@ pub fn division_of(totals: [MemberTotals], amount: Surplus?) -> Division {
       totals: totals[at],
       share: shares.map(it => it[at]),
     }),
-    total_weighted: work.sum(),
+    total_payable: work.sum(),
   }
 }

@@ -129,15 +129,15 @@ pub fn own_share(
     result is some((own, total))
       and whole.members.find_where(it => it.totals.id == viewer.member_id()) is some(at)
       and own == whole.members[at]
-      and total == whole.total_weighted
+      and total == whole.total_payable
   }
 
   if state.closed_years.get(year) is some(closed) {
-    return (try closed.own_share(viewer), closed.total_weighted())
+    return (try closed.own_share(viewer), closed.total_payable())
   }
 
   division = division.division_of(totals_to_pay(state, everyone, year, now), amount)
   own = division.members.first_where(it => it.totals.id == viewer.member_id())
     else panic("whoever has signed in is a member")
-  (own, division.total_weighted)
+  (own, division.total_payable)
 }

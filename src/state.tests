@@ -1,10 +1,10 @@
 // These tests break each rule in `State.rules` on purpose. The routes never do, so nothing else
 // would notice if a rule were weakened or removed.
 import ./closed_year { Stamp }
+import ./division { Division }
 import ./helpers { date }
 import ./terms { LimitMinutes }
 import ./timer { Action, Event }
-import ./division
 
 fn is_allowed(member: Str, make_edit: fn(edit State)) -> Bool {
   broken_rule(member, make_edit) is none
@@ -39,7 +39,7 @@ fn put_agreement(edit state: State, id: Str, from: Str) {
 }
 
 fn put_closed(edit state: State, year: Year, by: Str = "tere") {
-  nobody = division.Division { members: [], total_weighted: 0 }
+  nobody = Division { members: [], total_payable: 0 }
   closed = ClosedYear.of(Stamp { by, at: Moment.epoch() }, 0, nobody) else panic("that adds up")
   state.closed_years.put(year, closed)
 }

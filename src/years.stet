@@ -147,7 +147,7 @@ pub fn shares_reply(
     year,
     closed: state.closed_years.get(year)?.stamp,
     surplus: amount,
-    total_weighted_minutes: division.total_weighted,
+    total_weighted_minutes: division.total_payable,
     members: lines,
   }
 }
