@@ -5,8 +5,9 @@ import json { Json }
 import server/http { Staff }
 import server/store
 import ./access { Viewer }
-import ./division { Division, MemberShare }
+import ./division { Division }
 import ./hours { WeightedMinutes }
+import ./statement { Statement }
 import ./surplus { Surplus }
 
 // Who closed a year, and when.
@@ -30,15 +31,12 @@ pub fn ClosedYear.of(take stamp: Stamp, amount: Surplus, take division: Division
 
 pub fn ClosedYear.all_shares(self, _treasurer: Staff<Text>) -> Division { @division }
 
-// Returns none for someone who joined after the closing.
-pub fn ClosedYear.own_share(self, viewer: Viewer) -> MemberShare? {
-  @division.members.first_where(it => it.totals.id == viewer.member_id())
-}
+pub fn ClosedYear.statement(take self) -> Statement { Statement(@stamp, @surplus, take @division) }
 
 pub fn ClosedYear.payable_to(self, viewer: Viewer) -> WeightedMinutes {
   claim result.units == @units_paid(viewer.member_id())
 
-  if @own_share(viewer) is some(own) { own.totals.payable() } else { 0 }
+  if @division.share_of(viewer.member_id()) is some(own) { own.totals.payable() } else { 0 }
 }
 
 // The payable minutes that this year's report shows for a member, in hundredths.
@@ -51,7 +49,7 @@ pub spec fn ClosedYear.units_paid(self, id: Str) -> Int {
 pub fn ClosedYear.weighted_for(self, viewer: Viewer) -> WeightedMinutes {
   claim result.units == @units_shown(viewer.member_id())
 
-  if @own_share(viewer) is some(own) { own.totals.tally.weighted } else { 0 }
+  if @division.share_of(viewer.member_id()) is some(own) { own.totals.tally.weighted } else { 0 }
 }
 
 // The weighted minutes that this year's report shows for a member, in hundredths.
@@ -59,5 +57,3 @@ pub spec fn ClosedYear.units_shown(self, id: Str) -> Int {
   at = @division.members.find_where(it => it.totals.id == id) else return 0
   @division.members[at].totals.tally.weighted.units
 }
-
-pub fn ClosedYear.total_payable(self) -> WeightedMinutes { @division.total_payable }

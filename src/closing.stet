@@ -84,7 +84,7 @@ fn close(
   if state.latest_closed() is some(latest) and year != latest + 1 { fail Refusal.out_of_order }
 
   amount = state.surpluses.get(year) else fail Refusal.no_surplus
-  division = open_year.all_shares(state, treasurer, everyone, year, amount, stamp.at)
+  division = open_year.projection(state, everyone, year, amount, stamp.at).all_shares(treasurer)
   if not approval.matches(division) { fail Refusal.shares_differ }
 
   closed = ClosedYear.of(stamp, amount, division) else fail Refusal.shares_differ

@@ -11,7 +11,7 @@ pub data Division { members: List<MemberShare>, total_payable: WeightedMinutes }
 // Closed years have been saved with that field under this name.
 pub Division is store.Row { total_payable as "total_weighted" }
 
-pub fn division_of(totals: [MemberTotals], amount: Surplus?) -> Division {
+pub fn Division.of(totals: [MemberTotals], amount: Surplus?) -> Division {
   // The shares that are shown add up to the surplus.
   claim if amount is some(pesos) and result.members.any(it => it.share is not none) {
     result.members.sum(it => (it.share else 0).units) == pesos.units
@@ -55,4 +55,8 @@ pub fn division_of(totals: [MemberTotals], amount: Surplus?) -> Division {
     }),
     total_payable: work.sum(),
   }
+}
+
+pub fn Division.share_of(self, id: Str) -> MemberShare? {
+  @members.first_where(it => it.totals.id == id)
 }

@@ -1,16 +1,17 @@
 // Adds up everyone's timers for a year that's still open.
 //
-// A member sees their own share, and the cooperative's total. The treasurer also sees each member's
-// totals, but not their timers.
+// Each public function either needs the treasurer or returns a Statement, so a member can't get at
+// anyone else's totals.
 import server/http { Staff }
 import server/members { Member }
 import server/private_rows
 import ./access { Viewer }
 import ./calendar { Year }
 import ./carry { PaidYear }
-import ./division { Division, MemberShare }
-import ./hours { WeightedMinutes }
+import ./division { Division }
+import ./hours
 import ./state { State }
+import ./statement { Statement }
 import ./surplus { Surplus }
 import ./totals { MemberTotals }
 
@@ -93,51 +94,13 @@ pub fn all_totals(
   totals_for(state, everyone, year, [], now)
 }
 
-pub fn all_shares(
+// Returns how `amount` would divide if the year were closed now.
+pub fn projection(
   state: State,
-  treasurer: Staff<Text>,
   everyone: [Member],
   year: Year,
   amount: Surplus?,
   now: Moment,
-) -> Division {
-  claim if state.closed_years.row(year) is some(closed) {
-    result.members.sum(it => (it.share else 0).units) == closed.surplus.units
-  } else if amount is some(pesos) and result.members.any(it => it.share is not none) {
-    result.members.sum(it => (it.share else 0).units) == pesos.units
-  }
-
-  if state.closed_years.get(year) is some(closed) { return closed.all_shares(treasurer) }
-
-  division.division_of(totals_to_pay(state, everyone, year, now), amount)
-}
-
-// Returns the viewer's share, and the whole cooperative's payable minutes, or none if the year
-// was closed before they joined.
-pub fn own_share(
-  state: State,
-  viewer: Viewer,
-  everyone: [Member],
-  year: Year,
-  amount: Surplus?,
-  now: Moment,
-) -> (MemberShare, WeightedMinutes)? {
-  // It's the viewer's own line of the division that the treasurer sees.
-  claim if result is some((own, _)) { own.totals.id == viewer.member_id() }
-  claim if state.closed_years.row(year) is none {
-    whole = division.division_of(totals_to_pay(state, everyone, year, now), amount)
-    result is some((own, total))
-      and whole.members.find_where(it => it.totals.id == viewer.member_id()) is some(at)
-      and own == whole.members[at]
-      and total == whole.total_payable
-  }
-
-  if state.closed_years.get(year) is some(closed) {
-    return (try closed.own_share(viewer), closed.total_payable())
-  }
-
-  division = division.division_of(totals_to_pay(state, everyone, year, now), amount)
-  own = division.members.first_where(it => it.totals.id == viewer.member_id())
-    else panic("whoever has signed in is a member")
-  (own, division.total_payable)
+) -> Statement {
+  Statement(none, amount, Division.of(totals_to_pay(state, everyone, year, now), amount))
 }

@@ -15,6 +15,7 @@ import ./division { MemberShare }
 import ./hours { WeightedMinutes }
 import ./open_year
 import ./state { database, State }
+import ./statement { Statement }
 import ./surplus { Pesos, Surplus }
 import ./timeline { TallyReply }
 
@@ -44,8 +45,20 @@ fn check_open(state: State, year: Year) {
 // An amount to divide in place of the one that the treasurer has recorded.
 pub data WhatIf is http.Query { surplus: Surplus? }
 
-fn surplus_for(state: State, year: Year, what_if: WhatIf) -> Surplus? {
-  state.closed_years.get(year)?.surplus else what_if.surplus else state.surpluses.get(year)
+// A closed year is read from its record, and an open one is worked out from the timers.
+fn statement_for(
+  state: State,
+  everyone: [Member],
+  year: Year,
+  what_if: WhatIf,
+  now: Moment,
+) -> Statement {
+  claim result.adds_up()
+
+  if state.closed_years.get(year) is some(closed) { return closed.statement() }
+
+  amount = what_if.surplus else state.surpluses.get(year)
+  open_year.projection(state, everyone, year, amount, now)
 }
 
 pub data ShareReply {
@@ -106,6 +119,7 @@ pub fn shares_reply(
   // The shares add up to the amount that was asked about, or else to that year's recorded surplus.
   // A closed year has only the surplus that it was closed with.
   spec record = state.closed_years.row(year)
+  claim result.closed == record?.stamp
   claim result.surplus == (record?.surplus else what_if.surplus else state.surpluses.row(year))
   claim if result.surplus is some(pesos)
       and (record is not none or result.members.any(it => it.share is not none)) {
@@ -122,6 +136,7 @@ pub fn shares_reply(
         and member.name == totals[at].name
         and member.time.minutes == totals[at].tally.minutes
         and member.time.weighted_minutes == totals[at].tally.weighted
+        and member.held_timers == totals[at].held_timers
         and member.carried_minutes == totals[at].carried
         and member.payable_minutes.units
           == max(totals[at].tally.weighted.units + totals[at].carried.units, 0)
@@ -138,15 +153,20 @@ pub fn shares_reply(
     }
   }
 
-  amount = surplus_for(state, year, what_if)
-  division = open_year.all_shares(state, treasurer, everyone, year, amount, now)
+  claim if record is none {
+    totals = open_year.all_totals_to_pay(state, treasurer, everyone, year, now)
+    result.total_weighted_minutes.units == totals.sum(it => it.payable().units)
+  }
+
+  statement = statement_for(state, everyone, year, what_if, now)
+  division = statement.all_shares(treasurer)
   lines = division.members.map(reply_for)
   prove lines.sum(it => (it.share else 0).units)
     == division.members.sum(it => (it.share else 0).units)
   SharesReply {
     year,
-    closed: state.closed_years.get(year)?.stamp,
-    surplus: amount,
+    closed: statement.closed,
+    surplus: statement.surplus,
     total_weighted_minutes: division.total_payable,
     members: lines,
   }
@@ -184,11 +204,15 @@ pub fn own_share_reply(
   what_if: WhatIf,
   now: Moment,
 ) -> OwnShareReply? {
-  amount = surplus_for(state, year, what_if)
-  (own, total_weighted_minutes) =
-    try open_year.own_share(state, access.viewer_for(caller), everyone, year, amount, now)
-  closed = state.closed_years.get(year)?.stamp
-  OwnShareReply { year, closed, surplus: amount, total_weighted_minutes, member: reply_for(own) }
+  statement = statement_for(state, everyone, year, what_if, now)
+  own = try statement.own_share(access.viewer_for(caller))
+  OwnShareReply {
+    year,
+    closed: statement.closed,
+    surplus: statement.surplus,
+    total_weighted_minutes: statement.total_payable(),
+    member: reply_for(own),
+  }
 }
 
 // A member is sent their own line of the treasurer's report, unless a closed year has none for
