@@ -1,6 +1,6 @@
 // How evenly the unbilled chores, which are the internal duties, were spread over a year.
 import json { Json }
-import ./totals { MemberTotals }
+import ./totals { MemberTime }
 
 pub type Percent = Decimal(1)
 pub type Gini = Decimal(3)
@@ -22,7 +22,7 @@ pub Spread is Json { writes_null = true }
 
 // Compares the members who were at work in the year, with the heaviest load first. Someone who
 // hadn't joined, had left or was on leave throughout had no chance to take a chore.
-pub fn spread_of(everyone: [MemberTotals]) -> Spread {
+pub fn spread_of(everyone: [MemberTime]) -> Spread {
   at_work = everyone.filter(member => {
     minutes = member.tally.minutes
     minutes.client + minutes.internal + minutes.on_call > 0
@@ -38,7 +38,7 @@ pub fn spread_of(everyone: [MemberTotals]) -> Spread {
   }
 }
 
-fn load_of(member: MemberTotals, all_chores: Int) -> Load {
+fn load_of(member: MemberTime, all_chores: Int) -> Load {
   minutes = member.tally.minutes
   Load {
     id: member.id,

@@ -1,6 +1,5 @@
 import ./hours { Tally }
 import ./kinds { PerKind }
-import ./totals
 
 test gini {
   [60, 60, 60]  => some(0)
@@ -25,9 +24,9 @@ fn member(
   chores: Int = 0,
   on_call: Int = 0,
   leave: Int = 0,
-) -> totals.MemberTotals {
+) -> MemberTime {
   minutes = PerKind { client, internal: chores, on_call, leave }
-  totals.MemberTotals { id: name, name, tally: Tally { minutes }, held_timers: 0 }
+  MemberTime { id: name, name, tally: Tally { minutes }, held_timers: 0 }
 }
 
 test "those who were at work are compared, even if they did no chores" {

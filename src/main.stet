@@ -26,7 +26,7 @@ import ./years
 claim never uses private_rows.read_as except [
   access.viewer_for,
   access.writer_for,
-  open_year.totals_for,
+  open_year.add_up,
 ]
 
 // Any code can search an index, so nothing from inside a timer may go in one.

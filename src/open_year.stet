@@ -13,10 +13,10 @@ import ./hours
 import ./state { State }
 import ./statement { Statement }
 import ./surplus { Surplus }
-import ./totals { MemberTotals }
+import ./totals { MemberTime, MemberTotals }
 
 // This is the only function that reads other members' timers, and only totals come out of it.
-fn totals_for(
+fn add_up(
   state: State,
   everyone: [Member],
   year: Year,
@@ -53,7 +53,37 @@ fn totals_for(
   })
 }
 
-fn totals_to_pay(state: State, everyone: [Member], year: Year, now: Moment) -> List<MemberTotals> {
+// Returns each member's time on the year's own dates. That takes no pass over the closed years.
+pub fn time_within(
+  state: State,
+  _treasurer: Staff<Text>,
+  everyone: [Member],
+  year: Year,
+  now: Moment,
+) -> List<MemberTime> {
+  add_up(state, everyone, year, [], now).map(it => it.without_carried())
+}
+
+// Returns how `amount` would divide if the year were closed now.
+pub fn projection(
+  state: State,
+  everyone: [Member],
+  year: Year,
+  amount: Surplus?,
+  now: Moment,
+) -> Statement {
+  totals = add_up(state, everyone, year, carry.years_carried_into(state, year), now)
+  Statement(none, amount, Division.of(totals, amount))
+}
+
+// Returns the totals that a projection has to divide by. Only claims and proofs call this.
+pub fn totals_to_pay(
+  state: State,
+  _treasurer: Staff<Text>,
+  everyone: [Member],
+  year: Year,
+  now: Moment,
+) -> List<MemberTotals> {
   // Over the paid years and this one, no minute is lost. Anyone who's been paid for more than
   // they've earned gets nothing more, so none is paid twice.
   spec joined = everyone.filter(member => not member.invited)
@@ -65,42 +95,5 @@ fn totals_to_pay(state: State, everyone: [Member], year: Year, now: Moment) -> L
     paid == earned or (paid > earned and totals.payable() == 0)
   }
 
-  totals_for(state, everyone, year, carry.years_carried_into(state, year), now)
-}
-
-// Only claims call this, to name the totals that an open year is divided by.
-pub fn all_totals_to_pay(
-  state: State,
-  _treasurer: Staff<Text>,
-  everyone: [Member],
-  year: Year,
-  now: Moment,
-) -> List<MemberTotals> {
-  totals_to_pay(state, everyone, year, now)
-}
-
-// This is for a report on the year's own time, so it doesn't work out what an open year carries.
-pub fn all_totals(
-  state: State,
-  treasurer: Staff<Text>,
-  everyone: [Member],
-  year: Year,
-  now: Moment,
-) -> List<MemberTotals> {
-  if state.closed_years.get(year) is some(closed) {
-    return closed.all_shares(treasurer).members.map(it => it.totals)
-  }
-
-  totals_for(state, everyone, year, [], now)
-}
-
-// Returns how `amount` would divide if the year were closed now.
-pub fn projection(
-  state: State,
-  everyone: [Member],
-  year: Year,
-  amount: Surplus?,
-  now: Moment,
-) -> Statement {
-  Statement(none, amount, Division.of(totals_to_pay(state, everyone, year, now), amount))
+  add_up(state, everyone, year, carry.years_carried_into(state, year), now)
 }

@@ -6,16 +6,19 @@ import server/members { Member }
 import ./calendar { Year }
 import ./open_year
 import ./state { State }
-import ./totals { MemberTotals }
+import ./totals { MemberTime, MemberTotals }
 import ./years { WhatIf }
 
 // What the treasurer may know of a member. The fields are named, so that a new one isn't let
 // through.
-fn have_same_totals(a: MemberTotals, b: MemberTotals) -> Bool {
+fn have_same_time(a: MemberTime, b: MemberTime) -> Bool {
   a.tally.minutes == b.tally.minutes
     and a.tally.weighted == b.tally.weighted
     and a.held_timers == b.held_timers
-    and a.carried == b.carried
+}
+
+fn have_same_totals(a: MemberTotals, b: MemberTotals) -> Bool {
+  have_same_time(a.without_carried(), b.without_carried()) and a.carried == b.carried
 }
 
 pub fn treasurer_sees_only_totals(
@@ -31,8 +34,8 @@ pub fn treasurer_sees_only_totals(
 
   if a.is_closed(year) or b.is_closed(year) { return proof_only(true) }
 
-  in_a = open_year.all_totals_to_pay(a, treasurer, everyone, year, now)
-  in_b = open_year.all_totals_to_pay(b, treasurer, everyone, year, now)
+  in_a = open_year.totals_to_pay(a, treasurer, everyone, year, now)
+  in_b = open_year.totals_to_pay(b, treasurer, everyone, year, now)
   shares_a = years.shares_reply(a, treasurer, everyone, year, what_if, now)
   shares_b = years.shares_reply(b, treasurer, everyone, year, what_if, now)
   spec look_alike = identical(a.surpluses, b.surpluses)
@@ -53,11 +56,11 @@ pub fn chores_show_only_totals(
 
   if a.is_closed(year) or b.is_closed(year) { return proof_only(true) }
 
-  in_a = open_year.all_totals(a, treasurer, everyone, year, now)
-  in_b = open_year.all_totals(b, treasurer, everyone, year, now)
+  in_a = open_year.time_within(a, treasurer, everyone, year, now)
+  in_b = open_year.time_within(b, treasurer, everyone, year, now)
   chores_a = years.chores_reply(a, treasurer, everyone, year, now)
   chores_b = years.chores_reply(b, treasurer, everyone, year, now)
-  spec look_alike = every at in 0..in_a.size { have_same_totals(in_a[at], in_b[at]) }
+  spec look_alike = every at in 0..in_a.size { have_same_time(in_a[at], in_b[at]) }
   proof_only(not look_alike or chores_a == chores_b)
 }
 
@@ -77,8 +80,8 @@ pub fn member_sees_only_payable_minutes(
 
   if a.is_closed(year) or b.is_closed(year) { return proof_only(true) }
 
-  in_a = open_year.all_totals_to_pay(a, treasurer, everyone, year, now)
-  in_b = open_year.all_totals_to_pay(b, treasurer, everyone, year, now)
+  in_a = open_year.totals_to_pay(a, treasurer, everyone, year, now)
+  in_b = open_year.totals_to_pay(b, treasurer, everyone, year, now)
   share_a = years.own_share_reply(a, caller, everyone, year, what_if, now)
   share_b = years.own_share_reply(b, caller, everyone, year, what_if, now)
   spec look_alike = identical(a.surpluses, b.surpluses) and every at in 0..in_a.size {

@@ -130,7 +130,7 @@ pub fn shares_reply(
 
   // In an open year, each member is shown with their own totals, and the share that those earn.
   claim if record is none {
-    totals = open_year.all_totals_to_pay(state, treasurer, everyone, year, now)
+    totals = open_year.totals_to_pay(state, treasurer, everyone, year, now)
     result.members.size == totals.size and every at, member in result.members {
       member.id == totals[at].id
         and member.name == totals[at].name
@@ -144,7 +144,7 @@ pub fn shares_reply(
   }
 
   claim if record is none {
-    totals = open_year.all_totals_to_pay(state, treasurer, everyone, year, now)
+    totals = open_year.totals_to_pay(state, treasurer, everyone, year, now)
     if result.surplus is some(pesos)
         and surplus.divide(pesos, totals.map(it => it.payable())) is some(shares) {
       every at, member in result.members { member.share == shares[at] }
@@ -154,7 +154,7 @@ pub fn shares_reply(
   }
 
   claim if record is none {
-    totals = open_year.all_totals_to_pay(state, treasurer, everyone, year, now)
+    totals = open_year.totals_to_pay(state, treasurer, everyone, year, now)
     result.total_weighted_minutes.units == totals.sum(it => it.payable().units)
   }
 
@@ -250,5 +250,11 @@ pub fn chores_reply(
   year: Year,
   now: Moment,
 ) -> Spread {
-  chores.spread_of(open_year.all_totals(state, treasurer, everyone, year, now))
+  worked = if state.closed_years.get(year) is some(closed) {
+    closed.all_shares(treasurer).members.map(it => it.totals.without_carried())
+  } else {
+    open_year.time_within(state, treasurer, everyone, year, now)
+  }
+
+  chores.spread_of(worked)
 }
