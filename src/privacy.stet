@@ -4,6 +4,7 @@
 import server/http { SignedIn, Staff }
 import server/members { Member }
 import ./calendar { Year }
+import ./division { Division }
 import ./open_year
 import ./state { State }
 import ./totals { MemberTime, MemberTotals }
@@ -105,6 +106,15 @@ pub fn member_sees_only_payable_minutes(
     share_a?.total_weighted_minutes == share_b?.total_weighted_minutes
   }
 
+  // Each reply is the line at the same position of its own division.
+  prove in_a.find_where(it => it.id == caller.id) == in_b.find_where(it => it.id == caller.id)
+  prove share_a is some(own)
+    and in_a.find_where(it => it.id == caller.id) is some(at)
+    and own.member.share == Division.of(in_a, own.surplus).members[at].share
+  prove share_b is some(own)
+    and in_b.find_where(it => it.id == caller.id) is some(at)
+    and own.member.share == Division.of(in_b, own.surplus).members[at].share
+  prove if look_alike { share_a?.surplus == share_b?.surplus }
   prove if look_alike { share_a?.member.time == share_b?.member.time }
   prove if look_alike { share_a?.member.share == share_b?.member.share }
   proof_only(not look_alike or share_a == share_b)
