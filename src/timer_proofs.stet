@@ -97,45 +97,59 @@ pub fn move_only_moves(
 // An event as a device sent it, with the limit in force on the date that it's about.
 pub data Sent { event: Event, limit_minutes: LimitMinutes, is_confirmed: Bool }
 
-// Returns what becomes of a new timer, whatever it's sent.
-pub fn after_receiving(all_sent: [Sent], now: Moment) -> Timer {
-  // It earns for longer than its limit only if its owner vouched for that, in the correction itself
-  // or when its start was already on record. No move adds time to what they vouched for.
-  claim if result.status(now) is :counted(work) {
-    if result.events.any(it => it.action is :correct(_)) {
-      any at, event in result.events {
-        event.action == :correct(work) and was_meant(result, at, all_sent)
-      }
-    } else {
-      work.end - work.start <= 1m * result.limit_minutes or any at, event in result.events {
-        event.action is :confirm
-          and has_started(result.events[..at])
-          and result.events[..at].any(it => it.at <= event.at and reaches_back_to(it, work.start))
-      }
+// `shown` has the start that each confirmation's first reply showed.
+pub data Outcome { timer: Timer, shown: List<Moment> }
+
+// Whatever a new timer is sent, it earns for longer than its limit only if its owner vouched for
+// that.
+pub fn after_receiving(all_sent: [Sent], now: Moment) -> Outcome {
+  // A corrected timer earns by a correction that was confirmed or within the limit.
+  claim if result.timer.status(now) is :counted(work) and is_corrected(result.timer) {
+    any at, event in result.timer.events {
+      event.action == :correct(work) and was_meant(result.timer, at, all_sent)
     }
   }
 
-  var timer = Timer()
+  // Any other takes a confirmation, and each of the next two claims limits how far back that goes.
+  // This one goes by what the server had shown, so it holds whatever the devices' clocks say.
+  claim if result.timer.status(now) is :counted(work) and needs_confirming(result.timer, work) {
+    result.shown.any(start => start <= work.start)
+  }
+
+  // This one goes by those clocks. A move that was made after a confirmation adds no time to it,
+  // even if it arrived first and so was shown. And the start was already on record.
+  claim if result.timer.status(now) is :counted(work) and needs_confirming(result.timer, work) {
+    any at, event in result.timer.events {
+      earlier = result.timer.events[..at]
+      event.action is :confirm
+        and has_started(earlier)
+        and earlier.any(it => it.at <= event.at and reaches_back_to(it, work.start))
+    }
+  }
+
+  var timer = Timer(), shown = List<Moment>()
   for sent in all_sent {
     invariant every at in 0..timer.events.size { was_meant(timer, at, all_sent) }
     invariant timer.events.any(it => it.action is :correct(_) | :discard)
       or every at, event in timer.events {
-        event.action is not :confirm or has_started(timer.events[..at])
+        event.action is not :confirm
+          or (has_started(timer.events[..at])
+            and timer.pressed_start() is some(pressed)
+            and shown.has(moved_start(timer.events[..at]) else pressed.at))
       }
 
-    timer.record(sent.event, sent.limit_minutes, sent.is_confirmed) catch _ {}
+    is_new_confirmation = sent.event.action is :confirm and not timer.events.has(sent.event)
+    timer.record(sent.event, sent.limit_minutes, sent.is_confirmed) catch _ { continue }
+    if is_new_confirmation and timer.start() is some(start) { shown.push(start.at) }
   }
 
-  timer
+  Outcome { timer, shown }
 }
 
-// Whether this event has the timer start no later than `start`.
-spec fn reaches_back_to(event: Event, start: Moment) -> Bool {
-  if event.action is :move(to) {
-    to <= start
-  } else {
-    event.action is :start(_) and event.at <= start
-  }
+spec fn is_corrected(timer: Timer) -> Bool { timer.events.any(it => it.action is :correct(_)) }
+
+spec fn needs_confirming(timer: Timer, work: Work) -> Bool {
+  not is_corrected(timer) and work.end - work.start > 1m * timer.limit_minutes
 }
 
 // Whether the event at this position, if it's a correction, was confirmed or within the limit. That
@@ -148,26 +162,11 @@ spec fn was_meant(timer: Timer, at: Int, all_sent: [Sent]) -> Bool {
   }
 }
 
-// Whatever a new timer is sent, what it measures past its limit earns only from a start that was
-// shown in a confirmation's first reply, or from a later one.
-pub fn confirmation_never_grows(all_sent: [Sent], now: Moment) -> Bool {
-  claim result
-
-  var timer = Timer(), shown = List<Moment>()
-  for sent in all_sent {
-    invariant timer.events.any(it => it.action is :correct(_) | :discard)
-      or every at, event in timer.events {
-        event.action is not :confirm
-          or (timer.pressed_start() is some(pressed)
-            and shown.has(moved_start(timer.events[..at]) else pressed.at))
-      }
-
-    is_new_confirmation = sent.event.action is :confirm and not timer.events.has(sent.event)
-    timer.record(sent.event, sent.limit_minutes, sent.is_confirmed) catch _ { continue }
-    if is_new_confirmation and timer.start() is some(start) { shown.push(start.at) }
+// Whether this event has the timer start no later than `start`.
+spec fn reaches_back_to(event: Event, start: Moment) -> Bool {
+  if event.action is :move(to) {
+    to <= start
+  } else {
+    event.action is :start(_) and event.at <= start
   }
-
-  if timer.events.any(it => it.action is :correct(_)) { return true }
-  :counted(work) = timer.status(now) else return true
-  work.end - work.start <= 1m * timer.limit_minutes or shown.any(start => start <= work.start)
 }
