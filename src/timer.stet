@@ -24,6 +24,31 @@ pub type Action =
 
 pub data Event { action: Action, at: Moment, device: Device }
 
+// Returns the position of the wanted event that was made last. Of two that were made at the same
+// time, that's the one that arrived later.
+fn find_latest(events: [Event], is_wanted: pure fn(Event) -> Bool) -> Size? {
+  claim if result is some(best) {
+    best < events.size
+      and is_wanted(events[best])
+      and every i, other in events { not is_wanted(other) or gives_way_to(events, i, best) }
+  } else {
+    every event in events { not is_wanted(event) }
+  }
+
+  var latest: Size? = none
+  for at, event in events {
+    if not is_wanted(event) { continue }
+    if latest is some(best) and events[best].at > event.at { continue }
+    latest = at
+  }
+
+  latest
+}
+
+spec fn gives_way_to(events: [Event], at: Int, later: Int) -> Bool {
+  events[at].at < events[later].at or (events[at].at == events[later].at and at <= later)
+}
+
 // A timer that has this many events is full, and takes only those that move it to a later stage.
 pub const max_events = 50
 
@@ -174,30 +199,13 @@ pub fn Timer.start(self) -> Start? {
   Start { ..pressed, at: moved_start(@events) else pressed.at }
 }
 
-// Returns where the latest move put the start, leaving out any that was made after `made_by`. Of
-// two that were made at the same time, the latest is the one that arrived last.
+// Returns where the latest move put the start, leaving out any that was made after `made_by`.
 fn moved_start(events: [Event], made_by: Moment? = none) -> Moment? {
   claim is_moved_to(events, made_by, result)
 
-  var latest: (Moment, Moment)? = none
-  for at, event in events {
-    invariant if latest is some((made, to)) {
-      any best in 0..at {
-        is_last_move(events[..at], made_by, best)
-          and events[best].action == :move(to)
-          and events[best].at == made
-      }
-    } else {
-      events[..at].all(it => not is_move_by(it, made_by))
-    }
-
-    :move(start) = event.action else continue
-    if made_by is some(cutoff) and event.at > cutoff { continue }
-    if latest is some((made, _)) and made > event.at { continue }
-    latest = (event.at, start)
-  }
-
-  (try latest).1
+  at = try find_latest(events, it => it.action is :move(_) and it.at <= (made_by else it.at))
+  :move(start) = events[at].action else panic("only moves were wanted")
+  start
 }
 
 spec fn is_move_by(event: Event, made_by: Moment?) -> Bool {
@@ -206,9 +214,8 @@ spec fn is_move_by(event: Event, made_by: Moment?) -> Bool {
 
 // Whether this event is a move, and no other has taken its place.
 spec fn is_last_move(events: [Event], made_by: Moment?, at: Int) -> Bool {
-  made = events[at].at
   is_move_by(events[at], made_by) and every i, other in events {
-    not is_move_by(other, made_by) or other.at < made or (other.at == made and i <= at)
+    not is_move_by(other, made_by) or gives_way_to(events, i, at)
   }
 }
 
@@ -267,8 +274,7 @@ spec fn Timer.vouches_from(self, at: Int, start: Moment) -> Bool {
     and (moved_start(@events[..at], @events[at].at) else pressed.at) <= start
 }
 
-// Returns the latest correction or discard. Of two that were made at the same time, that's the one
-// that arrived last.
+// Returns the latest correction or discard.
 fn Timer.last_word(self) -> read Event? {
   claim if result is some(event) {
     any at in 0..@events.size { is_last_word(@events, at) and event == @events[at] }
@@ -276,21 +282,13 @@ fn Timer.last_word(self) -> read Event? {
     @events.all(it => it.action is not :correct(_) | :discard)
   }
 
-  var latest: Size? = none
-  for at, event in @events {
-    if event.action is not :correct(_) | :discard { continue }
-    if latest is some(best) and @events[best].at > event.at { continue }
-    latest = at
-  }
-
-  @events[try latest]
+  @events[try find_latest(@events, it => it.action is :correct(_) | :discard)]
 }
 
 // Whether this event is a correction or a discard, and no other has taken its place.
 spec fn is_last_word(events: [Event], at: Int) -> Bool {
-  made = events[at].at
   events[at].action is :correct(_) | :discard and every i, other in events {
-    other.action is not :correct(_) | :discard or other.at < made or (other.at == made and i <= at)
+    other.action is not :correct(_) | :discard or gives_way_to(events, i, at)
   }
 }
 
