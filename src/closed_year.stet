@@ -33,27 +33,30 @@ pub fn ClosedYear.all_shares(self, _treasurer: Staff<Text>) -> Division { @divis
 
 pub fn ClosedYear.statement(take self) -> Statement { Statement(@stamp, @surplus, take @division) }
 
-pub fn ClosedYear.payable_to(self, viewer: Viewer) -> WeightedMinutes {
-  claim result.units == @units_paid(viewer.member_id())
+// ## What late time is measured against
+// Each of these comes with a spec function that says, in hundredths, what it has to return.
+
+// The payable minutes that this year's report shows for a member.
+pub fn ClosedYear.payable_for(self, viewer: Viewer) -> WeightedMinutes {
+  claim result.units == @payable_units_for(viewer.member_id())
 
   if @division.share_of(viewer.member_id()) is some(own) { own.totals.payable() } else { 0 }
 }
 
-// The payable minutes that this year's report shows for a member, in hundredths.
-pub spec fn ClosedYear.units_paid(self, id: Str) -> Int {
+pub spec fn ClosedYear.payable_units_for(self, id: Str) -> Int {
   at = @division.members.find_where(it => it.totals.id == id) else return 0
   totals = @division.members[at].totals
   max(totals.tally.weighted.units + totals.carried.units, 0)
 }
 
+// The weighted minutes that this year's report shows for a member.
 pub fn ClosedYear.weighted_for(self, viewer: Viewer) -> WeightedMinutes {
-  claim result.units == @units_shown(viewer.member_id())
+  claim result.units == @weighted_units_for(viewer.member_id())
 
   if @division.share_of(viewer.member_id()) is some(own) { own.totals.tally.weighted } else { 0 }
 }
 
-// The weighted minutes that this year's report shows for a member, in hundredths.
-pub spec fn ClosedYear.units_shown(self, id: Str) -> Int {
+pub spec fn ClosedYear.weighted_units_for(self, id: Str) -> Int {
   at = @division.members.find_where(it => it.totals.id == id) else return 0
   @division.members[at].totals.tally.weighted.units
 }

@@ -7,7 +7,7 @@ import server/members { Member }
 import server/private_rows
 import ./access { Viewer }
 import ./calendar { Year }
-import ./carry { PaidYear }
+import ./carry { EarlierYear }
 import ./division { Division }
 import ./hours
 import ./state { State }
@@ -20,7 +20,7 @@ fn add_up(
   state: State,
   everyone: [Member],
   year: Year,
-  paid_years: [PaidYear],
+  earlier_years: [EarlierYear],
   now: Moment,
 ) -> List<MemberTotals> {
   // Each member who has joined gets what their own timers earn on the days of that year.
@@ -35,8 +35,8 @@ fn add_up(
       and totals.tally.is_earned_by(statuses, days)
       and totals.held_timers == statuses.count(it => it is :held(_))
       and totals.carried.units
-        == carry.units_earned(totals.id, statuses, paid_years)
-          - carry.units_paid(totals.id, paid_years)
+        == carry.earned_units_for(totals.id, statuses, earlier_years)
+          - carry.payable_units_for(totals.id, earlier_years)
   }
 
   days = state.days_in(year)
@@ -48,7 +48,7 @@ fn add_up(
       name: member.name,
       tally: hours.earned(statuses, days),
       held_timers: statuses.count(it => it is :held(_)),
-      carried: carry.carried(owner, statuses, paid_years),
+      carried: carry.carried(owner, statuses, earlier_years),
     }
   })
 }
@@ -84,15 +84,16 @@ pub fn totals_to_pay(
   year: Year,
   now: Moment,
 ) -> List<MemberTotals> {
-  // Over the paid years and this one, no minute is lost. Anyone who's been paid for more than
-  // they've earned gets nothing more, so none is paid twice.
+  // Over the closed years and this one, every minute that's earned is payable. Anyone who has
+  // already had more than they've earned gets nothing more, so none is payable twice.
   spec joined = everyone.filter(member => not member.invited)
-  spec paid_years = carry.years_carried_into(state, year)
+  spec earlier_years = carry.years_carried_into(state, year)
   claim every at, totals in result {
     statuses = access.own_statuses(state, Viewer.of(private_rows.read_as(joined[at].id)), now)
-    earned = carry.units_earned(totals.id, statuses, paid_years) + totals.tally.weighted.units
-    paid = carry.units_paid(totals.id, paid_years) + totals.payable().units
-    paid == earned or (paid > earned and totals.payable() == 0)
+    earned =
+      carry.earned_units_for(totals.id, statuses, earlier_years) + totals.tally.weighted.units
+    payable = carry.payable_units_for(totals.id, earlier_years) + totals.payable().units
+    payable == earned or (payable > earned and totals.payable() == 0)
   }
 
   add_up(state, everyone, year, carry.years_carried_into(state, year), now)

@@ -91,12 +91,14 @@ fn ModelTimer.earns_at(self, hour: Int) -> KindIndex? {
   if from <= hour < to and (to - from <= @limit or is_confirmed) { kind } else { none }
 }
 
+// Each member's minutes as they stood when a year was closed.
+data ModelClosing { closed_with_zero: Bool, weighted: List<Int>, payable: List<Int> }
+
 data Model {
   monday: Date,
   slots: List<ModelTimer> = List.filled(owners.size, ModelTimer {}),
   adopted: List<ModelTerms> = [],
-  paid: Map<Int, List<Int>> = Map(),    // each member's payable minutes, by closed year
-  unpaid: Map<Int, List<Int>> = Map(),  // their weighted minutes at closing, if it closed with 0
+  closings: Map<Int, ModelClosing> = Map(),  // by year
 }
 
 fn Model.date_at(self, hour: Int) -> Date {
@@ -132,14 +134,16 @@ fn Model.totals(self, member: Int, year: Int) -> ([Int; 4], Int) {
   (minutes, weighted)
 }
 
-fn Model.earned(self, member: Int, year: Int) -> Int {
-  if @unpaid.get(year) is some(at_closing) { at_closing[member] } else { @totals(member, year).1 }
-}
-
 fn Model.carried(self, member: Int, year: Int) -> Int {
-  if @paid.has(year) or not @paid.has(year - 1) { return 0 }
+  if @closings.has(year) or not @closings.has(year - 1) { return 0 }
 
-  @paid.map((closed, payable) => @earned(member, closed) - payable[member]).sum()
+  var balance = 0
+  for closed, then in @closings {
+    earned = if then.closed_with_zero { then.weighted[member] } else { @totals(member, closed).1 }
+    balance += earned - then.payable[member]
+  }
+
+  balance
 }
 
 // Returns a member's share as JSON. They get a leftover cent if too few are ahead of them to use
@@ -240,7 +244,7 @@ fn Model.take_step(edit self, step: Step, people: [TestClient]) {
       from = @date_at(24 * agreed.day)
       (limit, hours) = (agreed.limit * 60, agreed.leave?.to_json())
       status = agree(people[0], "{from}", weights.finish(), priorities, limit, hours).status()
-      expect status == if @paid.any((year, _) => from.year <= year) { 409 } else { 201 }
+      expect status == if @closings.any((year, _) => from.year <= year) { 409 } else { 201 }
       if status == 201 { @adopted.push(agreed) }
     }
     :crash => {
@@ -353,14 +357,12 @@ test "closed years and late time agree with the plain model" (
       if year == 2024 and not closes_2024 { continue }
 
       paid_out = if made_a_loss[at] or payable.sum() == 0 { 0 } else { cents }
-      if paid_out == 0 {
-        _ = set_surplus(tere, year, "0")
-        model.unpaid[year] = List.filled_by(people.size, member => model.totals(member, year).1)
-      }
+      if paid_out == 0 { _ = set_surplus(tere, year, "0") }
 
       shares = List.filled_by(people.size, member => model_share(paid_out, payable, member))
       expect close(tere, year, shares).status() == 200
-      model.paid[year] = payable
+      weighted = List.filled_by(people.size, member => model.totals(member, year).1)
+      model.closings[year] = ModelClosing { closed_with_zero: paid_out == 0, weighted, payable }
       at_closing[year] = reports_of(people, year)
     }
 
