@@ -10,9 +10,9 @@ fn is_allowed(member: Str, make_edit: fn(edit State)) -> Bool {
   broken_rule(member, make_edit) is none
 }
 
-// Returns the first rule that a member breaks by this edit. Tere is the treasurer. To begin with,
-// there's an agreement that has begun and one that hasn't, 2024 is closed, and Ana has one timer,
-// which has stopped.
+// Returns the first rule that a member breaks by this edit, or a quota's message. Tere is the
+// treasurer. To begin with, there's an agreement that has begun and one that hasn't, 2024 is
+// closed, and Ana has one timer, which has stopped.
 fn broken_rule(member: Str, make_edit: fn(edit State), today: Str = "2027-03-01") -> Text? {
   var before = State {}
   put_agreement(edit before, "past", "2026-01-01")
@@ -64,31 +64,33 @@ fn put_events(edit state: State, id: Str, events: [Event], limit: LimitMinutes =
 }
 
 test "only the treasurer records agreements" {
+  rule = "only the treasurer records agreements"
   expect is_allowed("tere", state => put_agreement(edit state, "new", "2026-02-01"))
-  expect not is_allowed("ana", state => put_agreement(edit state, "new", "2026-02-01"))
+  expect broken_rule("ana", state => put_agreement(edit state, "new", "2026-02-01")) == rule
+  expect broken_rule("ana", state => state.agreements.remove("future")) == rule
 }
 
 test "an agreement that has begun stays on record" {
+  rule = "an agreement that has begun stays on record"
   expect is_allowed("tere", state => state.agreements.remove("future"))
-  expect not is_allowed("ana", state => state.agreements.remove("future"))
-  expect not is_allowed("tere", state => state.agreements.remove("past"))
-  expect not is_allowed("tere", state => put_agreement(edit state, "past", "2026-02-01"))
+  expect broken_rule("tere", state => state.agreements.remove("past")) == rule
+  expect broken_rule("tere", state => put_agreement(edit state, "past", "2026-02-01")) == rule
+}
+
+fn fill_agreements(edit state: State, total: Int) {
+  for i in state.agreements.size()..total { put_agreement(edit state, "{i}", "2026-02-01") }
 }
 
 test "there are at most 1,000 agreements" {
-  expect is_allowed(
-    "tere",
-    state => for i in 2..1_000 { put_agreement(edit state, "{i}", "2026-02-01") },
-  )
-  expect not is_allowed(
-    "tere",
-    state => for i in 2..=1_000 { put_agreement(edit state, "{i}", "2026-02-01") },
-  )
+  expect is_allowed("tere", state => fill_agreements(edit state, 1_000))
+  expect broken_rule("tere", state => fill_agreements(edit state, 1_001))
+    == "There are too many agreements."
 }
 
 test "only the treasurer records a surplus" {
   expect is_allowed("tere", state => state.surpluses.put(2026, 100))
-  expect not is_allowed("ana", state => state.surpluses.put(2026, 100))
+  expect broken_rule("ana", state => state.surpluses.put(2026, 100))
+    == "only the treasurer records a surplus"
 }
 
 test "only the treasurer closes a year" {
@@ -165,5 +167,6 @@ test "a timer starts under the agreed limit" {
 test "a member has at most 100,000 timers" {
   set_time_limit(120s)
   expect is_allowed("ana", state => for i in 1..100_000 { put_timer(edit state, "ana", i) })
-  expect not is_allowed("ana", state => for i in 1..=100_000 { put_timer(edit state, "ana", i) })
+  expect broken_rule("ana", state => for i in 1..=100_000 { put_timer(edit state, "ana", i) })
+    == "You have too many timers."
 }
