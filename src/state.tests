@@ -63,12 +63,36 @@ fn put_events(edit state: State, id: Str, events: [Event], limit: LimitMinutes =
   state.timers.put(("ana", id), Private("ana", made))
 }
 
+// ## Who may change each table
+
 test "only the treasurer records agreements" {
   rule = "only the treasurer records agreements"
   expect is_allowed("tere", state => put_agreement(edit state, "new", "2026-02-01"))
   expect broken_rule("ana", state => put_agreement(edit state, "new", "2026-02-01")) == rule
   expect broken_rule("ana", state => state.agreements.remove("future")) == rule
 }
+
+test "only the treasurer records a surplus" {
+  expect is_allowed("tere", state => state.surpluses.put(2026, 100))
+  expect broken_rule("ana", state => state.surpluses.put(2026, 100))
+    == "only the treasurer records a surplus"
+}
+
+test "only the treasurer closes a year" {
+  expect is_allowed("tere", state => put_closed(edit state, 2025))
+  expect broken_rule("ana", state => put_closed(edit state, 2025))
+    == "only the treasurer closes a year"
+}
+
+test "only its owner changes a timer" {
+  expect is_allowed("ana", state => put_timer(edit state, "ana", 1))
+  rule = "only its owner changes a timer"
+  expect broken_rule("tere", state => put_timer(edit state, "ana", 1)) == rule
+  expect broken_rule("ana", state => state.timers.put(("ana", "1"), Private("tere", Timer())))
+    == rule
+}
+
+// ## Agreements
 
 test "an agreement that has begun stays on record" {
   rule = "an agreement that has begun stays on record"
@@ -87,17 +111,7 @@ test "there are at most 1,000 agreements" {
     == "There are too many agreements."
 }
 
-test "only the treasurer records a surplus" {
-  expect is_allowed("tere", state => state.surpluses.put(2026, 100))
-  expect broken_rule("ana", state => state.surpluses.put(2026, 100))
-    == "only the treasurer records a surplus"
-}
-
-test "only the treasurer closes a year" {
-  expect is_allowed("tere", state => put_closed(edit state, 2025))
-  expect broken_rule("ana", state => put_closed(edit state, 2025))
-    == "only the treasurer closes a year"
-}
+// ## Closed years
 
 test "a closed year never changes" {
   rule = "a closed year never changes"
@@ -128,13 +142,7 @@ test "no new agreement reaches a closed year" {
   }
 }
 
-test "only its owner changes a timer" {
-  expect is_allowed("ana", state => put_timer(edit state, "ana", 1))
-  rule = "only its owner changes a timer"
-  expect broken_rule("tere", state => put_timer(edit state, "ana", 1)) == rule
-  expect broken_rule("ana", state => state.timers.put(("ana", "1"), Private("tere", Timer())))
-    == rule
-}
+// ## Timers
 
 test "a timer is never removed" {
   expect broken_rule("ana", state => state.timers.remove(("ana", "0")))
