@@ -3,7 +3,7 @@ import time { Date }
 import ./calendar { Minute, ReportDate, Window }
 import ./kinds { Kind, PerKind }
 import ./overlaps { Span }
-import ./terms { Agreement, Priorities, Terms, Weight }
+import ./terms { Agreement, Terms, Weight }
 import ./timer { Status }
 
 pub data Day {

@@ -15,7 +15,7 @@ import ./accounts
 import ./agreements
 import ./closing
 import ./open_year
-import ./privacy
+import ./privacy  // Nothing calls it, but importing it makes its proofs part of every release.
 import ./state { database, treasurer_role }
 import ./timeline
 import ./timers

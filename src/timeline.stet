@@ -5,39 +5,17 @@ import time { Date }
 import server/http { Request, SignedIn }
 import server/verbs { Verbs }
 import ./access { Viewer }
-import ./calendar { Minute, ReportDate }
-import ./hours { Day, Tally, WeightedMinutes }
+import ./calendar { ReportDate }
+import ./hours { Day, Tally }
 import ./kinds { Kind, PerKind }
 import ./overlaps { Span }
 import ./state { database, State }
+import ./tally_reply { TallyReply }
 import ./terms { Weight }
 import ./timer { Timer }
 import ./timers { TimerReply }
 
 pub fn add_routes(edit router: http.Router<Text>) { router.read("GET /timeline", show) }
-
-pub type Hours = Decimal(2)
-
-// The hours are rounded, and are only for reading.
-pub data TallyReply is Json {
-  minutes: PerKind<Int>,
-  hours: PerKind<Hours>,
-  weighted_minutes: WeightedMinutes,
-}
-
-pub fn tally_reply(tally: Tally) -> TallyReply {
-  PerKind { client, internal, on_call, leave } = tally.minutes
-  in_hours = PerKind {
-    client: to_hours(client),
-    internal: to_hours(internal),
-    on_call: to_hours(on_call),
-    leave: to_hours(leave),
-  }
-
-  TallyReply { minutes: tally.minutes, hours: in_hours, weighted_minutes: tally.weighted }
-}
-
-fn to_hours(minutes: Int) -> Hours { Hours(minutes).div(60, :half_up) }
 
 data SpanReply { kind: Kind, start: Text, end: Text }
 data DayReply { date: Date, weights: PerKind<Weight>, credited: List<SpanReply>, total: TallyReply }
@@ -58,7 +36,7 @@ fn day_reply(day: Day, credited: [Span]) -> DayReply {
     date: day.date,
     weights: day.terms.weights,
     credited: credited.map(span_reply),
-    total: tally_reply(total),
+    total: TallyReply.of(total),
   }
 }
 
@@ -76,7 +54,7 @@ fn show(caller: SignedIn<Text>, request: Request, period: Period) -> TimelineRep
     days = hours.days_of(state.agreements.all().values(), period.from, period.to)
     credited = hours.credit(access.own_statuses(state, viewer, now), days)
     TimelineReply {
-      total: tally_reply(hours.tally(days, credited)),
+      total: TallyReply.of(hours.tally(days, credited)),
       days: List.filled_by(days.size, at => day_reply(days[at], credited[at])),
       timers: timers_during(state, viewer, period, now),
     }

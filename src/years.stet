@@ -17,7 +17,7 @@ import ./open_year
 import ./state { database, State }
 import ./statement { Statement }
 import ./surplus { Pesos, Surplus }
-import ./timeline { TallyReply }
+import ./tally_reply { TallyReply }
 
 pub fn add_routes(edit router: http.Router<Text>) {
   router.write("PUT /years/:year/surplus", set_surplus)
@@ -77,7 +77,7 @@ fn reply_for(member: MemberShare) -> ShareReply {
   ShareReply {
     id: member.totals.id,
     name: member.totals.name,
-    time: timeline.tally_reply(member.totals.tally),
+    time: TallyReply.of(member.totals.tally),
     held_timers: member.totals.held_timers,
     carried_minutes: member.totals.carried,
     payable_minutes: member.totals.payable(),
