@@ -5,7 +5,7 @@
 2. Each of my minutes is weighed by the agreement in force on its date.
 3. Every year's shares add up to its surplus exactly, none is negative, and leftover cents go to the largest remainders.
 4. A timer of mine that's past its limit earns nothing until I bring it within that limit or vouch for it, either in a correction or by a confirmation once its start is on record. A confirmation covers no time before the start that its first reply showed, and none that a later move adds.
-5. My timer's limit is the one in force on the date that I pressed start, and once that start has arrived, no agreement or move changes it. A correction is measured once, against the limit when it arrives.
+5. My timer's limit is the one in force on the date that I pressed start, and once that start has arrived, no agreement or move changes it. A correction is measured once, against the limit when it arrives, so it still counts if a later start brings a lower one.
 6. Moving my timer's start never stops it, or changes its end or its kind.
 7. Time that I've discarded or replaced by a later correction earns nothing.
 8. An event that the service has accepted is never lost. Sending it again changes nothing, even if another has since replaced it.
@@ -44,6 +44,7 @@
 - A timer's id and a device's name have 1 to 64 bytes. An id can't be `.` or `..`, or have a slash or a control character.
 
 ### Yearly reports
+- A surplus is from 0 to 9,999,999,999,999.99.
 - When remainders tie, the cent goes to the member whose account is older, counting from their invitation.
 - `share` is null if there's no surplus, or if nobody has payable minutes in that year.
 - `held_timers` counts the member's held timers of every year.

@@ -1,17 +1,29 @@
 # Cooperative Hours and Shares
 
-An HTTP service that resolves members' overlapping timer events into worked hours, and shows how a cooperative's surplus would divide under its agreed weights. One server holds one cooperative. Dates are those of Buenos Aires, and money is in pesos.
+This is an HTTP service for a cooperative that shares its yearly surplus according to the work that each member did. Members start, stop and correct timers from any of their devices. The service works out the time that each of them has earned, and shows their share of the surplus. It also shows the treasurer how evenly the unbilled chores are spread.
+
+One server holds one cooperative. Dates and calendar years are those of Buenos Aires, and money is in pesos.
+
+## How it works
+A **timer** measures one of four kinds of time: client work, internal duties, time on call or leave. The internal duties are the chores.
+
+An **agreement** gives the cooperative's terms from a date on, and the treasurer, who is one of the members, records it. Its *priorities* say which kind of time gets a minute when a member's timers overlap. Its *weights* say what a minute of each kind is worth. Its *limit* says how long a timer may run before it looks forgotten.
+
+A timer that runs past the limit is **held**. It earns nothing until its owner confirms that it's right, or corrects it.
+
+A member's **weighted minutes** are their minutes multiplied by those weights, so an hour on call at a weight of 0.25 is 15 weighted minutes. The year's surplus is divided in proportion to them. Each share is rounded down, and the leftover cents go to the largest remainders.
+
+The shares are only a projection until the assembly approves them and the treasurer **closes** the year. Later changes to that year's time are carried into the next one.
 
 ## Running it
+Build the server and start it. The two settings create the first treasurer.
 
     stet build
     TREASURER_NAME=tere TREASURER_PASSWORD='a long password' tmp/main
 
-It listens on `HOST` and `PORT` (127.0.0.1:8080), and saves its data in the folder `DATA` (data/). The two settings above create the first treasurer. To replace one who can't or won't hand the office over, restart it with a name that no member has, and that new account takes the office.
+It listens on `HOST` and `PORT` (127.0.0.1:8080), and saves its data in the folder `DATA` (data/).
 
-When the office changes hands, by a handover or by such a restart, every unused invitation code stops working for good, and joining with one gets 403 `bad_code`. Invitees keep their id, standing and place in ties, and the new treasurer invites them again for a new code.
-
-With curl and Python, in another shell:
+Then run this example in another Bash shell. It needs curl and Python.
 
 ```sh
 call() { curl -s "127.0.0.1:8080$2" -H "Authorization: Bearer $1" "${@:3}"; echo; }
@@ -36,24 +48,31 @@ call $ana /timers/t1/confirm --json '{"device": "phone", "at": "2026-05-05T09:00
 call $ana /timers/t2/correct --json '{"device": "laptop", "at": "2026-05-05T09:01:00-03:00",
   "kind": "client", "start": "2026-05-04T10:00:00-03:00", "end": "2026-05-04T12:00:00-03:00"}'
 
-call $ana '/timeline?from=2026-05-04&to=2026-05-04'   # 120 * 1 + 840 * 0.25 = 330 weighted minutes
+call $ana '/timeline?from=2026-05-04&to=2026-05-04'
 call $ana /years/2026/share
 call $tere /years/2026/chores
 ```
 
-## Keeping backups
-**The treasurer has to keep backups,** since the server makes none. A data file that's cut short after a crash opens without its latest changes, with at most a line in the log. Timers can then be missing, and a closed year open again.
+Client work comes first in these priorities, so Ana's timeline has 120 minutes of it and 840 on call. That makes 120 × 1 + 840 × 0.25 = 330 weighted minutes. Nobody else has worked, so her share is the whole 1,000,000.00. The examples below go on from this one.
 
-Make one every day, before an upgrade, and after closing a year or changing treasurer:
-1. Stop the server with `kill`, not `kill -9`, and wait until it has exited.
-2. Copy the whole data folder: `(umask 077; tar -czf backup-$(date +%F-%H%M).tar.gz data/.)`
-3. Start the server again. With `DATA_THERE=1`, it refuses to start if its data is missing.
-4. Move the copy to another machine, and keep the earlier ones too. Keep them private, since they have everyone's timers.
+## Timers
+The device chooses a timer's id, such as a UUID, and `at` is when its owner pressed the button. So a device can queue events while it's offline, and send any of them again.
 
-After a crash, check that the latest timers and closings are still there. To go back to a backup, stop the server, move data/ aside, run `tar -xzf` on the backup, and start it again. Whatever came after that backup has to be done again, and devices can safely send all of their events again. The treasurer, passwords, sessions, codes and who is shut out also go back to what they were, so first repeat any change of treasurer, and then shut out whoever has left.
+A timer is `running`, `counted`, `held` or `discarded`, and only a counted one earns. It runs from its start to the earliest of its stops and confirmations. A correction replaces what it measured, and a discard makes it earn nothing. If a timer has several of those, the one with the latest `at` decides, and in a tie the one that arrived later.
 
-## Moving a timer's start
-If you remember the timer only after you've begun, say when you really began, and carry on. A correction needs an end, but a move leaves the timer running. This goes on from the example above. Its day is long past, so the timer shows as held until the stop arrives.
+### Held timers
+`GET /timers?status=held` lists your held timers, each with its `reason`.
+
+| Reason | What it means | What releases it, besides a correction |
+|-|-|-|
+| `past_limit` | It's longer than the limit in force on the date that its start was pressed | A confirmation, or a move or a late stop that brings it within the limit |
+| `never_started` | Its stop has arrived, but its start hasn't | Its start. Until then, a confirmation gets 409 |
+| `stopped_before_start` | It ends before it starts | A move to an earlier start. A confirmation doesn't help |
+
+A correction that's longer than the limit gets 409 `past_limit`, unless it has `"confirmed": true`. The limit is the timer's own if its start has arrived, and otherwise the one in force on the date of the correction's `start`. A repeat of one that was accepted gets 200, with or without `confirmed`.
+
+### Moving a start
+If you remember the timer only after you've begun, say when you really began, and carry on. A correction needs an end, but a move leaves the timer running. This example's day is long past, so the timer shows as held until the stop arrives.
 
 ```sh
 call $ana /timers/t4/start --json '{"device": "laptop", "at": "2026-05-06T09:30:00-03:00", "kind": "client"}'
@@ -62,28 +81,29 @@ call $ana /timers/t4/stop --json '{"device": "laptop", "at": "2026-05-06T17:00:0
 call $ana /timers/t4   # Its events have the start as it was pressed, and the move.
 ```
 
-- The timer is then treated as if you had pressed start at `start`, which may be earlier or later than before, but not after `at`. It keeps its kind and any end, so you can move a stopped timer too. One whose start hasn't arrived gets 409 `never_started`.
-- Of several moves, the one with the latest `at` counts, and in a tie the one that arrived later. A correction or discard overrides them all.
-- **It keeps its limit,** even if you move it to a date that has another.
-- **A confirmation doesn't cover time that a later move adds.** If that leaves the timer past its limit, it's held until you send a new confirmation. A move is later if it arrived after the confirmation, or was made after it. Whatever your devices' clocks say, a confirmation goes back no further than the start that its first reply showed.
+The new `start` may be earlier or later than the old one, but not after `at`. The timer keeps its kind, its limit and any end, so you can move a stopped timer too. One whose start hasn't arrived gets 409 `never_started`. Of several moves the latest counts, just as for corrections, and any correction or discard overrides them all.
+
+**A confirmation doesn't cover time that a later move adds.** A move is later if it arrived after the confirmation, or was made after it. Whatever your devices' clocks say, a confirmation goes back no further than the start that its first reply showed. If a move takes the timer back beyond what was confirmed and past its limit, it's held until you send a new confirmation.
+
+## Agreements and leave
+Each minute that a counted timer covers goes to just one kind of time, by the priorities and the weights that are in force on its date. Before the first agreement, the *founding terms* apply. Under them every kind weighs 1, the limit is 12 hours, and the priorities are client work, internal duties, time on call and leave.
+
+If an agreement has `leave_hours`, leave covers only the minutes from `from` up to `to`, and only on the `days` that it lists. Outside them it earns nothing and displaces nothing, though all of its length still counts toward the limit. Days go from 1 for Monday to 7 for Sunday, with at least one and none twice. Times are HH:MM, `from` is before `to`, and `to` may be 24:00.
+
+**Put `leave_hours` in every agreement.** Under the founding terms, or an agreement that leaves it out, leave counts around the clock. A week off, with the weekends on either side, then earns 232 hours, while a colleague who works that week earns 40. An agreement doesn't inherit the hours of the one before it.
 
 ## Closing a year
-A year's shares keep moving until the treasurer closes it. Once it has ended, record its surplus, which is 0 after a loss, and take its report to the assembly. Then send the approved amounts by member id, **before you pay them**. To go on from the example above:
+Once a year has ended, record its surplus, which is 0 after a loss, and take its report to the assembly. Then send the approved amounts by member id, **before you pay them**.
 
 ```sh
 call $tere /years/2026/shares   # the report, with each member's id and share
 ana_id=$(call $ana /years/2026/share | python3 -c "import json, sys; print(json.load(sys.stdin)['member']['id'])")
 call $tere /years/2026/close --json "{\"shares\": {\"$ana_id\": 1000000.00}}"
-
-# Ana enters an hour of 2026 late. That year stays as it was, and 2027 has 60 carried minutes.
-call $ana /timers/t3/correct --json '{"device": "laptop", "at": "2027-01-05T09:00:00-03:00",
-  "kind": "client", "start": "2026-12-30T10:00:00-03:00", "end": "2026-12-30T11:00:00-03:00"}'
-call $ana /years/2027/share
 ```
 
 **There's no reopening, so begin with the earliest year that you want to close.** Those before it stay open for good, and nothing is carried from them. Held and running timers don't prevent closing.
 
-A member who's left out, or a null share, counts as 0.00. The reply is the year's shares report, or else 409 for the first of these that applies, and then nothing is saved.
+A member who's left out counts as 0.00, and so does a null, whether it's in your amounts or in the report. The reply is the year's shares report, or else 409 for the first of these that applies, and then nothing is saved.
 
 | Error | Why |
 |-|-|
@@ -95,9 +115,37 @@ A member who's left out, or a null share, counts as 0.00. The reply is the year'
 
 A closed year's shares and chores stay as they were, and both share reports have `"closed": {"by": ID, "at": TIME}` in place of null. Someone who joins later gets 404 for their own share. Recording its surplus, asking with `?surplus`, or recording an agreement that's dated in or before it gets 409 `year_closed`. Timer events are accepted whatever their dates, and timelines show the time as it now stands.
 
-**Late time** goes to the year after the latest closed one. There, a member's `carried_minutes` is the weighted minutes that their timers now earn in all closed years, less their `payable_minutes` in those years. It may be negative, and in any other open year it's 0. `payable_minutes` is the year's own weighted minutes plus those, but never below 0, so what can't be taken back in one year is taken back in the next. `time` and the chores report leave carried time out.
+### Late time
+Changes to a closed year's time go to the year after the latest closed one.
+
+```sh
+# Ana enters an hour of 2026 late. That year stays as it was, and 2027 has 60 carried minutes.
+call $ana /timers/t3/correct --json '{"device": "laptop", "at": "2027-01-05T09:00:00-03:00",
+  "kind": "client", "start": "2026-12-30T10:00:00-03:00", "end": "2026-12-30T11:00:00-03:00"}'
+call $ana /years/2027/share
+```
+
+In that year, a member's `carried_minutes` is the weighted minutes that their timers now earn in all closed years, less their `payable_minutes` in those years. It may be negative, and in any other open year it's 0. `time` and the chores report leave it out.
+
+`payable_minutes` is the year's own weighted minutes plus the carried ones, but never below 0, so what can't be taken back in one year is taken back in the next. These are the minutes that the surplus is divided by, and `total_weighted_minutes` is their sum.
 
 **Once a year has closed with 0,** changes to the time on its dates carry nothing, up or down. For `carried_minutes`, a member's timers earn in it just the weighted minutes that its report shows for them, or none if they aren't in it. Changes to other closed years are still carried into it and past it.
+
+## Changing treasurer
+The treasurer hands the office to another member with `PUT /treasurer`. To replace one who can't or won't, restart the server with a `TREASURER_NAME` that no member has, and that new account takes the office.
+
+Either way, every unused invitation code stops working for good, and joining with one gets 403 `bad_code`. Invitees keep their id, standing and place in ties, and the new treasurer invites them again for a new code.
+
+## Keeping backups
+**The treasurer has to keep backups,** since the server makes none. A data file that's cut short after a crash opens without its latest changes, with at most a line in the log. Timers can then be missing, and a closed year open again.
+
+Make one every day, before an upgrade, and after closing a year or changing treasurer:
+1. Stop the server with `kill`, not `kill -9`, and wait until it has exited.
+2. Copy the whole data folder: `(umask 077; tar -czf backup-$(date +%F-%H%M).tar.gz data/.)`
+3. Start the server again. With `DATA_THERE=1`, it refuses to start if its data is missing.
+4. Move the copy to another machine, and keep the earlier ones too. Keep them private, since they have everyone's timers.
+
+After a crash, check that the latest timers and closings are still there. To go back to a backup, stop the server, move data/ aside, run `tar -xzf` on the backup, and start it again. Whatever came after that backup has to be done again, and devices can safely send all of their events again. The treasurer, passwords, sessions, codes and who is shut out also go back to what they were, so first repeat any change of treasurer, and then shut out whoever has left.
 
 ## Routes
 Bodies and replies are JSON, times are RFC 3339, and a refusal is `{"error": CODE, "message": …}`. All but /join, /login and /healthz need `Authorization: Bearer TOKEN`. Those marked T are for the treasurer.
@@ -129,31 +177,19 @@ Bodies and replies are JSON, times are RFC 3339, and a refusal is `{"error": COD
 | `POST /login`, `POST /logout` | | name, password | Begins a session and returns its `token`, or ends it |
 | `PUT /password` | | old_password, new_password | Changes your password |
 
-The device chooses a timer's id, such as a UUID, and `at` is when its owner pressed the button. So it can queue events while it's offline, and send any of them again.
-
-## How time is counted
-- A timer is `running`, `counted`, `held` or `discarded`, and only a counted one earns. It runs from its start, or where that was moved to, to the earliest of its stops and confirmations. The latest correction or discard overrides all of those.
-- A timer is held if it's `past_limit` and unconfirmed, by the limit in force on the date that its start was pressed. It's also held if it was `never_started` or `stopped_before_start`, which a confirmation doesn't cure. Confirming one that's `never_started` gets 409, so confirm it once its start has arrived. `GET /timers?status=held` lists the held ones.
-- A correction that's longer than the limit gets 409 `past_limit`, unless it has `"confirmed": true`. The limit is the timer's own if its start has arrived, and otherwise the one in force on the date of the correction's `start`. A repeat of one that was accepted gets 200, with or without `confirmed`.
-- A counted timer covers each of its minutes. But on a date whose agreement has `leave_hours`, leave covers only those from `from` up to `to`, and only on the `days` that it lists. Outside them it earns nothing and displaces nothing, though all of its length still counts toward the limit. Days go from 1 for Monday to 7 for Sunday, with at least one and none twice. Times are HH:MM, `from` is before `to`, and `to` may be 24:00.
-- Each minute goes to one kind of time: the first in that date's priorities that has a timer covering it. It's then multiplied by that date's weight for the kind.
-- The surplus is divided in proportion to the year's `payable_minutes`, whose sum is `total_weighted_minutes`. Each share is rounded down, and the leftover cents go to the largest remainders.
-
-**Put `leave_hours` in every agreement.** Under the founding terms, or an agreement that leaves it out, leave counts around the clock. A week off, with the weekends on either side, then earns 232 hours, while a colleague who works that week earns 40. An agreement doesn't inherit the hours of the one before it.
-
-NOTES.md has the open questions and the smaller rules.
+NOTES.md has the rules that must always hold, and the smaller ones that aren't given here.
 
 ## What's proved, and what's tested
-**Proved,** for every input:
+`stet prove --thorough` checks the proofs, and `stet test --thorough --scripts` runs the tests.
+
+### Proved for every input
 - **No minute is credited twice.** Days and years meet without a gap or an overlap. A minute is credited if and only if a counted timer covers it, and it goes to the kind that comes first in that day's priorities.
 - **Leave** earns only within the hours agreed for its date. Outside them it takes no minute from any other timer, and with no agreed hours it covers the whole day.
 - **A member's totals for an open year** come from all of their own timers and no others. Each minute counts once, at the weight in force on its date.
-- **A moved timer** starts where its latest move says, and the rules below measure it from there. A move never stops a timer, changes its end, kind or limit, or undoes a correction or a discard.
-- **A forgotten timer** is held while it's past its limit, until it's confirmed, corrected or discarded. A move or a late stop that brings it within the limit also releases it, with no confirmation.
-- **Its owner can always release it,** by a correction that's confirmed or within the limit, or by a new confirmation that's dated no earlier than its start and its moves.
-- **A timer that was stopped within its limit, or confirmed, counts in full,** unless it's corrected or discarded. But it's held if it has no start, was stopped before its start, or is past its limit and begins earlier than what was confirmed.
-- **A timer earns for longer than its limit only if its owner vouched for it,** whatever order its events arrive in. That takes a confirmation that arrived after its start, or `confirmed` on the correction that counts. A correction is measured against the limit as it was when it arrived.
-- **A confirmation** covers no time after it was made. It goes back no further than the start that the timer had when it arrived, whatever the devices' clocks say. Nor does it cover time that's added by a move that was made after it.
+- **A move** puts a timer's start where the latest one says. It never stops the timer, changes its end, kind or limit, or undoes a correction or a discard.
+- **A timer earns for longer than its limit only if its owner vouched for it,** whatever order its events arrive in, and is otherwise held. That takes `confirmed` on the correction that counts, which is measured against the limit as it was when it arrived, or a confirmation that arrived after the start. A confirmation covers no time after it was made, and goes back no further than "Moving a start" says.
+- **A timer that was stopped within its limit, or that a confirmation covers, counts in full** from its start to its end, unless it's corrected or discarded. One that has no start, or ends before it, is held.
+- **Its owner can always release a forgotten timer,** by a correction that's confirmed or within the limit, or by a new confirmation that's dated no earlier than its start and its moves.
 - **The latest correction or discard** decides a timer's status, so what was discarded or replaced earns nothing. Any timer can be taken back, by a discard that's dated after its corrections.
 - **The shares** in the treasurer's report add up to the surplus exactly, none is negative, and each is less than a cent from its member's exact part. Leftover cents go to the largest remainders, and in a tie to the member who is listed first. Everyone has a share whenever there's a surplus and someone has payable minutes. A member is given their own line of the division that the treasurer gets.
 - **Closing a year** succeeds only if each member's share is the approved amount, and changes nothing in its shares report but `closed`. A refusal or a repeat saves nothing.
@@ -164,24 +200,22 @@ NOTES.md has the open questions and the smaller rules.
 - **A stored timer can be opened** only for its owner, or by the one function that adds up yearly totals.
 - **An open year's reports** depend on nothing in the timers but each member's minutes of each kind, weighted minutes, carried minutes and number of held timers. A member's own share depends only on their own totals and on the others' payable minutes.
 
-**Where the proofs stop:**
+The rules about what a route can change are also checked at every write. So are the quotas of timers and agreements, which aren't proved.
+
+### Where the proofs stop
 - They trust the library's store, sign-in and time zone, and they don't rule out a panic, which fails that request.
 - Those about a timer's events begin once the request has been checked. Which requests get 400 or 404 is only tested.
 - The one about vouching leaves out events that an earlier version saved. A long correction from then, or a confirmation that came before its start, still counts. The bound of 53 events leaves them out too, since a full timer that was counted then and is held now may be released once more.
 - Those about shares end at the reply's fields, before they're written as JSON. The timeline, the chores report and the rounded `hours` are made from proved totals by code that's only tested.
 - Those about what a report gives away take one reply at a time, and leave out how long it takes. From several replies, a member can work out the others' yearly minutes, and the treasurer a member's minutes on a date.
 
-**Checked at every write:** the rules about what a route can change, again, and the quotas of timers and agreements, which aren't proved.
-
-**Only tested:**
-- That days change at midnight in Buenos Aires, and so which date a moment has and when an agreement has begun or a year is over. Likewise, which minute a time such as 09:00 is on a date.
-- The arithmetic of the chores report, the count of held timers, and that members are listed oldest first.
-- That the handlers pass the right events, callers, members and dates to the proved functions, save each event that they accept, and show the answers to the right people. The timeline is put together in its handler. Timelines and shares are compared with a plain model of five members that goes hour by hour, and each route is tried as each kind of caller.
-- That a move's `start` can't be after its `at`, and that replies, timelines and histories show it, including a confirmation's reply. The plain model moves timers too, and moves are raced against each other, stops and confirmations.
-- That a correction whose timer has no start is measured by the limit of the date that it begins.
-- That no other route gives away a member's timers. The treasurer and another member call the routes in two worlds where only those timers differ, and have to get the same replies.
-- That a closing with the right amounts is accepted, which refusal any other gets, and how its amounts are read. Likewise, that the chores report is the same just after closing as before, and that `?surplus` is refused for a closed year. The plain model closes years too, and closings are raced against timers, agreements, surpluses and crashes.
-- That data from before years could be closed opens with the same shares, and that what earlier versions saved follows today's rules for a year that closed with 0 and for confirmations (test/old_data.stet).
-- That there's just one treasurer, through restarts and handovers, and that no unused code outlasts a change of treasurer. Codes are compared with a plain model, and a handover is raced against invitations, joins and crashes.
-- That accepted events survive crashes, power failures and devices that post at the same time.
-- Size. test/run.stet gives the built server a member with 100,000 timers in one year, of which 1,100 have all 50 events. slow/run.sh fills every one, and isn't part of the gate. By hand, with those five million events, a projection took 0.25 s and a year's timeline 0.75 s. The server took 680 MB, and 1.2 GB with 20 timelines at once. A projection for 50 members with a million timers, of one event each, took 0.3 s. The year after the latest closed one takes longer with each year that's closed. With 100,000 timers that each ran through all of 56 closed years, a projection took 2 s and a closing 3.5 s, during which other writes wait. With those 50 members and 55 closed years, each took under a second. With 100,000 timers that were each full of moves and confirmations, a year's timeline took 1 s, and a projection after 54 closed years 2.7 s. A change of treasurer with 400,000 unused invitations took 7 s.
+### Only tested
+- **The calendar.** Tests check that days change at midnight in Buenos Aires, which decides a moment's date, and when an agreement has begun or a year is over. They also check which minute a time such as 09:00 is on a date.
+- **The routes.** Only tests show that they pass the right events, callers, members and dates to the proved code, save each event that they accept, and show each answer to the right people. That includes the start that a reply shows after a move, and the limit of a correction whose timer has no start. Timelines, shares and closings are compared with a plain model that goes hour by hour, and the routes are tried as each kind of caller.
+- **The rest of the reports.** Tests cover the arithmetic of the chores report, and that members are listed oldest first.
+- **Privacy outside the yearly reports.** The treasurer and another member call the routes in two worlds where only a third member's timers differ, and have to get the same replies.
+- **The rest of closing.** Tests check how a closing's amounts are read, that the right ones are accepted, and which refusal any others get. They also check that closing leaves the chores report as it was, and that a closed year refuses `?surplus`.
+- **The office.** A plain model checks that there's just one treasurer through restarts and handovers, and that no unused code outlasts a change of treasurer.
+- **Races and failures.** Timer events, closings and handovers are tested against competing requests, crashes and power failures.
+- **Old data.** Tests open data that three earlier versions saved, and check its shares, carried minutes and held timers.
+- **Size.** test/run.stet gives the built server 1,000 agreements, 54 closed years and a member with 100,000 timers. slow/run.sh, which is run by hand, also fills each timer with 50 events. At that size a report takes a few seconds at most.
