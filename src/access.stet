@@ -23,7 +23,11 @@ pub fn writer_for(tx: Tx) -> Viewer {
 }
 
 // The claims in main.stet say which functions can make a Reader.
-pub fn Viewer.of(take reader: Reader) -> Viewer { Viewer { reader } }
+pub fn Viewer.of(take reader: Reader) -> Viewer {
+  claim result.reader.owner == (old reader).owner
+
+  Viewer { reader }
+}
 
 pub fn Viewer.member_id(self) -> Str { @reader.owner }
 

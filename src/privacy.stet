@@ -19,7 +19,10 @@ fn have_same_time(a: MemberTime, b: MemberTime) -> Bool {
 }
 
 fn have_same_totals(a: MemberTotals, b: MemberTotals) -> Bool {
-  have_same_time(a.without_carried(), b.without_carried()) and a.carried == b.carried
+  a.tally.minutes == b.tally.minutes
+    and a.tally.weighted == b.tally.weighted
+    and a.held_timers == b.held_timers
+    and a.carried == b.carried
 }
 
 pub fn treasurer_sees_only_totals(
