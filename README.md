@@ -187,8 +187,8 @@ NOTES.md has the rules that must always hold, and the smaller ones that aren't g
 - **Leave** earns only within the hours agreed for its date. Outside them it takes no minute from any other timer, and with no agreed hours it covers the whole day.
 - **A member's totals for an open year** come from all of their own timers and no others. Each minute counts once, at the weight in force on its date.
 - **A move** puts a timer's start where the latest one says. It never stops the timer, changes its end, kind or limit, or undoes a correction or a discard.
-- **A timer earns for longer than its limit only if its owner vouched for it,** whatever order its events arrive in, and is otherwise held. That takes `confirmed` on the correction that counts, which is measured against the limit as it was when it arrived, or a confirmation that arrived after the start. A confirmation covers no time after it was made, and goes back no further than "Moving a start" says.
-- **A timer that was stopped within its limit, or that a confirmation covers, counts in full** from its start to its end, unless it's corrected or discarded. One that has no start, or ends before it, is held.
+- **A timer earns for longer than its limit only if its owner vouched for it,** whatever order its events arrive in. That takes `confirmed` on the correction that counts, which is measured against the limit as it was when it arrived, or a confirmation that arrived after the start. A confirmation covers no time after it was made, and goes back no further than "Moving a start" says.
+- **A timer that hasn't been corrected or discarded** is held if it's past its limit and no confirmation covers it, if it has no start, or if it ends before its start. Otherwise it counts in full once it's stopped.
 - **Its owner can always release a forgotten timer,** by a correction that's confirmed or within the limit, or by a new confirmation that's dated no earlier than its start and its moves.
 - **The latest correction or discard** decides a timer's status, so what was discarded or replaced earns nothing. Any timer can be taken back, by a discard that's dated after its corrections.
 - **The shares** in the treasurer's report add up to the surplus exactly, none is negative, and each is less than a cent from its member's exact part. Leftover cents go to the largest remainders, and in a tie to the member who is listed first. Everyone has a share whenever there's a surplus and someone has payable minutes. A member is given their own line of the division that the treasurer gets.
